@@ -1,0 +1,21 @@
+# Notes
+
+## Open questions
+- **Does a hold get one grade or two?** Many games grade its head and its tail. The spec says that
+  each note gets exactly one, so a hold gets its press's grade once it has been held to its end, and
+  otherwise `dropped`.
+- **Does standing on a pad count as a press?** We say no. A press hits at most one note, and a hold
+  only asks that its pad be down. So a foot that lifts for a moment during a hold, and comes down on
+  the lane's next note, hits that note and doesn't lose the hold.
+- **Which delay does the correction belong to?** Steps can't show whether the player followed the
+  music or the arrows. There's one correction, and the game chooses which delay to add it to.
+- **How long is a tick?** We say one microsecond.
+
+## Rules that must always hold
+1. Each note gets exactly one grade.
+2. A press counts toward at most one note.
+3. The same steps earn the same score at any display rate.
+4. A press between two open notes goes to the nearer, with ties going to the earlier.
+5. The notes never drift from the music, however many tempo changes and stops come before them.
+6. A bouncing contact is one step, and never costs me a hold.
+7. Nothing that the game calls during a song allocates memory.
