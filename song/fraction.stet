@@ -1,0 +1,26 @@
+// The exact numbers that a chart is written in.
+
+pub type Denominator = u32 where it >= 1
+
+// A beat or a tempo. It's kept in lowest terms, so `==` compares values.
+pub type Fraction { pub readonly numerator: u32, pub readonly denominator: Denominator }
+
+pub Fraction is Equal
+
+pub Fraction is Shown {
+  fn text(self) -> Text {
+    if @denominator == 1 { "{@numerator}" } else { "{@numerator}/{@denominator}" }
+  }
+}
+
+// `Fraction(7, 3)` is seven thirds, and `Fraction(7)` is seven.
+pub fn Fraction.new(numerator: u32, denominator: Denominator = 1) -> Fraction {
+  common = u32(Int(numerator).gcd(denominator))
+  Fraction { numerator: numerator / common, denominator: denominator / common }
+}
+
+pub fn Fraction.is_less_than(self, other: Fraction) -> Bool {
+  u64(@numerator) * other.denominator < u64(other.numerator) * @denominator
+}
+
+pub fn Fraction.to_float(self) -> F64 { F64(@numerator) / F64(@denominator) }
