@@ -2,13 +2,21 @@
 
 import ./fraction { Fraction }
 
+// A scan has 32 bits, one for each lane's pad.
+pub type LaneCount = Int where 1 <= it <= 32
+
 // The lists may be in any order.
 pub data Chart {
   bpm: Fraction,          // The tempo until the first change, in beats per minute.
   offset: Duration = 0s,  // Where beat 0 falls in the music.
   tempo_changes: List<TempoChange> = [],
   stops: List<Stop> = [],
+  lane_count: LaneCount = 4,
+  notes: List<Note> = [],
 }
+
+// A note is a tap, unless it has a later beat to be held until. Lanes count from 0.
+pub data Note { lane: Int, beat: Fraction, hold_until: Fraction? = none }
 
 pub data TempoChange { beat: Fraction, bpm: Fraction }
 
@@ -22,6 +30,9 @@ pub type ChartError =
   | conflicting_tempos(Fraction)
   | negative_stop(Fraction)
   | too_late(Fraction)
+  | no_such_lane(Fraction)
+  | backward_hold(Fraction)
+  | overlapping_notes(Fraction)
 
 pub ChartError is Shown {
   fn text(self) -> Text {
@@ -30,6 +41,9 @@ pub ChartError is Shown {
       :conflicting_tempos(beat) => "there are two different tempo changes at beat {beat}"
       :negative_stop(beat) => "the stop at beat {beat} has a negative length"
       :too_late(beat) => "the time of beat {beat} is too large for a Duration"
+      :no_such_lane(beat) => "a note at beat {beat} is in a lane that the chart doesn't have"
+      :backward_hold(beat) => "a hold at beat {beat} ends before it starts"
+      :overlapping_notes(beat) => "a note at beat {beat} is on top of another in its lane"
     }
   }
 }

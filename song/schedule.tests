@@ -1,0 +1,25 @@
+fn tap(lane: Int, beat: u32) -> Note { Note { lane, beat: Fraction(beat) } }
+
+fn hold(lane: Int, beat: u32, until: u32) -> Note {
+  Note { lane, beat: Fraction(beat), hold_until: Fraction(until) }
+}
+
+// Returns each note's id, start and end, at one beat a second.
+fn times(notes: List<Note>) -> List<List<(Int, Int, Int)>> {
+  chart = Chart { bpm: Fraction(60), lane_count: 2, notes }
+  lanes = by_lane(chart, Timeline(chart))
+  lanes.map(lane => lane.map(note => (Int(note.id), note.time.seconds(), note.end.seconds())))
+}
+
+test "notes are sorted into lanes, and remember their place in the chart" {
+  lanes = times([tap(0, 5), tap(1, 2), hold(0, 1, 5)])
+  expect lanes[0] == [(2, 1, 5), (0, 5, 5)]
+  expect lanes[1] == [(1, 2, 2)]
+}
+
+test "notes that can't be played are refused" {
+  expect times([tap(each(-1, 2), 0)]) fails :no_such_lane(_)
+  expect times([hold(0, 3, 2)]) fails :backward_hold(_)
+  expect times([tap(0, 3), tap(0, 3)]) fails :overlapping_notes(_)
+  expect times([tap(0, each(1, 2)), hold(0, 1, 3)]) fails :overlapping_notes(_)
+}
