@@ -1,0 +1,23 @@
+// One floor pad's contact, and the filter that tells a step from its bounce.
+
+// A pad that's up holds the time when its contact opened.
+pub type Pad = untouched | down | up(Duration)
+
+// Closes the contact, and returns true if that's a new press.
+//
+// A press counts from its first edge, so the filter adds no delay. A contact that closes again
+// within `bounce` of opening is still the same step, whether the foot is landing or leaving.
+pub fn Pad.close(edit self, now: Duration, bounce: Duration) -> Bool {
+  is_press = match self {
+    :untouched => true
+    :down => false
+    :up(since) => now - since > bounce
+  }
+
+  self = :down
+  is_press
+}
+
+pub fn Pad.open(edit self, now: Duration) {
+  if self is :down { self = :up(now) }
+}
