@@ -1,0 +1,29 @@
+// The grades, and how strict the judge is in giving them.
+
+pub table Grade | points: Size {
+  perfect       | 3
+  great         | 2
+  good          | 1
+  miss          | 0
+}
+
+// Each limit includes its edge.
+pub data Rules {
+  // How early or late a press may be for each grade. A note is open while `good` is within reach.
+  perfect: Duration = 30ms,
+  great: Duration = 70ms,
+  good: Duration = 135ms,
+
+  // A contact that's open for no longer than this has only bounced.
+  bounce: Duration = 10ms,
+} where 0s <= perfect <= great <= good and 0s <= bounce
+
+// A press that counted toward a note. Its error is positive if it was late.
+pub data Hit { grade: Grade, error: Duration }
+
+pub fn Rules.grade(self, error: Duration) -> Grade {
+  distance = error.abs()
+  if distance <= @perfect { return :perfect }
+  if distance <= @great { return :great }
+  if distance <= @good { :good } else { :miss }
+}

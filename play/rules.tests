@@ -1,0 +1,6 @@
+test "each window includes its edge, early or late" {
+  side = each(-1, 1)
+  errors = [0s, 30ms, 30_001us, 70ms, 70_001us, 135ms, 135_001us]
+  grades = errors.map(error => Rules {}.grade(error * side))
+  expect grades == [:perfect, :perfect, :great, :great, :good, :good, :miss]
+}
