@@ -1,9 +1,140 @@
 // Keeps a dance cabinet's music, arrows and floor pads on one timeline, and grades each step.
+//
+// Times are on the song clock, which is the position in the music that the game is sending to the
+// speakers. A tick is a microsecond.
 
 pub module
 
+import ./play/delays { heard_at }
+import ./play/lane { Lane }
+import ./play/rules
+import ./play/scoreboard { Scoreboard }
+import ./song/chart
 import ./song/fraction
+import ./song/schedule
+import ./song/timeline
 
+pub type Chart = chart.Chart
+pub type ChartError = chart.ChartError
+pub type Delays = delays.Delays
 pub type Denominator = fraction.Denominator
-
 pub type Fraction = fraction.Fraction
+pub type Grade = rules.Grade
+pub type Judgment = lane.Judgment
+pub type LaneCount = chart.LaneCount
+pub type Note = chart.Note
+pub type Rules = rules.Rules
+pub type Stop = chart.Stop
+pub type TempoChange = chart.TempoChange
+pub type Timeline = timeline.Timeline
+
+// A scan was older than the one before it. Grades are final, so it's too late to judge it.
+pub data StaleScan { time: Duration, latest: Duration }
+
+pub StaleScan is Shown {
+  fn text(self) -> Text { "the scan at {@time} came after the one at {@latest}" }
+}
+
+// One player's run through one chart.
+pub type Judge {
+  pub readonly timeline: Timeline,
+  delays: Delays,
+  rules: Rules,
+  lanes: List<Lane>,
+  scoreboard: Scoreboard,
+  reported: Size = 0,
+
+  // The earliest of the lanes' deadlines, so that a scan with no news needn't look at any lane.
+  next_due: Due?,
+  latest_scan: Duration? = none,
+  contacts: u32 = 0,
+}
+
+type Due { time: Duration, lane: Size }
+
+// Checks the chart, and allocates all the memory that the song will need.
+pub fn Judge.new(chart: Chart, delays: Delays = Delays {}, rules: Rules = Rules {}) -> Judge
+    fails ChartError {
+  timeline = Timeline(chart)
+  var lanes = List<Lane>()
+  for notes in take schedule.by_lane(chart, timeline) { lanes.push(Lane(notes)) }
+  next_due = earliest_due(lanes, rules)
+  Judge { timeline, delays, rules, lanes, scoreboard: Scoreboard(chart.notes.size), next_due }
+}
+
+// Takes one raw reading of the pads, and grades the notes that it settles.
+//
+// Bit n of `contacts` is set if lane n's contact is closed, and bits past the last lane are
+// ignored. `time` is when the pads were read, and not when the frame began.
+pub fn Judge.scan(edit self, time: Duration, contacts: u32) fails StaleScan {
+  claim never allocates
+
+  if @latest_scan is some(latest) and time < latest { fail StaleScan { time, latest } }
+  @latest_scan = time
+
+  now = heard_at(time, @delays)
+  while @next_due is some(due) and due.time < now { @expire(due) }
+  if contacts != @contacts { @change_contacts(now, contacts) }
+}
+
+// Ends the song, as if the player stepped off the pads for good at `time`. Every note then has a
+// grade.
+pub fn Judge.finish(edit self, time: Duration) fails StaleScan {
+  claim never allocates
+
+  @scan(time, 0)
+  while @next_due is some(due) { @expire(due) }
+}
+
+// Returns the oldest grade that this hasn't returned yet. A frame calls it until it returns none.
+pub fn Judge.next_judgment(edit self) -> Judgment? {
+  claim never allocates
+
+  judgment = try @judgments().get(@reported)
+  @reported += 1
+  judgment
+}
+
+// Returns every grade so far, oldest first.
+pub fn Judge.judgments(self) -> [Judgment] { @scoreboard.judgments() }
+
+pub fn Judge.score(self) -> Int { @scoreboard.score }
+
+// Returns true once every note has its grade.
+pub fn Judge.is_finished(self) -> Bool { @scoreboard.is_full() }
+
+fn Judge.change_contacts(edit self, now: Duration, contacts: u32) {
+  changed = contacts ^ @contacts
+  for index in 0..@lanes.size {
+    if not has_bit(changed, index) { continue }
+    if not has_bit(contacts, index) {
+      @lanes[index].open(now)
+    } else if @lanes[index].close(now, @rules) is some(judgment) {
+      @scoreboard.record(judgment)
+    }
+  }
+
+  @contacts = contacts
+  @next_due = earliest_due(@lanes, @rules)
+}
+
+// Deadlines pass one at a time, earliest first. If each lane caught up in turn, the order of the
+// grades, and so a game's combo, would depend on how far apart the scans were.
+fn Judge.expire(edit self, due: Due) {
+  judgment = @lanes[due.lane].expire(@rules) else panic("a lane that was due has no deadline")
+  @scoreboard.record(judgment)
+  @next_due = earliest_due(@lanes, @rules)
+}
+
+fn earliest_due(lanes: [Lane], rules: Rules) -> Due? {
+  var earliest: Due? = none
+  for index, lane in lanes {
+    deadline = lane.next_deadline(rules) else continue
+    if earliest is some(due) and due.time <= deadline.time { continue }
+    earliest = Due { time: deadline.time, lane: index }
+  }
+
+  earliest
+}
+
+fn has_bit(bits: u32, index: Size) -> Bool { ((bits >> index) & 1) == 1 }

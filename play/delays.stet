@@ -1,0 +1,11 @@
+// Puts the speakers, the screen and the pads on one timeline.
+//
+// Every time that the game passes in is on the song clock, which is the position in the music that
+// it's sending to the speakers at that moment.
+
+pub data Delays {
+  sound: Duration = 0s,  // From when the game plays a sound until the player hears it.
+}
+
+// Returns the position in the music that the player hears at a time on the song clock.
+pub fn heard_at(now: Duration, delays: Delays) -> Duration { now - delays.sound }

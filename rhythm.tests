@@ -1,0 +1,77 @@
+fn tap(lane: Int, beat: u32) -> Note { Note { lane, beat: Fraction(beat) } }
+
+// A beat lasts a second.
+fn chart_of(notes: List<Note>) -> Chart { Chart { bpm: Fraction(60), notes } }
+
+fn grades(judgments: [Judgment]) -> List<Grade> { judgments.map(judgment => judgment.grade) }
+
+// Returns the grades that a scan leads to, after any that haven't been reported.
+fn Judge.news(edit self, time: Duration, contacts: u32) -> List<Judgment> {
+  @scan(time, contacts)
+  var judgments = List<Judgment>()
+  while @next_judgment() is some(judgment) { judgments.push(judgment) }
+  judgments
+}
+
+test "each arrow of a jump gets its own grade" {
+  var judge = Judge(chart_of([tap(3, 1), tap(0, 1)]))
+  expect judge.news(990ms, 0b0001) == [Judgment { note: 1, grade: :perfect, error: -10ms }]
+  expect not judge.is_finished()
+  expect judge.news(1040ms, 0b1001) == [Judgment { note: 0, grade: :great, error: 40ms }]
+  expect judge.score() == 5 and judge.is_finished()
+}
+
+test "a step is judged against the music as it's heard" {
+  var judge = Judge(chart_of([tap(0, 1)]), Delays { sound: 200ms })
+  expect judge.news(1200ms, 1) == [Judgment { note: 0, grade: :perfect, error: 0s }]
+}
+
+test "a note is missed only after its window's last tick" {
+  var judge = Judge(chart_of([tap(0, 1), tap(1, 1)]))
+  expect judge.news(1135ms, 0).is_empty()
+  expect grades(judge.news(1135ms, 0b01)) == [:good]
+  expect grades(judge.news(1_135_001us, 0b11)) == [:miss]
+}
+
+test "standing on a pad hits nothing" {
+  var judge = Judge(chart_of([tap(0, 1)]))
+  for ms in 0..2000 { judge.scan(ms * 1ms, 1) }
+  expect grades(judge.judgments()) == [:miss]
+}
+
+test "after a long gap, misses come in the order of the music" {
+  var judge = Judge(chart_of([tap(0, 3), tap(1, 2), tap(0, 1)]))
+  expect judge.news(1m, 0).map(judgment => judgment.note) == [2, 1, 0]
+}
+
+test "a stale scan is refused, and changes nothing" {
+  var judge = Judge(chart_of([tap(0, 1)]))
+  judge.scan(1s, 0)
+  expect judge.scan(999ms, 1) fails StaleScan { .. }
+  expect grades(judge.news(1s, 1)) == [:perfect]
+}
+
+test "quitting early grades the notes that are left, and only once" {
+  var judge = Judge(chart_of([tap(0, 1), tap(1, 9)]))
+  judge.scan(1s, 1)
+  judge.finish(2s)
+  expect judge.is_finished()
+  judge.scan(9s, 0b10)
+  judge.finish(10s)
+  expect grades(judge.judgments()) == [:perfect, :miss]
+}
+
+test "the last of 32 lanes works, and bits past a chart's lanes are ignored" {
+  var wide = Judge(Chart { ..chart_of([tap(31, 1)]), lane_count: 32 })
+  expect grades(wide.news(1s, 0x8000_0000)) == [:perfect]
+
+  var narrow = Judge(chart_of([tap(0, 1)]))
+  expect narrow.news(1s, 0xffff_fff0).is_empty()
+}
+
+test "a chart with no notes is finished from the start" {
+  var judge = Judge(chart_of([]))
+  expect judge.is_finished()
+  judge.finish(0s)
+  expect judge.score() == 0
+}
