@@ -1,5 +1,9 @@
 fn tap(lane: Int, beat: u32) -> Note { Note { lane, beat: Fraction(beat) } }
 
+fn hold(lane: Int, beat: u32, until: u32) -> Note {
+  Note { lane, beat: Fraction(beat), hold_until: Fraction(until) }
+}
+
 // A beat lasts a second.
 fn chart_of(notes: List<Note>) -> Chart { Chart { bpm: Fraction(60), notes } }
 
@@ -74,4 +78,50 @@ test "a chart with no notes is finished from the start" {
   expect judge.is_finished()
   judge.finish(0s)
   expect judge.score() == 0
+}
+
+// Plays lane 0 of a chart whose beats are milliseconds. The contact closes and opens by turns.
+fn grades_for(notes: List<Note>, edges: [Duration]) -> List<Grade> {
+  var judge = Judge(Chart { bpm: Fraction(60_000), notes })
+  for index, time in edges {
+    judge.scan(time, if index % 2 == 0 { 1 } else { 0 })
+  }
+
+  judge.finish(1m)
+  grades(judge.judgments().sorted_by(judgment => judgment.note))
+}
+
+test "a hold gets its press's grade, but only once it has ended" {
+  var judge = Judge(chart_of([hold(0, 1, 3)]))
+  expect judge.news(1050ms, 1).is_empty()
+  expect judge.news(3s, 1).is_empty()
+  expect judge.news(3001ms, 1) == [Judgment { note: 0, grade: :great, error: 50ms }]
+}
+
+test "a hold is dropped if its pad is up for longer than the grace" {
+  notes: List<Note> = [hold(0, 1000, 3000)]
+  expect grades_for(notes, [1s, 2s, 2120ms]) == [:perfect]
+  expect grades_for(notes, [1s, 2s, 2_120_001us]) == [:dropped]
+  expect grades_for(notes, [1s, 2880ms]) == [:perfect]
+  expect grades_for(notes, [1s, 2_879_999us]) == [:dropped]
+}
+
+test "a hold whose start was missed can't be joined" {
+  expect grades_for([hold(0, 1000, 3000)], [1200ms]) == [:miss]
+}
+
+test "a short hold can be hit after its end" {
+  expect grades_for([hold(0, 1000, 1020)], [1050ms, 1051ms]) == [:great]
+}
+
+test "an early press for the next hold doesn't cost the one before it" {
+  notes: List<Note> = [hold(0, 1000, 2000), hold(0, 2000, 3000)]
+  expect grades_for(notes, [1s, 1870ms, 1950ms]) == [:perfect, :great]
+}
+
+test "quitting during a hold drops it" {
+  var judge = Judge(chart_of([hold(0, 1, 3)]))
+  judge.scan(1s, 1)
+  judge.finish(2s)
+  expect grades(judge.judgments()) == [:dropped]
 }

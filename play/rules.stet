@@ -4,6 +4,7 @@ pub table Grade | points: Size {
   perfect       | 3
   great         | 2
   good          | 1
+  dropped       | 0  // A hold that was hit, and let go too soon.
   miss          | 0
 }
 
@@ -16,7 +17,10 @@ pub data Rules {
 
   // A contact that's open for no longer than this has only bounced.
   bounce: Duration = 10ms,
-} where 0s <= perfect <= great <= good and 0s <= bounce
+
+  // How long a pad may be up during a hold. It's at least `bounce`, so a bounce never drops one.
+  hold_grace: Duration = 120ms,
+} where 0s <= perfect <= great <= good and 0s <= bounce <= hold_grace
 
 // A press that counted toward a note. Its error is positive if it was late.
 pub data Hit { grade: Grade, error: Duration }
