@@ -5,7 +5,8 @@
 
 pub module
 
-import ./play/delays { heard_at }
+import ./play/arrows
+import ./play/delays { heard_at, shown_at }
 import ./play/lane { Lane }
 import ./play/rules
 import ./play/scoreboard { Scoreboard }
@@ -14,6 +15,8 @@ import ./song/fraction
 import ./song/schedule
 import ./song/timeline
 
+pub type Arrow = arrows.Arrow
+pub type ArrowState = arrows.ArrowState
 pub type Chart = chart.Chart
 pub type ChartError = chart.ChartError
 pub type Delays = delays.Delays
@@ -27,6 +30,7 @@ pub type Rules = rules.Rules
 pub type Stop = chart.Stop
 pub type TempoChange = chart.TempoChange
 pub type Timeline = timeline.Timeline
+pub type View = arrows.View
 
 // A scan was older than the one before it. Grades are final, so it's too late to judge it.
 pub data StaleScan { time: Duration, latest: Duration }
@@ -102,6 +106,19 @@ pub fn Judge.score(self) -> Int { @scoreboard.score }
 
 // Returns true once every note has its grade.
 pub fn Judge.is_finished(self) -> Bool { @scoreboard.is_full() }
+
+// Returns the beat that belongs at the targets in a frame that's drawn at `time`.
+pub fn Judge.beat_on_screen(self, time: Duration) -> F64 {
+  claim never allocates
+
+  @timeline.beat_at(shown_at(time, @delays))
+}
+
+// Visits each arrow of a frame that's drawn at `time`, lane by lane and earliest first.
+pub fn Judge.each_arrow<E>(self, time: Duration, view: View, visit: fn(Arrow) fails E) fails E {
+  beat = @beat_on_screen(time)
+  for index, lane in @lanes { arrows.each_in_view(lane, index, beat, view, visit) }
+}
 
 fn Judge.change_contacts(edit self, now: Duration, contacts: u32) {
   changed = contacts ^ @contacts

@@ -125,3 +125,45 @@ test "quitting during a hold drops it" {
   judge.finish(2s)
   expect grades(judge.judgments()) == [:dropped]
 }
+
+// Returns each arrow's note, its two ends in thousandths of a beat, and its state.
+fn Judge.picture(self, time: Duration) -> List<(Int, F64, F64, ArrowState)> {
+  var seen = List<(Int, F64, F64, ArrowState)>()
+  @each_arrow(time, View { ahead: 4.0, behind: 1.0 }, arrow => {
+    seen.push((arrow.note, (arrow.head * 1e3).round(), (arrow.tail * 1e3).round(), arrow.state))
+  })
+
+  seen
+}
+
+test "an arrow is seen on its target just as its note is heard, whatever the delays" {
+  sound = each(-20ms, 0s, 150ms)
+  screen = each(0s, 45ms, 300ms)
+  judge = Judge(chart_of([tap(0, 1)]), Delays { sound, screen })
+  expect judge.picture(1s + sound - screen) == [(0, 0.0, 0.0, :waiting)]
+}
+
+test "only the arrows in view are drawn, including a hold with neither end in view" {
+  judge = Judge(chart_of([tap(0, 3), tap(0, 4), tap(0, 8), tap(0, 9), hold(1, 0, 20)]))
+  expect judge.picture(4500ms) == [
+    (1, -500.0, -500.0, :waiting),
+    (2, 3500.0, 3500.0, :waiting),
+    (4, -4500.0, 15_500.0, :waiting),
+  ]
+}
+
+test "a hit vanishes, a miss scrolls on, and a hold stays on its target until it's dropped" {
+  var judge = Judge(chart_of([tap(0, 1), tap(1, 1), hold(2, 1, 3)]))
+  judge.scan(1s, 0b101)
+  judge.scan(1500ms, 0)
+  expect judge.picture(1500ms) == [(1, -500.0, -500.0, :lost), (2, 0.0, 1500.0, :held)]
+  judge.scan(2500ms, 0)
+  expect judge.picture(2500ms) == [(2, -1500.0, 500.0, :lost)]
+}
+
+test "arrows freeze during a stop, and the note after it is due that much later" {
+  stops: List<Stop> = [Stop { beat: Fraction(1), length: 500ms }]
+  var judge = Judge(Chart { ..chart_of([tap(0, 2)]), stops })
+  expect judge.picture(each(1s, 1250ms, 1500ms)) == [(0, 1000.0, 1000.0, :waiting)]
+  expect judge.news(2500ms, 1) == [Judgment { note: 0, grade: :perfect, error: 0s }]
+}

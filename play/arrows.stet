@@ -1,0 +1,49 @@
+// Works out where a lane's arrows are. It only reads the lane, so drawing can't affect a grade.
+
+import ../song/schedule { TimedNote }
+import ./lane { Lane, Status }
+
+// How many beats of the chart the screen has room for, on each side of the targets.
+pub data View { ahead: F64 = 8.0, behind: F64 = 1.0 } where ahead >= 0.0 and behind >= 0.0
+
+// A note that was missed or dropped is `lost`, and scrolls on past the targets.
+pub type ArrowState = waiting | held | lost
+
+// `head` and `tail` are in beats from the target, and are negative once past it. They're the same
+// for a tap, and either end of a hold may be out of view.
+pub data Arrow { note: Size, lane: Size, head: F64, tail: F64, state: ArrowState }
+
+// Visits the arrows that are in view when `beat` is at the targets, earliest first.
+pub fn each_in_view<E>(
+  lane: Lane,
+  lane_number: Size,
+  beat: F64,
+  view: View,
+  visit: fn(Arrow) fails E,
+) fails E {
+  first = lane.notes.partition_point(note => note.end_beat - beat < -view.behind)
+  for index in first..lane.notes.size {
+    note = lane.notes[index]
+    if note.beat - beat > view.ahead { break }
+    state = state_of(lane.statuses[index]) else continue
+    visit(place(note, lane_number, beat, state))
+  }
+}
+
+// A note that has earned its points has no arrow.
+fn state_of(status: Status) -> ArrowState? {
+  match status {
+    :waiting => :waiting
+    :held(_) => :held
+    :graded(:miss | :dropped) => :lost
+    :graded(:perfect | :great | :good) => none
+  }
+}
+
+fn place(note: TimedNote, lane: Size, beat: F64, state: ArrowState) -> Arrow {
+  arrow = Arrow { note: note.id, lane, head: note.beat - beat, tail: note.end_beat - beat, state }
+  if state is not :held { return arrow }
+
+  // A hold that's under a foot stops at the target, and shrinks into it.
+  Arrow { ..arrow, head: max(arrow.head, 0.0), tail: max(arrow.tail, 0.0) }
+}
