@@ -1,0 +1,167 @@
+// Compares the judge with a plain one that looks at every note on every tick.
+//
+// The songs are tiny, with a beat for each tick, so that ties and the edges of windows are common.
+
+import random { Rng }
+import rhythm { Chart, Delays, Fraction, Grade, Judge, Judgment, Note, Rules, View }
+
+const lane_count = 3
+const song_ticks = 120
+
+type Span { lane: Int, start: Int, end: Int }
+
+// `contacts` has a scan for each tick of the music as it's heard.
+type Song { spans: List<Span>, rules: Rules, delays: Delays, contacts: List<u32> }
+
+fn random_song(edit rng: Rng) -> Song {
+  var spans = List<Span>()
+  for lane in 0..lane_count {
+    var start = rng.below(10)
+    while start < song_ticks {
+      length = if rng.chance(0.4) { rng.below(20) } else { 0 }
+      spans.push(Span { lane, start, end: start + length })
+      start += max(length + rng.below(12), 1)
+    }
+  }
+
+  rng.shuffle(edit spans)
+
+  var contacts = List<u32>(), closed: u32 = 0
+  restlessness = rng.float() * 0.6
+  for _ in 0..song_ticks {
+    for lane in 0..lane_count {
+      if rng.chance(restlessness) { closed ^= u32(1) << lane }
+    }
+
+    contacts.push(closed)
+  }
+
+  perfect = rng.below(3) * 1us
+  great = perfect + rng.below(4) * 1us
+  good = great + rng.below(10) * 1us
+  bounce = rng.below(4) * 1us
+  rules = Rules { perfect, great, good, bounce, hold_grace: bounce + rng.below(6) * 1us }
+  delays = Delays { sound: rng.between(-50, 50) * 1us, screen: rng.between(-50, 50) * 1us }
+  Song { spans, rules, delays, contacts }
+}
+
+fn Song.is_closed(self, lane: Int, tick: Int) -> Bool {
+  @contacts.get(tick) is some(bits) and (bits >> lane) % 2 == 1
+}
+
+// Returns true if the contact was open on this tick, and for that long before it.
+fn Song.was_open_for(self, lane: Int, tick: Int, length: Duration) -> Bool {
+  for earlier in tick - length.micros()..=tick {
+    if @is_closed(lane, earlier) { return false }
+  }
+
+  true
+}
+
+fn Song.timing_grade(self, error: Duration) -> Grade {
+  if error.abs() > @rules.great { return :good }
+  if error.abs() > @rules.perfect { :great } else { :perfect }
+}
+
+fn plain_judgments(song: Song) -> List<Judgment> {
+  spans = song.spans
+  var errors: List<Duration?> = spans.map(_ => none), judgments = List<Judgment>()
+  var ungraded = List.filled_by(spans.size, note => note)
+  ungraded.sort_by(note => (spans[note].lane, spans[note].start))
+  for tick in 0..2 * song_ticks {
+    for lane in 0..lane_count {
+      if not song.is_closed(lane, tick) { continue }
+      if not song.was_open_for(lane, tick - 1, song.rules.bounce) { continue }
+      unpressed = ungraded.filter(note => spans[note].lane == lane and errors[note] is none)
+      nearest = unpressed.min_by(note => ((tick - spans[note].start).abs(), spans[note].start))
+      note = nearest else continue
+      error = (tick - spans[note].start) * 1us
+      if error.abs() > song.rules.good { continue }
+      errors[note] = error
+      if spans[note].end == spans[note].start or spans[note].end <= tick {
+        judgments.push(Judgment { note, grade: song.timing_grade(error), error })
+        ungraded.retain(other => other != note)
+      }
+    }
+
+    for note in copy ungraded {
+      grade = song.final_grade(spans[note], errors[note], tick) else continue
+      judgments.push(Judgment { note, grade, error: errors[note] })
+      ungraded.retain(other => other != note)
+    }
+  }
+
+  judgments
+}
+
+// Returns the grade that a note gets as this tick ends, if any.
+fn Song.final_grade(self, span: Span, press_error: Duration?, tick: Int) -> Grade? {
+  error = press_error else {
+    return if tick == span.start + @rules.good.micros() { :miss } else { none }
+  }
+
+  if tick == span.end { return @timing_grade(error) }
+  if @was_open_for(span.lane, tick, @rules.hold_grace) { :dropped } else { none }
+}
+
+// Passes on each change of the contacts. Each frame also scans the pads, and draws the arrows.
+fn real_judge(song: Song, frame_ticks: Int) -> Judge {
+  notes = song.spans.map(span => Note {
+    lane: span.lane,
+    beat: Fraction(u32(span.start)),
+    hold_until: Fraction(u32(span.end)),
+  })
+
+  chart = Chart { bpm: Fraction(60_000_000), lane_count, notes }
+  var judge = Judge(chart, song.delays, song.rules), previous: u32 = 0
+  for tick, contacts in song.contacts {
+    time = tick * 1us + song.delays.sound
+    if contacts != previous { judge.scan(time, contacts) }
+    previous = contacts
+    if tick % frame_ticks == 0 {
+      judge.scan(time, contacts)
+      judge.each_arrow(time, View {}, _ => {})
+    }
+  }
+
+  judge.finish(song_ticks * 1us + song.delays.sound)
+  judge
+}
+
+test "the judge gives the plain one's grades, in its order, at any display rate" (seed: u64) {
+  var rng = random.new(seed)
+  song = random_song(edit rng)
+  expected = plain_judgments(song)
+  for frame_ticks in [1, 2, 7, 33, 1000] {
+    judge = real_judge(song, frame_ticks)
+    expect judge.judgments() == expected
+    expect judge.score() == expected.sum(judgment => judgment.grade.points)
+  }
+}
+
+test "each note gets exactly one grade, and each hit has a press of its own" (seed: u64) {
+  var rng = random.new(seed)
+  song = random_song(edit rng)
+  judge = real_judge(song, 16)
+  graded = judge.judgments().map(judgment => judgment.note)
+  expect graded.sorted() == List.filled_by(song.spans.size, note => note)
+
+  var presses = Set<(Int, Int)>()
+  for judgment in judge.judgments() {
+    error = judgment.error else continue
+    span = song.spans[judgment.note]
+    tick = span.start + error.micros()
+    expect song.is_closed(span.lane, tick) and not song.is_closed(span.lane, tick - 1)
+    expect not presses.has((span.lane, tick))
+    presses.add((span.lane, tick))
+  }
+}
+
+test "the random songs earn every grade" {
+  var rng = random.new(1), seen = Set<Grade>()
+  for _ in 0..20 {
+    for judgment in plain_judgments(random_song(edit rng)) { seen.add(judgment.grade) }
+  }
+
+  expect seen.size == Grade.all.size
+}
