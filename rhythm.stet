@@ -6,6 +6,7 @@
 pub module
 
 import ./play/arrows
+import ./play/correction
 import ./play/delays { heard_at, shown_at }
 import ./play/lane { Lane }
 import ./play/rules
@@ -106,6 +107,16 @@ pub fn Judge.score(self) -> Int { @scoreboard.score }
 
 // Returns true once every note has its grade.
 pub fn Judge.is_finished(self) -> Bool { @scoreboard.is_full() }
+
+// Returns how late the player typically steps, or none until 16 pressed notes have been graded. Add
+// it to the sound delay if they were following the music, or to the screen delay if the arrows.
+//
+// It reads every grade so far about 20 times, so it suits the end of a song better than each frame.
+pub fn Judge.suggested_correction(self) -> Duration? {
+  claim never allocates
+
+  correction.suggest(@judgments())
+}
 
 // Returns the beat that belongs at the targets in a frame that's drawn at `time`.
 pub fn Judge.beat_on_screen(self, time: Duration) -> F64 {

@@ -167,3 +167,27 @@ test "arrows freeze during a stop, and the note after it is due that much later"
   expect judge.picture(each(1s, 1250ms, 1500ms)) == [(0, 1000.0, 1000.0, :waiting)]
   expect judge.news(2500ms, 1) == [Judgment { note: 0, grade: :perfect, error: 0s }]
 }
+
+// Plays a note on each second, and steps at that time plus `lag` on the song clock.
+fn correction_for(delays: Delays, lag: Duration) -> Duration {
+  var judge = Judge(chart_of(List.filled_by(16, beat => tap(0, u32(beat)))), delays)
+  for beat in 0..16 {
+    judge.scan(beat * 1s + lag, 1)
+    judge.scan(beat * 1s + lag + 80ms, 0)
+  }
+
+  judge.suggested_correction() else panic("there's no suggestion")
+}
+
+test "the correction finds the sound delay of a player who follows the music" {
+  assumed = Delays { sound: 20ms, screen: 15ms }
+  actual = each(0s, 95ms)
+  expect assumed.sound + correction_for(assumed, actual) == actual
+}
+
+test "the correction finds the screen delay of a player who follows the arrows" {
+  assumed = Delays { sound: 20ms, screen: 15ms }
+  actual = each(0s, 95ms)
+  drawn_on_target = assumed.sound - assumed.screen
+  expect assumed.screen + correction_for(assumed, drawn_on_target + actual) == actual
+}
