@@ -1,0 +1,76 @@
+// A game loop to start from. It scans the pads 1,000 times a second and runs 60 frames a second,
+// while a simulated dancer plays on speakers that are slower than the cabinet thinks.
+
+import rhythm { Chart, Delays, Fraction, Judge, Note, Stop, TempoChange, View }
+import ./dancer { Dancer }
+
+const glyphs: [Str; 4] = ["<", "v", "^", ">"]
+const rows_per_beat = 4.0
+const row_count = 17
+const real_sound_delay = 45ms
+
+fn sample_chart() -> Chart {
+  // Four taps, a hold with triplets beside it, and a run after the tempo change and the stop.
+  var notes = List<Note>()
+  for lane in 0..4 { notes.push(Note { lane, beat: Fraction(u32(lane)) }) }
+  notes.push(Note { lane: 0, beat: Fraction(4), hold_until: Fraction(7) })
+  for third in 15..21 {
+    notes.push(Note { lane: 2 + third % 2, beat: Fraction(u32(third), 3) })
+  }
+
+  for half in 16..26 {
+    notes.push(Note { lane: half % 4, beat: Fraction(u32(half), 2) })
+  }
+
+  Chart {
+    bpm: Fraction(120),
+    offset: 1s,
+    tempo_changes: [TempoChange { beat: Fraction(8), bpm: Fraction(1725, 10) }],
+    stops: [Stop { beat: Fraction(8), length: 400ms }],
+    notes,
+  }
+}
+
+// Prints a frame, with the targets in its top row.
+fn draw(judge: Judge, now: Duration) {
+  var rows: [[Str; 4]; row_count] = [["."; 4]; row_count]
+  rows[0] = ["_"; 4]
+  judge.each_arrow(now, View { ahead: 4.0, behind: 0.0 }, arrow => {
+    for row in row_of(arrow.head)..=row_of(arrow.tail) { rows[row][arrow.lane] = "|" }
+    rows[row_of(arrow.head)][arrow.lane] = glyphs[arrow.lane]
+  })
+
+  for row in rows { Console.print("    {row.join(" ")}") }
+}
+
+fn row_of(beats: F64) -> Int {
+  (beats * rows_per_beat).round().to_int_clamped(0, row_count - 1)
+}
+
+fn main() {
+  chart = sample_chart()
+  delays = Delays { sound: 20ms, screen: 16ms }
+  dancer = Dancer(chart, real_sound_delay)
+  var judge = Judge(chart, delays), now = 0s, frame = 0
+  while not judge.is_finished() {
+    // Each frame passes on the scans that were taken since the last one, with their own times.
+    frame += 1
+    while now < 1s * frame / 60 {
+      now += 1ms
+      judge.scan(now, dancer.contacts_at(now))
+    }
+
+    while judge.next_judgment() is some(judgment) {
+      note = chart.notes[judgment.note]
+      timing = if judgment.error is some(error) { " ({error.ms()}ms)" } else { "" }
+      Console.print("{glyphs[note.lane]} beat {note.beat}: {judgment.grade.name}{timing}")
+    }
+
+    if frame == 195 { draw(judge, now) }  // A real game draws every frame.
+  }
+
+  Console.print("Score: {judge.score()}")
+  if judge.suggested_correction() is some(correction) {
+    Console.print("Try a sound delay of {(delays.sound + correction).ms()}ms.")
+  }
+}
