@@ -28,15 +28,48 @@ pub type Lane {
   first_held: Size? = none,
   held_end: Size = 0,
 }
+  claim @statuses.size == @notes.size and @first_waiting <= @notes.size and @held_end <= @notes.size
+  claim every later in 0..@notes.size {
+    every earlier in 0..later { @notes[earlier].time <= @notes[later].time }
+  }
 
-// The notes have to be in order.
+  // The window never leaves out a note that still needs its grade.
+  claim every index in 0..@first_waiting { @statuses[index] is not :waiting }
+  claim @first_waiting == @statuses.size or @statuses[@first_waiting] is :waiting
+  claim if @first_held is some(first) { first < @held_end and @statuses[first] is :held(_) }
+  claim every index, status in @statuses {
+    if status is :held(_) { @first_held is some(first) and first <= index < @held_end }
+  }
+
 pub fn Lane.new(take notes: List<TimedNote>) -> Lane {
+  require every index in 1..notes.size { notes[index - 1].time <= notes[index].time }
+
+  claim every status in result.statuses { status is :waiting }
+
   statuses = List.filled(notes.size, Status.waiting)
   Lane { notes, statuses }
 }
 
 // Closes the pad's contact, and returns the judgment that this leads to at once, if any.
 pub fn Lane.close(edit self, now: Duration, rules: Rules) -> Judgment? {
+  spec before = old self
+  spec is_press = before.pad.is_at_rest(now, rules.bounce)
+
+  claim identical(@notes, before.notes) and reports_change(before, self, result)
+
+  // A note changes exactly when it's the nearest open one to a press.
+  claim every index in 0..@notes.size {
+    (@statuses[index] != before.statuses[index])
+      == (is_press and before.is_nearest_open(index, now, rules.good))
+  }
+
+  // A press never counts toward two notes.
+  claim every a in 0..@notes.size {
+    every b in 0..a {
+      @statuses[a] == before.statuses[a] or @statuses[b] == before.statuses[b]
+    }
+  }
+
   if not @pad.close(now, rules.bounce) { return none }
   index = try @nearest_open(now, rules.good)
   note = @notes[index]
@@ -49,9 +82,15 @@ pub fn Lane.close(edit self, now: Duration, rules: Rules) -> Judgment? {
   none
 }
 
-pub fn Lane.open(edit self, now: Duration) { @pad.open(now) }
+pub fn Lane.open(edit self, now: Duration) {
+  claim identical(@notes, old @notes) and @statuses == old @statuses
+
+  @pad.open(now)
+}
 
 pub fn Lane.next_deadline(self, rules: Rules) -> Deadline? {
+  claim (result is none) == @is_all_graded()
+
   hold = @hold_deadline(rules) else return @miss_deadline(rules)
   miss = @miss_deadline(rules) else return hold
   if (miss.time, miss.index) < (hold.time, hold.index) { miss } else { hold }
@@ -59,6 +98,9 @@ pub fn Lane.next_deadline(self, rules: Rules) -> Deadline? {
 
 // Lets the next deadline pass, if there is one.
 pub fn Lane.expire(edit self, rules: Rules) -> Judgment? {
+  claim identical(@notes, old @notes) and reports_change(old self, self, result)
+  claim (result is none) == (old self).is_all_graded()
+
   deadline = try @next_deadline(rules)
   @award(deadline.index, deadline.grade, deadline.error)
 }
@@ -80,8 +122,22 @@ fn Lane.hold_deadline(self, rules: Rules) -> Deadline? {
 }
 
 fn Lane.nearest_open(self, now: Duration, window: Duration) -> Size? {
+  claim if result is some(index) {
+    index < @notes.size and @is_nearest_open(index, now, window)
+  } else {
+    every index in 0..@notes.size { not @is_open(index, now, window) }
+  }
+
   var nearest: Size? = none
   for index in @first_waiting..@notes.size {
+    invariant if nearest is some(best) {
+      best < index and @is_open(best, now, window) and every other in 0..index {
+        if @is_open(other, now, window) { @wins(best, other, now) }
+      }
+    } else {
+      every other in 0..index { not @is_open(other, now, window) }
+    }
+
     if @notes[index].time - now > window { break }
     gap = distance(@notes[index], now)
     if @statuses[index] is not :waiting or gap > window.micros() { continue }
@@ -103,8 +159,12 @@ fn Lane.award(edit self, index: Size, grade: Grade, error: Duration?) -> Judgmen
 
 // Moves a note on from waiting or from being held, and moves the window with it.
 fn Lane.set_status(edit self, index: Size, status: Status) {
+  require status is not :waiting
+
   @statuses[index] = status
   while @first_waiting < @statuses.size and @statuses[@first_waiting] is not :waiting {
+    invariant every passed in 0..@first_waiting { @statuses[passed] is not :waiting }
+
     @first_waiting += 1
   }
 
@@ -122,4 +182,51 @@ fn find_held(statuses: [Status], from: Size, to: Size) -> Size? {
   }
 
   none
+}
+
+// The claims above are written in these terms.
+
+pub spec fn Lane.is_all_graded(self) -> Bool {
+  every status in @statuses { status is :graded(_) }
+}
+
+spec fn Lane.ticks_from(self, index: Int, now: Duration) -> Int {
+  due = @notes[index].time.micros()
+  max(now.micros() - due, due - now.micros())
+}
+
+spec fn Lane.is_open(self, index: Int, now: Duration, window: Duration) -> Bool {
+  @statuses[index] is :waiting and @ticks_from(index, now) <= window.micros()
+}
+
+// A note wins a press from another if it's nearer, or if it's as near and no later.
+spec fn Lane.wins(self, index: Int, other: Int, now: Duration) -> Bool {
+  @ticks_from(index, now) < @ticks_from(other, now)
+    or (@ticks_from(index, now) == @ticks_from(other, now) and index <= other)
+}
+
+spec fn Lane.is_nearest_open(self, index: Int, now: Duration, window: Duration) -> Bool {
+  @is_open(index, now, window) and every other in 0..@notes.size {
+    if @is_open(other, now, window) { @wins(index, other, now) }
+  }
+}
+
+// No grade is changed, and a judgment reports the one note that got its grade, if any did.
+spec fn reports_change(before: Lane, after: Lane, reported: Judgment?) -> Bool {
+  judgment = reported else return every index in 0..before.notes.size {
+    before.grade_of(index) == after.grade_of(index)
+  }
+
+  any index, note in before.notes {
+    note.id == judgment.note
+      and before.grade_of(index) is none
+      and after.grade_of(index) == judgment.grade
+      and every other in 0..before.notes.size {
+        other == index or before.grade_of(other) == after.grade_of(other)
+      }
+  }
+}
+
+spec fn Lane.grade_of(self, index: Int) -> Grade? {
+  if @statuses.get(index) is some(:graded(grade)) { grade } else { none }
 }

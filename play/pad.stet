@@ -8,10 +8,12 @@ pub type Pad = untouched | down | up(Duration)
 // A press counts from its first edge, so the filter adds no delay. A contact that closes again
 // within `bounce` of opening is still the same step, whether the foot is landing or leaving.
 pub fn Pad.close(edit self, now: Duration, bounce: Duration) -> Bool {
+  claim result == (old self).is_at_rest(now, bounce)
+
   is_press = match self {
     :untouched => true
     :down => false
-    :up(since) => now - since > bounce
+    :up(since) => now.micros() - since.micros() > bounce.micros()
   }
 
   self = :down
@@ -20,4 +22,9 @@ pub fn Pad.close(edit self, now: Duration, bounce: Duration) -> Bool {
 
 pub fn Pad.open(edit self, now: Duration) {
   if self is :down { self = :up(now) }
+}
+
+// A pad is at rest if no step is on it, or still bouncing.
+pub spec fn Pad.is_at_rest(self, now: Duration, bounce: Duration) -> Bool {
+  self is :untouched or (self is :up(since) and since.micros() + bounce.micros() < now.micros())
 }
