@@ -91,6 +91,16 @@ pub fn Lane.open(edit self, now: Duration) {
 pub fn Lane.next_deadline(self, rules: Rules) -> Deadline? {
   claim (result is none) == @is_all_graded()
 
+  // No note is due to be missed while it's open, and no hold to be lost under a foot or a bounce.
+  claim if result is some(deadline) {
+    match @statuses[deadline.index] {
+      :waiting => deadline.time >= @notes[deadline.index].time + rules.good
+      :held(hit) => deadline.grade == hit.grade
+        or (@pad is :up(since) and deadline.time >= since + rules.bounce)
+      :graded(_) => false
+    }
+  }
+
   hold = @hold_deadline(rules) else return @miss_deadline(rules)
   miss = @miss_deadline(rules) else return hold
   if (miss.time, miss.index) < (hold.time, hold.index) { miss } else { hold }
