@@ -54,6 +54,13 @@ pub type Judge {
   latest_scan: Duration? = none,
   contacts: u32 = 0,
 }
+  // The scoreboard is short of exactly as many grades as there are notes without one.
+  claim @scoreboard.room() == @lanes.sum(lane => lane.ungraded_count())
+  claim if @next_due is some(due) {
+    due.lane < @lanes.size and not @lanes[due.lane].is_all_graded()
+  } else {
+    every lane in @lanes { lane.is_all_graded() }
+  }
 
 type Due { time: Duration, lane: Size }
 
@@ -64,7 +71,8 @@ pub fn Judge.new(chart: Chart, delays: Delays = Delays {}, rules: Rules = Rules 
   var lanes = List<Lane>()
   for notes in take schedule.by_lane(chart, timeline) { lanes.push(Lane(notes)) }
   next_due = earliest_due(lanes, rules)
-  Judge { timeline, delays, rules, lanes, scoreboard: Scoreboard(chart.notes.size), next_due }
+  scoreboard = Scoreboard(lanes.sum(lane => lane.notes.size))
+  Judge { timeline, delays, rules, lanes, scoreboard, next_due }
 }
 
 // Takes one raw reading of the pads, and grades the notes that it settles.
@@ -73,6 +81,8 @@ pub fn Judge.new(chart: Chart, delays: Delays = Delays {}, rules: Rules = Rules 
 // ignored. `time` is when the pads were read, and not when the frame began.
 pub fn Judge.scan(edit self, time: Duration, contacts: u32) fails StaleScan {
   claim never allocates
+  claim fails == (old @latest_scan is some(previous) and time < previous)
+  claim if fails { identical(self, old self) }
 
   if @latest_scan is some(latest) and time < latest { fail StaleScan { time, latest } }
   @latest_scan = time
@@ -86,6 +96,10 @@ pub fn Judge.scan(edit self, time: Duration, contacts: u32) fails StaleScan {
 // grade.
 pub fn Judge.finish(edit self, time: Duration) fails StaleScan {
   claim never allocates
+  claim fails == (old @latest_scan is some(latest) and time < latest)
+  claim if succeeds {
+    @is_finished() and every lane in @lanes { lane.is_all_graded() }
+  }
 
   @scan(time, 0)
   while @next_due is some(due) { @expire(due) }
@@ -157,6 +171,12 @@ fn Judge.expire(edit self, due: Due) {
 }
 
 fn earliest_due(lanes: [Lane], rules: Rules) -> Due? {
+  claim if result is some(due) {
+    due.lane < lanes.size and not lanes[due.lane].is_all_graded()
+  } else {
+    every lane in lanes { lane.is_all_graded() }
+  }
+
   var earliest: Due? = none
   for index, lane in lanes {
     deadline = lane.next_deadline(rules) else continue

@@ -45,6 +45,7 @@ pub fn Lane.new(take notes: List<TimedNote>) -> Lane {
   require every index in 1..notes.size { notes[index - 1].time <= notes[index].time }
 
   claim every status in result.statuses { status is :waiting }
+  claim result.ungraded_count() == result.notes.size
 
   statuses = List.filled(notes.size, Status.waiting)
   Lane { notes, statuses }
@@ -56,6 +57,7 @@ pub fn Lane.close(edit self, now: Duration, rules: Rules) -> Judgment? {
   spec is_press = before.pad.is_at_rest(now, rules.bounce)
 
   claim identical(@notes, before.notes) and reports_change(before, self, result)
+  claim @ungraded_count() == before.ungraded_count() - Int(result is not none)
 
   // A note changes exactly when it's the nearest open one to a press.
   claim every index in 0..@notes.size {
@@ -84,6 +86,7 @@ pub fn Lane.close(edit self, now: Duration, rules: Rules) -> Judgment? {
 
 pub fn Lane.open(edit self, now: Duration) {
   claim identical(@notes, old @notes) and @statuses == old @statuses
+  claim @pad == if old @pad is :down { :up(now) } else { old @pad }
 
   @pad.open(now)
 }
@@ -109,6 +112,7 @@ pub fn Lane.next_deadline(self, rules: Rules) -> Deadline? {
 // Lets the next deadline pass, if there is one.
 pub fn Lane.expire(edit self, rules: Rules) -> Judgment? {
   claim identical(@notes, old @notes) and reports_change(old self, self, result)
+  claim @ungraded_count() == (old self).ungraded_count() - Int(result is not none)
   claim (result is none) == (old self).is_all_graded()
 
   deadline = try @next_deadline(rules)
@@ -199,6 +203,8 @@ fn find_held(statuses: [Status], from: Size, to: Size) -> Size? {
 pub spec fn Lane.is_all_graded(self) -> Bool {
   every status in @statuses { status is :graded(_) }
 }
+
+pub spec fn Lane.ungraded_count(self) -> Int { @statuses.count(status => status is not :graded(_)) }
 
 spec fn Lane.ticks_from(self, index: Int, now: Duration) -> Int {
   due = @notes[index].time.micros()

@@ -23,3 +23,5 @@ pub fn Scoreboard.record(edit self, judgment: Judgment) {
 pub fn Scoreboard.judgments(self) -> [Judgment] { @slots[..@size] }
 
 pub fn Scoreboard.is_full(self) -> Bool { @size == @slots.size }
+
+pub spec fn Scoreboard.room(self) -> Int { @slots.size - @size }

@@ -61,6 +61,8 @@ pub fn Timeline.new(chart: Chart) -> Timeline fails ChartError {
 
 // Returns the tick that's nearest to the beat's exact time, or the later one if it's halfway.
 pub fn Timeline.time_of(self, beat: Fraction) -> Duration fails ChartError {
+  claim never allocates
+
   // A segment that starts on this very beat may start after a stop, so it's left out.
   earlier = @segments.partition_point(segment => segment.beat.is_less_than(beat))
   @segments[max(earlier - 1, 0)].time_of(beat)
