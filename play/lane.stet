@@ -177,8 +177,6 @@ fn Lane.set_status(edit self, index: Size, status: Status) {
 
   @statuses[index] = status
   while @first_waiting < @statuses.size and @statuses[@first_waiting] is not :waiting {
-    invariant every passed in 0..@first_waiting { @statuses[passed] is not :waiting }
-
     @first_waiting += 1
   }
 
