@@ -19,3 +19,19 @@
 5. The notes never drift from the music, however many tempo changes and stops come before them.
 6. A bouncing contact is one step, and never costs me a hold.
 7. Nothing that the game calls during a song allocates memory.
+
+## Other rules
+- A press with no open note costs nothing. A note that a press passed over stays open.
+- Every limit includes its edge, so a note is missed by the first scan after its window's last tick.
+- A contact that's closed for a single scan is a press, and so is one that's closed in the first scan.
+- A hold whose start was missed can't be joined. One that's pressed after its end is graded at once.
+- A note on a stop's beat is due as the stop begins, and stops on the same beat add up.
+- A beat that falls halfway between two ticks gets the later one.
+- A chart's lists may be in any order. A note may start just as a hold in its lane ends, and a hold
+  of no length is a tap.
+- A chart is refused for a zero tempo, two different tempo changes on one beat, a negative stop, a
+  lane that it doesn't have, a hold that ends before it starts, notes that overlap in a lane, or a
+  time too large for a Duration. Beats and tempos can't be negative.
+- An arrow vanishes once it has earned points. A missed or dropped one scrolls on, and a held one
+  stays on its target.
+- The delays and rules are fixed for a song. The correction is only suggested, and never applied.
