@@ -82,7 +82,7 @@ pub fn Judge.new(chart: Chart, delays: Delays = Delays {}, rules: Rules = Rules 
 pub fn Judge.scan(edit self, time: Duration, contacts: u32) fails StaleScan {
   claim never allocates
   claim fails == (old @latest_scan is some(previous) and time < previous)
-  claim if fails { identical(self, old self) }
+  claim if fails { identical(self, old self) } else { @latest_scan == time }
 
   if @latest_scan is some(latest) and time < latest { fail StaleScan { time, latest } }
   @latest_scan = time

@@ -56,6 +56,7 @@ pub fn Lane.close(edit self, now: Duration, rules: Rules) -> Judgment? {
   spec before = old self
   spec is_press = before.pad.is_at_rest(now, rules.bounce)
 
+  claim @pad is :down
   claim identical(@notes, before.notes) and reports_change(before, self, result)
   claim @ungraded_count() == before.ungraded_count() - Int(result is not none)
 
