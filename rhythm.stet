@@ -115,12 +115,24 @@ pub fn Judge.next_judgment(edit self) -> Judgment? {
 }
 
 // Returns every grade so far, oldest first.
-pub fn Judge.judgments(self) -> [Judgment] { @scoreboard.judgments() }
+pub fn Judge.judgments(self) -> [Judgment] {
+  claim never allocates
 
-pub fn Judge.score(self) -> Int { @scoreboard.score }
+  @scoreboard.judgments()
+}
+
+pub fn Judge.score(self) -> Int {
+  claim never allocates
+
+  @scoreboard.score
+}
 
 // Returns true once every note has its grade.
-pub fn Judge.is_finished(self) -> Bool { @scoreboard.is_full() }
+pub fn Judge.is_finished(self) -> Bool {
+  claim never allocates
+
+  @scoreboard.is_full()
+}
 
 // Returns how late the player typically steps, or none until 16 pressed notes have been graded. Add
 // it to the sound delay if they were following the music, or to the screen delay if the arrows.

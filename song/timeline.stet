@@ -71,6 +71,8 @@ pub fn Timeline.time_of(self, beat: Fraction) -> Duration fails ChartError {
 // Returns the beat that the arrows have scrolled to, which is negative before beat 0. It's a float
 // because it's only for drawing.
 pub fn Timeline.beat_at(self, time: Duration) -> F64 {
+  claim never allocates
+
   index = max(@segments.partition_point(segment => segment.start <= time) - 1, 0)
   segment = @segments[index]
   minutes = F64(time.micros() - segment.start.micros()) / F64(ticks_per_minute)
