@@ -98,6 +98,19 @@ test "a hold gets its press's grade, but only once it has ended" {
   expect judge.news(3001ms, 1) == [Judgment { note: 0, grade: :great, error: 50ms }]
 }
 
+test "a hold ends on its exact beat, after the tempo change and the stop inside it" {
+  var judge = Judge(Chart {
+    ..chart_of([Note { lane: 0, beat: Fraction(1, 2), hold_until: Fraction(8, 3) }]),
+    tempo_changes: [TempoChange { beat: Fraction(1), bpm: Fraction(120) }],
+    stops: [Stop { beat: Fraction(5, 2), length: 400ms }],
+  })
+
+  // A beat of a second, five thirds of a beat of 500ms, and the stop.
+  expect judge.news(500ms, 1).is_empty()
+  expect judge.news(2_233_333us, 1).is_empty()
+  expect grades(judge.news(2_233_334us, 1)) == [:perfect]
+}
+
 test "a hold is dropped if its pad is up for longer than the grace" {
   notes: List<Note> = [hold(0, 1000, 3000)]
   expect grades_for(notes, [1s, 2s, 2120ms]) == [:perfect]
@@ -159,6 +172,27 @@ test "a hit vanishes, a miss scrolls on, and a hold stays on its target until it
   expect judge.picture(1500ms) == [(1, -500.0, -500.0, :lost), (2, 0.0, 1500.0, :held)]
   judge.scan(2500ms, 0)
   expect judge.picture(2500ms) == [(2, -1500.0, 500.0, :lost)]
+}
+
+test "each arrow is in its note's lane" {
+  var seen = List<(Int, Int)>()
+  judge = Judge(chart_of([tap(3, 1), hold(1, 2, 3), tap(0, 2)]))
+  judge.each_arrow(0s, View {}, arrow => seen.push((arrow.note, arrow.lane)))
+  expect seen == [(2, 0), (1, 1), (0, 3)]
+}
+
+test "a hold that's pressed early scrolls on to its target" {
+  var judge = Judge(chart_of([hold(0, 1, 3)]))
+  judge.scan(900ms, 1)
+  expect judge.picture(900ms) == [(0, 100.0, 2100.0, :held)]
+  expect judge.picture(1100ms) == [(0, 0.0, 1900.0, :held)]
+}
+
+test "a held tail stops at the target, though a slow screen is drawn ahead of the judge" {
+  var judge = Judge(chart_of([hold(0, 1, 3)]), Delays { screen: 100ms })
+  judge.scan(1s, 1)
+  judge.scan(2950ms, 1)
+  expect judge.picture(2950ms) == [(0, 0.0, 0.0, :held)]
 }
 
 test "arrows freeze during a stop, and the note after it is due that much later" {

@@ -41,9 +41,19 @@ fn state_of(status: Status) -> ArrowState? {
 }
 
 fn place(note: TimedNote, lane: Size, beat: F64, state: ArrowState) -> Arrow {
+  claim result.note == note.id and result.lane == lane and result.state == state
+  claim is_drawn_at(result.head, note.beat - beat, state)
+  claim is_drawn_at(result.tail, note.end_beat - beat, state)
+
   arrow = Arrow { note: note.id, lane, head: note.beat - beat, tail: note.end_beat - beat, state }
   if state is not :held { return arrow }
 
   // A hold that's under a foot stops at the target, and shrinks into it.
   Arrow { ..arrow, head: max(arrow.head, 0.0), tail: max(arrow.tail, 0.0) }
+}
+
+// An end of an arrow is as far from the target as its beat is, except that a held one never passes.
+spec fn is_drawn_at(position: F64, beats_to_go: F64, state: ArrowState) -> Bool {
+  if beats_to_go.is_nan() { return true }
+  position == if state is :held and beats_to_go < 0.0 { 0.0 } else { beats_to_go }
 }
