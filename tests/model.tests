@@ -1,34 +1,46 @@
 // Compares the judge with a plain one that looks at every note on every tick.
 //
-// The songs are tiny, with a beat for each tick, so that ties and the edges of windows are common.
+// The songs are tiny, with notes a few ticks apart, so that ties and the edges of windows are
+// common.
 
 import random { Rng }
-import rhythm { Chart, Delays, Fraction, Grade, Judge, Judgment, Note, Rules, View }
+import rhythm { Chart, Delays, Grade, Judge, Judgment, Note, Rules, View }
+import ./track { beat_of, random_track }
 
 const lane_count = 3
-const song_ticks = 120
+const song_twelfths = 120
+const longest_hold = 19
 
-type Span { lane: Int, start: Int, end: Int }
+// A note's two ends, in twelfths of a beat and in ticks.
+type Span { lane: Int, head: Int, tail: Int, start: Int, end: Int }
 
 // `contacts` has a scan for each tick of the music as it's heard.
-type Song { spans: List<Span>, rules: Rules, delays: Delays, contacts: List<u32> }
+type Song { chart: Chart, spans: List<Span>, rules: Rules, delays: Delays, contacts: List<u32> }
 
 fn random_song(edit rng: Rng) -> Song {
+  timing = random_track(edit rng, song_twelfths + longest_hold)
   var spans = List<Span>()
   for lane in 0..lane_count {
-    var start = rng.below(10)
-    while start < song_ticks {
-      length = if rng.chance(0.4) { rng.below(20) } else { 0 }
-      spans.push(Span { lane, start, end: start + length })
-      start += max(length + rng.below(12), 1)
+    var head = rng.below(10)
+    while head < song_twelfths {
+      tail = if rng.chance(0.4) { head + rng.below(longest_hold + 1) } else { head }
+      spans.push(Span { lane, head, tail, start: timing.ticks[head], end: timing.ticks[tail] })
+      head = max(tail + rng.below(12), head + 1)
     }
   }
 
   rng.shuffle(edit spans)
 
+  // A tap can be written either way.
+  notes = spans.map(span => {
+    has_tail = span.tail > span.head or rng.chance(0.5)
+    hold_until = if has_tail { some(beat_of(span.tail)) } else { none }
+    Note { lane: span.lane, beat: beat_of(span.head), hold_until }
+  })
+
   var contacts = List<u32>(), closed: u32 = 0
   restlessness = rng.float() * 0.6
-  for _ in 0..song_ticks {
+  for _ in 0..timing.ticks[song_twelfths] {
     for lane in 0..lane_count {
       if rng.chance(restlessness) { closed ^= u32(1) << lane }
     }
@@ -42,7 +54,7 @@ fn random_song(edit rng: Rng) -> Song {
   bounce = rng.below(4) * 1us
   rules = Rules { perfect, great, good, bounce, hold_grace: bounce + rng.below(6) * 1us }
   delays = Delays { sound: rng.between(-50, 50) * 1us, screen: rng.between(-50, 50) * 1us }
-  Song { spans, rules, delays, contacts }
+  Song { chart: Chart { ..timing.chart, lane_count, notes }, spans, rules, delays, contacts }
 }
 
 fn Song.is_closed(self, lane: Int, tick: Int) -> Bool {
@@ -67,13 +79,15 @@ fn plain_judgments(song: Song) -> List<Judgment> {
   spans = song.spans
   var errors: List<Duration?> = spans.map(_ => none), judgments = List<Judgment>()
   var ungraded = List.filled_by(spans.size, note => note)
-  ungraded.sort_by(note => (spans[note].lane, spans[note].start))
-  for tick in 0..2 * song_ticks {
+  ungraded.sort_by(note => (spans[note].lane, spans[note].head))
+  first_start = spans.map(span => span.start).min() else 0
+  last_end = spans.map(span => span.end).max() else 0
+  for tick in min(first_start, 0)..=last_end + song.rules.good.micros() {
     for lane in 0..lane_count {
       if not song.is_closed(lane, tick) { continue }
       if not song.was_open_for(lane, tick - 1, song.rules.bounce) { continue }
       unpressed = ungraded.filter(note => spans[note].lane == lane and errors[note] is none)
-      nearest = unpressed.min_by(note => ((tick - spans[note].start).abs(), spans[note].start))
+      nearest = unpressed.min_by(note => ((tick - spans[note].start).abs(), spans[note].head))
       note = nearest else continue
       error = (tick - spans[note].start) * 1us
       if error.abs() > song.rules.good { continue }
@@ -106,14 +120,7 @@ fn Song.final_grade(self, span: Span, press_error: Duration?, tick: Int) -> Grad
 
 // Passes on each change of the contacts. Each frame also scans the pads, and draws the arrows.
 fn real_judge(song: Song, frame_ticks: Int) -> Judge {
-  notes = song.spans.map(span => Note {
-    lane: span.lane,
-    beat: Fraction(u32(span.start)),
-    hold_until: Fraction(u32(span.end)),
-  })
-
-  chart = Chart { bpm: Fraction(60_000_000), lane_count, notes }
-  var judge = Judge(chart, song.delays, song.rules), previous: u32 = 0
+  var judge = Judge(song.chart, song.delays, song.rules), previous: u32 = 0
   for tick, contacts in song.contacts {
     time = tick * 1us + song.delays.sound
     if contacts != previous { judge.scan(time, contacts) }
@@ -124,7 +131,7 @@ fn real_judge(song: Song, frame_ticks: Int) -> Judge {
     }
   }
 
-  judge.finish(song_ticks * 1us + song.delays.sound)
+  judge.finish(song.contacts.size * 1us + song.delays.sound)
   judge
 }
 
