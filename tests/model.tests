@@ -4,7 +4,7 @@
 // common.
 
 import random { Rng }
-import rhythm { Chart, Delays, Grade, Judge, Judgment, Note, Rules, View }
+import rhythm { Arrow, ArrowState, Chart, Delays, Grade, Judge, Judgment, Note, Rules, View }
 import ./track { beat_of, random_track }
 
 const lane_count = 3
@@ -53,8 +53,12 @@ fn random_song(edit rng: Rng) -> Song {
   good = great + rng.below(10) * 1us
   bounce = rng.below(4) * 1us
   rules = Rules { perfect, great, good, bounce, hold_grace: bounce + rng.below(6) * 1us }
-  delays = Delays { sound: rng.between(-50, 50) * 1us, screen: rng.between(-50, 50) * 1us }
+  delays = random_delays(edit rng)
   Song { chart: Chart { ..timing.chart, lane_count, notes }, spans, rules, delays, contacts }
+}
+
+fn random_delays(edit rng: Rng) -> Delays {
+  Delays { sound: rng.between(-50, 50) * 1us, screen: rng.between(-50, 50) * 1us }
 }
 
 fn Song.is_closed(self, lane: Int, tick: Int) -> Bool {
@@ -75,9 +79,16 @@ fn Song.timing_grade(self, error: Duration) -> Grade {
   if error.abs() > @rules.perfect { :great } else { :perfect }
 }
 
+// A judgment, and the tick of the first scan that can reveal it.
+type Verdict { judgment: Judgment, known_at: Int }
+
 fn plain_judgments(song: Song) -> List<Judgment> {
+  plain_verdicts(song).map(verdict => verdict.judgment)
+}
+
+fn plain_verdicts(song: Song) -> List<Verdict> {
   spans = song.spans
-  var errors: List<Duration?> = spans.map(_ => none), judgments = List<Judgment>()
+  var errors: List<Duration?> = spans.map(_ => none), verdicts = List<Verdict>()
   var ungraded = List.filled_by(spans.size, note => note)
   ungraded.sort_by(note => (spans[note].lane, spans[note].head))
   first_start = spans.map(span => span.start).min() else 0
@@ -93,19 +104,21 @@ fn plain_judgments(song: Song) -> List<Judgment> {
       if error.abs() > song.rules.good { continue }
       errors[note] = error
       if spans[note].end == spans[note].start or spans[note].end <= tick {
-        judgments.push(Judgment { note, grade: song.timing_grade(error), error })
+        judgment = Judgment { note, grade: song.timing_grade(error), error }
+        verdicts.push(Verdict { judgment, known_at: tick })
         ungraded.retain(other => other != note)
       }
     }
 
     for note in copy ungraded {
       grade = song.final_grade(spans[note], errors[note], tick) else continue
-      judgments.push(Judgment { note, grade, error: errors[note] })
+      judgment = Judgment { note, grade, error: errors[note] }
+      verdicts.push(Verdict { judgment, known_at: tick + 1 })
       ungraded.retain(other => other != note)
     }
   }
 
-  judgments
+  verdicts
 }
 
 // Returns the grade that a note gets as this tick ends, if any.
@@ -161,6 +174,70 @@ test "each note gets exactly one grade, and each hit has a press of its own" (se
     expect song.is_closed(span.lane, tick) and not song.is_closed(span.lane, tick - 1)
     expect not presses.has((span.lane, tick))
     presses.add((span.lane, tick))
+  }
+}
+
+// Returns a note's arrow just after a tick's scan, if it has one, however far off it is.
+fn Song.arrow(self, verdict: Verdict, tick: Int, beat: F64) -> Arrow? {
+  Judgment { note, grade, error } = verdict.judgment
+  span = @spans[note]
+  head = F64(span.head) / 12.0 - beat
+  tail = F64(span.tail) / 12.0 - beat
+  arrow = Arrow { note, lane: span.lane, head, tail, state: :waiting }
+  if verdict.known_at <= tick {
+    return if grade.points > 0 { none } else { Arrow { ..arrow, state: :lost } }
+  }
+
+  if error is some(late) and span.start + late.micros() <= tick {
+    return Arrow { ..arrow, head: max(head, 0.0), tail: max(tail, 0.0), state: :held }
+  }
+
+  arrow
+}
+
+fn Span.is_in_view(self, beat: F64, view: View) -> Bool {
+  F64(@head) / 12.0 - beat <= view.ahead and F64(@tail) / 12.0 - beat >= -view.behind
+}
+
+test "each frame has the plain judge's new grades, score and arrows" (seed: u64) {
+  var rng = random.new(seed)
+  song = random_song(edit rng)
+  view = View { ahead: F64(rng.below(12)) / 4.0, behind: F64(rng.below(6)) / 4.0 }
+  verdicts = plain_verdicts(song)
+  in_drawing_order = verdicts.sorted_by(verdict => {
+    span = song.spans[verdict.judgment.note]
+    (span.lane, span.head)
+  })
+
+  var judge = Judge(song.chart, song.delays, song.rules), shown = List<Judgment>()
+  for tick, contacts in song.contacts {
+    time = tick * 1us + song.delays.sound
+    judge.scan(time, contacts)
+    if rng.chance(0.5) { continue }  // The frames are uneven.
+
+    while judge.next_judgment() is some(judgment) { shown.push(judgment) }
+    known = verdicts.filter(verdict => verdict.known_at <= tick)
+    expect shown == known.map(verdict => verdict.judgment)
+    expect judge.score() == shown.sum(judgment => judgment.grade.points)
+    expect judge.is_finished() == (shown.size == song.spans.size)
+
+    beat = judge.timeline.beat_at(tick * 1us + song.delays.screen)
+    var drawn = List<Arrow>()
+    judge.each_arrow(time, view, arrow => drawn.push(arrow))
+    arrows = in_drawing_order.filter_map(verdict => song.arrow(verdict, tick, beat))
+    expect drawn == arrows.filter(arrow => song.spans[arrow.note].is_in_view(beat, view))
+  }
+}
+
+test "each beat is seen at the targets within a tick of when it's heard" (seed: u64) {
+  var rng = random.new(seed)
+  timing = random_track(edit rng, song_twelfths)
+  delays = random_delays(edit rng)
+  judge = Judge(timing.chart, delays)
+  for twelfth, tick in timing.ticks {
+    drawn = tick * 1us + delays.sound - delays.screen
+    beat = F64(twelfth) / 12.0
+    expect judge.beat_on_screen(drawn - 1us) < beat <= judge.beat_on_screen(drawn + 1us)
   }
 }
 
