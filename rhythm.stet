@@ -8,9 +8,9 @@ pub module
 import ./play/arrows
 import ./play/correction
 import ./play/delays { heard_at, shown_at }
-import ./play/lane { Lane }
+import ./play/lane
+import ./play/playfield { Playfield }
 import ./play/rules
-import ./play/scoreboard { Scoreboard }
 import ./song/chart
 import ./song/fraction
 import ./song/schedule
@@ -44,35 +44,17 @@ pub StaleScan is Shown {
 pub type Judge {
   pub readonly timeline: Timeline,
   delays: Delays,
-  rules: Rules,
-  lanes: List<Lane>,
-  scoreboard: Scoreboard,
+  field: Playfield,
   reported: Size = 0,
-
-  // The earliest of the lanes' deadlines, so that a scan with no news needn't look at any lane.
-  next_due: Due?,
   latest_scan: Duration? = none,
-  contacts: u32 = 0,
 }
-  // The scoreboard is short of exactly as many grades as there are notes without one.
-  claim @scoreboard.room() == @lanes.sum(lane => lane.ungraded_count())
-  claim if @next_due is some(due) {
-    due.lane < @lanes.size and not @lanes[due.lane].is_all_graded()
-  } else {
-    every lane in @lanes { lane.is_all_graded() }
-  }
-
-type Due { time: Duration, lane: Size }
 
 // Checks the chart, and allocates all the memory that the song will need.
 pub fn Judge.new(chart: Chart, delays: Delays = Delays {}, rules: Rules = Rules {}) -> Judge
     fails ChartError {
   timeline = Timeline(chart)
-  var lanes = List<Lane>()
-  for notes in take schedule.by_lane(chart, timeline) { lanes.push(Lane(notes)) }
-  next_due = earliest_due(lanes, rules)
-  scoreboard = Scoreboard(lanes.sum(lane => lane.notes.size))
-  Judge { timeline, delays, rules, lanes, scoreboard, next_due }
+  field = Playfield(schedule.by_lane(chart, timeline), rules)
+  Judge { timeline, delays, field }
 }
 
 // Takes one raw reading of the pads, and grades the notes that it settles.
@@ -86,10 +68,7 @@ pub fn Judge.scan(edit self, time: Duration, contacts: u32) fails StaleScan {
 
   if @latest_scan is some(latest) and time < latest { fail StaleScan { time, latest } }
   @latest_scan = time
-
-  now = heard_at(time, @delays)
-  while @next_due is some(due) and due.time < now { @expire(due) }
-  if contacts != @contacts { @change_contacts(now, contacts) }
+  @field.scan(heard_at(time, @delays), contacts)
 }
 
 // Ends the song, as if the player stepped off the pads for good at `time`. Every note then has a
@@ -98,11 +77,11 @@ pub fn Judge.finish(edit self, time: Duration) fails StaleScan {
   claim never allocates
   claim fails == (old @latest_scan is some(latest) and time < latest)
   claim if succeeds {
-    @is_finished() and every lane in @lanes { lane.is_all_graded() }
+    @is_finished() and every lane in @field.lanes { lane.is_all_graded() }
   }
 
   @scan(time, 0)
-  while @next_due is some(due) { @expire(due) }
+  @field.finish()
 }
 
 // Returns the oldest grade that this hasn't returned yet. A frame calls it until it returns none.
@@ -118,20 +97,20 @@ pub fn Judge.next_judgment(edit self) -> Judgment? {
 pub fn Judge.judgments(self) -> [Judgment] {
   claim never allocates
 
-  @scoreboard.judgments()
+  @field.scoreboard.judgments()
 }
 
 pub fn Judge.score(self) -> Int {
   claim never allocates
 
-  @scoreboard.score
+  @field.scoreboard.score
 }
 
 // Returns true once every note has its grade.
 pub fn Judge.is_finished(self) -> Bool {
   claim never allocates
 
-  @scoreboard.is_full()
+  @field.scoreboard.is_full()
 }
 
 // Returns how late the player typically steps, or none until 16 pressed notes have been graded. Add
@@ -154,47 +133,5 @@ pub fn Judge.beat_on_screen(self, time: Duration) -> F64 {
 // Visits each arrow of a frame that's drawn at `time`, lane by lane and earliest first.
 pub fn Judge.each_arrow<E>(self, time: Duration, view: View, visit: fn(Arrow) fails E) fails E {
   beat = @beat_on_screen(time)
-  for index, lane in @lanes { arrows.each_in_view(lane, index, beat, view, visit) }
+  for index, lane in @field.lanes { arrows.each_in_view(lane, index, beat, view, visit) }
 }
-
-fn Judge.change_contacts(edit self, now: Duration, contacts: u32) {
-  changed = contacts ^ @contacts
-  for index in 0..@lanes.size {
-    if not has_bit(changed, index) { continue }
-    if not has_bit(contacts, index) {
-      @lanes[index].open(now)
-    } else if @lanes[index].close(now, @rules) is some(judgment) {
-      @scoreboard.record(judgment)
-    }
-  }
-
-  @contacts = contacts
-  @next_due = earliest_due(@lanes, @rules)
-}
-
-// Deadlines pass one at a time, earliest first. If each lane caught up in turn, the order of the
-// grades, and so a game's combo, would depend on how far apart the scans were.
-fn Judge.expire(edit self, due: Due) {
-  judgment = @lanes[due.lane].expire(@rules) else panic("a lane that was due has no deadline")
-  @scoreboard.record(judgment)
-  @next_due = earliest_due(@lanes, @rules)
-}
-
-fn earliest_due(lanes: [Lane], rules: Rules) -> Due? {
-  claim if result is some(due) {
-    due.lane < lanes.size and not lanes[due.lane].is_all_graded()
-  } else {
-    every lane in lanes { lane.is_all_graded() }
-  }
-
-  var earliest: Due? = none
-  for index, lane in lanes {
-    deadline = lane.next_deadline(rules) else continue
-    if earliest is some(due) and due.time <= deadline.time { continue }
-    earliest = Due { time: deadline.time, lane: index }
-  }
-
-  earliest
-}
-
-fn has_bit(bits: u32, index: Size) -> Bool { ((bits >> index) & 1) == 1 }
