@@ -35,8 +35,8 @@ fn state_of(status: Status) -> ArrowState? {
   match status {
     :waiting => :waiting
     :held(_) => :held
-    :graded(:miss | :dropped) => :lost
-    :graded(:perfect | :great | :good) => none
+    :graded(:miss | :dropped, _) => :lost
+    :graded(:perfect | :great | :good, _) => none
   }
 }
 

@@ -4,8 +4,8 @@ import ../song/schedule { TimedNote }
 import ./pad { Pad }
 import ./rules { Grade, Hit, Rules }
 
-// A hold is `held` from its press until it ends or is dropped.
-pub type Status = waiting | held(Hit) | graded(Grade)
+// A hold is `held` from its press until it ends or is dropped. A graded note keeps its error.
+pub type Status = waiting | held(Hit) | graded(Grade, Duration?)
 
 // A note's one grade.
 pub data Judgment {
@@ -20,7 +20,7 @@ pub data Deadline { time: Duration, index: Size, grade: Grade, error: Duration? 
 pub type Lane {
   pub readonly notes: List<TimedNote>,
   pub readonly statuses: List<Status>,
-  pad: Pad = :untouched,
+  pub readonly pad: Pad = :untouched,
 
   // These mark out the lane's window, so that no search passes the notes that are done with or
   // those that are far off. No note from `held_end` on is held.
@@ -31,6 +31,9 @@ pub type Lane {
   claim @statuses.size == @notes.size and @first_waiting <= @notes.size and @held_end <= @notes.size
   claim every later in 0..@notes.size {
     every earlier in 0..later { @notes[earlier].time <= @notes[later].time }
+  }
+  claim every later in 0..@notes.size {
+    every earlier in 0..later { @notes[earlier].end <= @notes[later].end }
   }
 
   // The window never leaves out a note that still needs its grade.
@@ -43,7 +46,9 @@ pub type Lane {
 
 pub fn Lane.new(take notes: List<TimedNote>) -> Lane {
   require every index in 1..notes.size { notes[index - 1].time <= notes[index].time }
+  require every index in 1..notes.size { notes[index - 1].end <= notes[index].end }
 
+  claim identical(result.notes, notes) and result.pad is :untouched
   claim every status in result.statuses { status is :waiting }
   claim result.ungraded_count() == result.notes.size
 
@@ -64,6 +69,10 @@ pub fn Lane.close(edit self, now: Duration, rules: Rules) -> Judgment? {
   claim every index in 0..@notes.size {
     (@statuses[index] != before.statuses[index])
       == (is_press and before.is_nearest_open(index, now, rules.good))
+  }
+
+  claim every index, status in @statuses {
+    status == before.statuses[index] or status == after_press(@notes[index], now, rules)
   }
 
   // A press never counts toward two notes.
@@ -95,13 +104,20 @@ pub fn Lane.open(edit self, now: Duration) {
 pub fn Lane.next_deadline(self, rules: Rules) -> Deadline? {
   claim (result is none) == @is_all_graded()
 
+  // It's the earliest of all the notes' deadlines, though only two are looked at.
+  claim if result is some(deadline) {
+    deadline.index < @notes.size and deadline == @deadline_of(deadline.index, rules)
+  }
+
+  claim if result is some(deadline) { @is_quiet_until(deadline.time, rules) }
+
   // No note is due to be missed while it's open, and no hold to be lost under a foot or a bounce.
   claim if result is some(deadline) {
     match @statuses[deadline.index] {
       :waiting => deadline.time >= @notes[deadline.index].time + rules.good
       :held(hit) => deadline.grade == hit.grade
         or (@pad is :up(since) and deadline.time >= since + rules.bounce)
-      :graded(_) => false
+      :graded(_, _) => false
     }
   }
 
@@ -115,6 +131,10 @@ pub fn Lane.expire(edit self, rules: Rules) -> Judgment? {
   claim identical(@notes, old @notes) and reports_change(old self, self, result)
   claim @ungraded_count() == (old self).ungraded_count() - Int(result is not none)
   claim (result is none) == (old self).is_all_graded()
+  claim @pad == old @pad
+  claim if (old self).next_deadline(rules) is some(passed) {
+    @statuses == (old @statuses).with_item_at(passed.index, :graded(passed.grade, passed.error))
+  }
 
   deadline = try @next_deadline(rules)
   @award(deadline.index, deadline.grade, deadline.error)
@@ -168,7 +188,7 @@ fn Lane.nearest_open(self, now: Duration, window: Duration) -> Size? {
 fn distance(note: TimedNote, now: Duration) -> Int { (now.micros() - note.time.micros()).abs() }
 
 fn Lane.award(edit self, index: Size, grade: Grade, error: Duration?) -> Judgment {
-  @set_status(index, :graded(grade))
+  @set_status(index, :graded(grade, error))
   Judgment { note: @notes[index].id, grade, error }
 }
 
@@ -200,10 +220,43 @@ fn find_held(statuses: [Status], from: Size, to: Size) -> Size? {
 // The claims above are written in these terms.
 
 pub spec fn Lane.is_all_graded(self) -> Bool {
-  every status in @statuses { status is :graded(_) }
+  every status in @statuses { status is :graded(_, _) }
 }
 
-pub spec fn Lane.ungraded_count(self) -> Int { @statuses.count(status => status is not :graded(_)) }
+pub spec fn Lane.ungraded_count(self) -> Int {
+  @statuses.count(status => status is not :graded(_, _))
+}
+
+// What becomes of a note if its pad stays as it is.
+pub spec fn Lane.deadline_of(self, index: Size, rules: Rules) -> Deadline? {
+  note = @notes[index]
+  match @statuses[index] {
+    :waiting => Deadline { time: note.time + rules.good, index, grade: :miss, error: none }
+    :held(hit) => if @pad is :up(since) and since + rules.hold_grace < note.end {
+      Deadline { time: since + rules.hold_grace, index, grade: :dropped, error: hit.error }
+    } else {
+      Deadline { time: note.end, index, grade: hit.grade, error: hit.error }
+    }
+    :graded(_, _) => none
+  }
+}
+
+pub spec fn Lane.is_quiet_until(self, time: Duration, rules: Rules) -> Bool {
+  every index in 0..@notes.size {
+    if @deadline_of(index, rules) is some(deadline) { time <= deadline.time }
+  }
+}
+
+// What becomes of the note that a press goes to.
+pub spec fn after_press(note: TimedNote, now: Duration, rules: Rules) -> Status {
+  error = now - note.time
+  grade = rules.grade(error)
+  if note.time < note.end and now < note.end {
+    :held(Hit { grade, error })
+  } else {
+    :graded(grade, error)
+  }
+}
 
 spec fn Lane.ticks_from(self, index: Int, now: Duration) -> Int {
   due = @notes[index].time.micros()
@@ -220,28 +273,29 @@ spec fn Lane.wins(self, index: Int, other: Int, now: Duration) -> Bool {
     or (@ticks_from(index, now) == @ticks_from(other, now) and index <= other)
 }
 
-spec fn Lane.is_nearest_open(self, index: Int, now: Duration, window: Duration) -> Bool {
+pub spec fn Lane.is_nearest_open(self, index: Int, now: Duration, window: Duration) -> Bool {
   @is_open(index, now, window) and every other in 0..@notes.size {
     if @is_open(other, now, window) { @wins(index, other, now) }
   }
 }
 
 // No grade is changed, and a judgment reports the one note that got its grade, if any did.
-spec fn reports_change(before: Lane, after: Lane, reported: Judgment?) -> Bool {
+pub spec fn reports_change(before: Lane, after: Lane, reported: Judgment?) -> Bool {
   judgment = reported else return every index in 0..before.notes.size {
-    before.grade_of(index) == after.grade_of(index)
+    before.judgment_of(index) == after.judgment_of(index)
   }
 
   any index, note in before.notes {
     note.id == judgment.note
-      and before.grade_of(index) is none
-      and after.grade_of(index) == judgment.grade
+      and before.judgment_of(index) is none
+      and after.judgment_of(index) == judgment
       and every other in 0..before.notes.size {
-        other == index or before.grade_of(other) == after.grade_of(other)
+        other == index or before.judgment_of(other) == after.judgment_of(other)
       }
   }
 }
 
-spec fn Lane.grade_of(self, index: Int) -> Grade? {
-  if @statuses.get(index) is some(:graded(grade)) { grade } else { none }
+pub spec fn Lane.judgment_of(self, index: Int) -> Judgment? {
+  some(:graded(grade, error)) = @statuses.get(index) else return none
+  Judgment { note: @notes[index].id, grade, error }
 }

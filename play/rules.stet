@@ -26,6 +26,10 @@ pub data Rules {
 pub data Hit { grade: Grade, error: Duration }
 
 pub fn Rules.grade(self, error: Duration) -> Grade {
+  claim (result is :perfect) == (-@perfect <= error <= @perfect)
+  claim (result is :perfect | :great) == (-@great <= error <= @great)
+  claim (result is :perfect | :great | :good) == (-@good <= error <= @good)
+
   distance = error.abs()
   if distance <= @perfect { return :perfect }
   if distance <= @great { return :great }
