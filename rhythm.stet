@@ -8,7 +8,7 @@ pub module
 import ./play/arrows
 import ./play/correction
 import ./play/delays { heard_at, shown_at }
-import ./play/lane
+import ./play/lane { is_fair }
 import ./play/playfield { Playfield }
 import ./play/rules
 import ./song/chart
@@ -48,10 +48,17 @@ pub type Judge {
   reported: Size = 0,
   latest_scan: Duration? = none,
 }
+  claim every method {
+    identical(@timeline, old @timeline)
+      and @delays == old @delays
+      and @field.rules == old @field.rules
+  }
 
 // Checks the chart, and allocates all the memory that the song will need.
 pub fn Judge.new(chart: Chart, delays: Delays = Delays {}, rules: Rules = Rules {}) -> Judge
     fails ChartError {
+  claim if succeeds { result.delays == delays and result.field.rules == rules }
+
   timeline = Timeline(chart)
   field = Playfield(schedule.by_lane(chart, timeline), rules)
   Judge { timeline, delays, field }
@@ -65,6 +72,17 @@ pub fn Judge.scan(edit self, time: Duration, contacts: u32) fails StaleScan {
   claim never allocates
   claim fails == (old @latest_scan is some(previous) and time < previous)
   claim if fails { identical(self, old self) } else { @latest_scan == time }
+
+  // Each bit reaches its own lane, at the moment of the music that the player was hearing.
+  claim if succeeds {
+    @field.is_scan_of(old @field, time - @delays.sound, contacts)
+  }
+
+  claim if succeeds {
+    every index, before in old @field.lanes {
+      is_fair(before, @field.lanes[index], time - @delays.sound, @field.rules)
+    }
+  }
 
   if @latest_scan is some(latest) and time < latest { fail StaleScan { time, latest } }
   @latest_scan = time

@@ -36,6 +36,10 @@ pub type Lane {
     every earlier in 0..later { @notes[earlier].end <= @notes[later].end }
   }
 
+  claim every status in @statuses {
+    if status is :held(hit) { hit.grade.points > 0 }
+  }
+
   // The window never leaves out a note that still needs its grade.
   claim every index in 0..@first_waiting { @statuses[index] is not :waiting }
   claim @first_waiting == @statuses.size or @statuses[@first_waiting] is :waiting
@@ -62,6 +66,7 @@ pub fn Lane.close(edit self, now: Duration, rules: Rules) -> Judgment? {
   spec is_press = before.pad.is_at_rest(now, rules.bounce)
 
   claim @pad is :down
+  claim if before.is_quiet_until(now, rules) { is_scanned(before, self, now, true, rules) }
   claim identical(@notes, before.notes) and reports_change(before, self, result)
   claim @ungraded_count() == before.ungraded_count() - Int(result is not none)
 
@@ -195,6 +200,7 @@ fn Lane.award(edit self, index: Size, grade: Grade, error: Duration?) -> Judgmen
 // Moves a note on from waiting or from being held, and moves the window with it.
 fn Lane.set_status(edit self, index: Size, status: Status) {
   require status is not :waiting
+  proved require if status is :held(hit) { hit.grade.points > 0 }
 
   @statuses[index] = status
   while @first_waiting < @statuses.size and @statuses[@first_waiting] is not :waiting {
@@ -227,6 +233,48 @@ pub spec fn Lane.ungraded_count(self) -> Int {
   @statuses.count(status => status is not :graded(_, _))
 }
 
+// All that a scan does to a lane. A press goes to the nearest open note, and only time passes for
+// the others.
+pub spec fn is_scanned(
+  before: Lane,
+  after: Lane,
+  now: Duration,
+  is_closed: Bool,
+  rules: Rules,
+) -> Bool {
+  is_press = is_closed and before.pad.is_at_rest(now, rules.bounce)
+  identical(after.notes, before.notes)
+    and after.pad == before.pad.after_scan(now, is_closed)
+    and every index, note in before.notes {
+      after.statuses[index]
+        == if is_press and before.is_nearest_open(index, now, rules.good) {
+          after_press(note, now, rules)
+        } else {
+          before.status_at(index, now, rules)
+        }
+    }
+}
+
+// What a player must never suffer from a scan, however presses are matched.
+pub spec fn is_fair(before: Lane, after: Lane, now: Duration, rules: Rules) -> Bool {
+  every index, status in after.statuses {
+    was = before.statuses[index]
+    status == was or match (was, status) {
+      (:graded(_, _), _) | (_, :waiting) => false
+      (:waiting, :graded(:miss, _)) => now > before.notes[index].time + rules.good
+      (:held(_), :graded(:dropped, _)) => before.pad is :up(since) and now > since + rules.bounce
+      (:held(hit), _) => status == :graded(hit.grade, hit.error)
+      (:waiting, _) => before.pad is not :down
+        and after.pad is :down
+        and every other in 0..before.notes.size {
+          other == index
+            or before.statuses[other] is not :waiting
+            or after.statuses[other] is :waiting | :graded(:miss, _)
+        }
+    }
+  }
+}
+
 // What becomes of a note if its pad stays as it is.
 pub spec fn Lane.deadline_of(self, index: Size, rules: Rules) -> Deadline? {
   note = @notes[index]
@@ -241,9 +289,22 @@ pub spec fn Lane.deadline_of(self, index: Size, rules: Rules) -> Deadline? {
   }
 }
 
+pub spec fn Lane.is_due_at(self, time: Duration, rules: Rules) -> Bool {
+  any index in 0..@notes.size { @deadline_of(index, rules)?.time == time }
+}
+
 pub spec fn Lane.is_quiet_until(self, time: Duration, rules: Rules) -> Bool {
   every index in 0..@notes.size {
     if @deadline_of(index, rules) is some(deadline) { time <= deadline.time }
+  }
+}
+
+// A note's status at a later time, if its pad stays as it is until then.
+pub spec fn Lane.status_at(self, index: Size, now: Duration, rules: Rules) -> Status {
+  if @deadline_of(index, rules) is some(deadline) and deadline.time < now {
+    :graded(deadline.grade, deadline.error)
+  } else {
+    @statuses[index]
   }
 }
 
@@ -298,4 +359,41 @@ pub spec fn reports_change(before: Lane, after: Lane, reported: Judgment?) -> Bo
 pub spec fn Lane.judgment_of(self, index: Int) -> Judgment? {
   some(:graded(grade, error)) = @statuses.get(index) else return none
   Judgment { note: @notes[index].id, grade, error }
+}
+
+// Some of the deadlines before `now` have passed, and nothing else has happened.
+pub spec fn is_catching_up(before: Lane, after: Lane, now: Duration, rules: Rules) -> Bool {
+  identical(after.notes, before.notes)
+    and after.pad == before.pad
+    and every index, status in after.statuses {
+      status == before.statuses[index] or status == before.status_at(index, now, rules)
+    }
+}
+
+// A note that's missed by `now` isn't open then, so catching up can't send a press elsewhere.
+pub proof fn catching_up_is_part_of_a_scan(
+  before: Lane,
+  caught_up: Lane,
+  after: Lane,
+  now: Duration,
+  is_closed: Bool,
+  rules: Rules,
+) {
+  require is_catching_up(before, caught_up, now, rules)
+  require is_scanned(caught_up, after, now, is_closed, rules)
+
+  claim is_scanned(before, after, now, is_closed, rules)
+
+  prove every index in 0..before.notes.size {
+    before.is_open(index, now, rules.good) == caught_up.is_open(index, now, rules.good)
+  }
+
+  prove every index in 0..before.notes.size {
+    before.is_nearest_open(index, now, rules.good)
+      == caught_up.is_nearest_open(index, now, rules.good)
+  }
+
+  prove every index in 0..before.notes.size {
+    before.status_at(index, now, rules) == caught_up.status_at(index, now, rules)
+  }
 }

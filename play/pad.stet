@@ -28,3 +28,7 @@ pub fn Pad.open(edit self, now: Duration) {
 pub spec fn Pad.is_at_rest(self, now: Duration, bounce: Duration) -> Bool {
   self is :untouched or (self is :up(since) and since.micros() + bounce.micros() < now.micros())
 }
+
+pub spec fn Pad.after_scan(self, now: Duration, is_closed: Bool) -> Pad {
+  if is_closed { :down } else if self is :down { :up(now) } else { self }
+}

@@ -5,7 +5,7 @@
 // depend on the display rate.
 
 import ../song/schedule { TimedNote }
-import ./lane { Lane }
+import ./lane { Lane, catching_up_is_part_of_a_scan, is_catching_up, is_scanned }
 import ./rules { Rules }
 import ./scoreboard { Scoreboard }
 
@@ -20,15 +20,17 @@ pub type Playfield {
 }
   // The scoreboard is short of exactly as many grades as there are notes without one.
   claim @scoreboard.room() == @lanes.sum(lane => lane.ungraded_count())
-  claim if @next_due is some(due) {
-    due.lane < @lanes.size and not @lanes[due.lane].is_all_graded()
-  } else {
-    every lane in @lanes { lane.is_all_graded() }
-  }
+  claim is_earliest(@next_due, @lanes, @rules)
+
+  // So a lane needs to hear of a scan only if its bit has changed.
+  claim @lanes.size <= 32
+    and every index, lane in @lanes { (lane.pad is :down) == is_closed(@contacts, index) }
 
 type Due { time: Duration, lane: Size }
 
 pub fn Playfield.new(take notes_by_lane: List<List<TimedNote>>, rules: Rules) -> Playfield {
+  proved require notes_by_lane.size <= 32
+
   var lanes = List<Lane>()
   for notes in take notes_by_lane { lanes.push(Lane(notes)) }
   next_due = earliest_due(lanes, rules)
@@ -37,8 +39,24 @@ pub fn Playfield.new(take notes_by_lane: List<List<TimedNote>>, rules: Rules) ->
 }
 
 pub fn Playfield.scan(edit self, now: Duration, contacts: u32) {
+  claim @is_scan_of(old self, now, contacts)
+
   @advance(now)
+  spec caught_up = self
   if contacts != @contacts { @change_contacts(now, contacts) }
+  prove @is_scan_of(caught_up, now, contacts)
+  prove every index, lane in old @lanes {
+    is_scanned(lane, @lanes[index], now, is_closed(contacts, index), @rules)
+  } by {
+    catching_up_is_part_of_a_scan(
+      lane,
+      caught_up.lanes[index],
+      @lanes[index],
+      now,
+      is_closed(contacts, index),
+      @rules,
+    )
+  }
 }
 
 // Lets every deadline pass, with the pads as they are.
@@ -49,12 +67,31 @@ pub fn Playfield.finish(edit self) {
 }
 
 fn Playfield.advance(edit self, now: Duration) {
-  while @next_due is some(due) and due.time < now { @expire(due) }
+  claim @is_catching_up_from(old self, now)
+  claim every lane in @lanes { lane.is_quiet_until(now, @rules) }
+
+  while @next_due is some(due) and due.time < now {
+    invariant @is_catching_up_from(old self, now)
+
+    @expire(due)
+  }
 }
 
 fn Playfield.change_contacts(edit self, now: Duration, contacts: u32) {
+  proved require every lane in @lanes { lane.is_quiet_until(now, @rules) }
+
+  claim @is_scan_of(old self, now, contacts)
+
   changed = contacts ^ @contacts
   for index in 0..@lanes.size {
+    invariant @lanes.size == old @lanes.size
+    invariant @scoreboard.room() == @lanes.sum(lane => lane.ungraded_count())
+    invariant every later in index..@lanes.size { identical(@lanes[later], (old @lanes)[later]) }
+    invariant every done in 0..index {
+      is_scanned((old @lanes)[done], @lanes[done], now, is_closed(contacts, done), @rules)
+    }
+
+    proof changed_bit(contacts, @contacts, index)
     if not has_bit(changed, index) { continue }
     if not has_bit(contacts, index) {
       @lanes[index].open(now)
@@ -70,20 +107,20 @@ fn Playfield.change_contacts(edit self, now: Duration, contacts: u32) {
 // Deadlines pass one at a time, earliest first. If each lane caught up in turn, the order of the
 // grades, and so a game's combo, would depend on how far apart the scans were.
 fn Playfield.expire(edit self, due: Due) {
+  proved require @next_due == due
+
   judgment = @lanes[due.lane].expire(@rules) else panic("a lane that was due has no deadline")
   @scoreboard.record(judgment)
   @next_due = earliest_due(@lanes, @rules)
 }
 
 fn earliest_due(lanes: [Lane], rules: Rules) -> Due? {
-  claim if result is some(due) {
-    due.lane < lanes.size and not lanes[due.lane].is_all_graded()
-  } else {
-    every lane in lanes { lane.is_all_graded() }
-  }
+  claim is_earliest(result, lanes, rules)
 
   var earliest: Due? = none
   for index, lane in lanes {
+    invariant is_earliest(earliest, lanes[..index], rules)
+
     deadline = lane.next_deadline(rules) else continue
     if earliest is some(due) and due.time <= deadline.time { continue }
     earliest = Due { time: deadline.time, lane: index }
@@ -92,4 +129,45 @@ fn earliest_due(lanes: [Lane], rules: Rules) -> Due? {
   earliest
 }
 
-fn has_bit(bits: u32, index: Size) -> Bool { ((bits >> index) & 1) == 1 }
+fn has_bit(bits: u32, index: Size) -> Bool {
+  claim result == is_closed(bits, index)
+
+  ((bits >> index) & 1) == 1
+}
+
+// The claims above are written in these terms.
+
+// Bit n of a scan is lane n's contact.
+pub spec fn is_closed(contacts: u32, lane: Int) -> Bool {
+  opaque
+
+  0 <= lane < 32 and (contacts >> lane) % 2 == 1
+}
+
+proof fn changed_bit(a: u32, b: u32, index: Int) {
+  require 0 <= index < 32
+  claim is_closed(a ^ b, index) == (is_closed(a, index) != is_closed(b, index))
+}
+
+pub spec fn Playfield.is_scan_of(self, before: Playfield, now: Duration, contacts: u32) -> Bool {
+  @rules == before.rules
+    and @contacts == contacts
+    and @lanes.size == before.lanes.size
+    and every index, lane in before.lanes {
+      is_scanned(lane, @lanes[index], now, is_closed(contacts, index), @rules)
+    }
+}
+
+spec fn Playfield.is_catching_up_from(self, before: Playfield, now: Duration) -> Bool {
+  @rules == before.rules
+    and @contacts == before.contacts
+    and @lanes.size == before.lanes.size
+    and every index, lane in before.lanes { is_catching_up(lane, @lanes[index], now, @rules) }
+}
+
+spec fn is_earliest(next_due: Due?, lanes: [Lane], rules: Rules) -> Bool {
+  due = next_due else return every lane in lanes { lane.is_all_graded() }
+  due.lane < lanes.size
+    and lanes[due.lane].is_due_at(due.time, rules)
+    and every lane in lanes { lane.is_quiet_until(due.time, rules) }
+}
