@@ -40,6 +40,8 @@ pub type Lane {
     if status is :held(hit) { hit.grade.points > 0 }
   }
 
+  claim @notes.all_distinct(note => note.id)
+
   // The window never leaves out a note that still needs its grade.
   claim every index in 0..@first_waiting { @statuses[index] is not :waiting }
   claim @first_waiting == @statuses.size or @statuses[@first_waiting] is :waiting
@@ -51,9 +53,9 @@ pub type Lane {
 pub fn Lane.new(take notes: List<TimedNote>) -> Lane {
   require every index in 1..notes.size { notes[index - 1].time <= notes[index].time }
   require every index in 1..notes.size { notes[index - 1].end <= notes[index].end }
+  proved require notes.all_distinct(note => note.id)
 
-  claim identical(result.notes, notes) and result.pad is :untouched
-  claim every status in result.statuses { status is :waiting }
+  claim identical(result.notes, notes) and result.is_new()
   claim result.ungraded_count() == result.notes.size
 
   statuses = List.filled(notes.size, Status.waiting)
@@ -224,6 +226,10 @@ fn find_held(statuses: [Status], from: Size, to: Size) -> Size? {
 }
 
 // The claims above are written in these terms.
+
+pub spec fn Lane.is_new(self) -> Bool {
+  @pad is :untouched and every status in @statuses { status is :waiting }
+}
 
 pub spec fn Lane.is_all_graded(self) -> Bool {
   every status in @statuses { status is :graded(_, _) }

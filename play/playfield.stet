@@ -4,7 +4,7 @@
 // Nothing here records when the pads were last scanned or what the game has been told, since those
 // depend on the display rate.
 
-import ../song/schedule { TimedNote }
+import ../song/schedule { TimedNote, has_unique_ids }
 import ./lane { Lane, catching_up_is_part_of_a_scan, is_catching_up, is_scanned }
 import ./rules { Rules }
 import ./scoreboard { Scoreboard }
@@ -20,19 +20,40 @@ pub type Playfield {
 }
   // The scoreboard is short of exactly as many grades as there are notes without one.
   claim @scoreboard.room() == @lanes.sum(lane => lane.ungraded_count())
+  claim share_no_note(@lanes) and every lane in @lanes { @scoreboard.agrees_with(lane) }
   claim is_earliest(@next_due, @lanes, @rules)
 
   // So a lane needs to hear of a scan only if its bit has changed.
   claim @lanes.size <= 32
     and every index, lane in @lanes { (lane.pad is :down) == is_closed(@contacts, index) }
 
+  claim every method { @continues(old self) }
+
 type Due { time: Duration, lane: Size }
 
 pub fn Playfield.new(take notes_by_lane: List<List<TimedNote>>, rules: Rules) -> Playfield {
-  proved require notes_by_lane.size <= 32
+  spec note_count = (old notes_by_lane).sum(notes => notes.size)
+
+  proved require notes_by_lane.size <= 32 and has_unique_ids(notes_by_lane, note_count)
+
+  claim result.rules == rules and result.contacts == 0
+  claim result.scoreboard.size == 0 and result.scoreboard.note_count() == note_count
+  claim result.lanes.size == notes_by_lane.size and every index, lane in result.lanes {
+    lane.is_new() and identical(lane.notes, notes_by_lane[index])
+  }
 
   var lanes = List<Lane>()
-  for notes in take notes_by_lane { lanes.push(Lane(notes)) }
+  for index, notes in take notes_by_lane {
+    invariant lanes.size == index and every done, lane in lanes {
+      lane.is_new() and identical(lane.notes, (old notes_by_lane)[done])
+    }
+
+    invariant lanes.sum(lane => lane.notes.size)
+      == (old notes_by_lane)[..index].sum(each => each.size)
+
+    lanes.push(Lane(notes))
+  }
+
   next_due = earliest_due(lanes, rules)
   scoreboard = Scoreboard(lanes.sum(lane => lane.notes.size))
   Playfield { rules, lanes, scoreboard, next_due }
@@ -86,6 +107,7 @@ fn Playfield.change_contacts(edit self, now: Duration, contacts: u32) {
   for index in 0..@lanes.size {
     invariant @lanes.size == old @lanes.size
     invariant @scoreboard.room() == @lanes.sum(lane => lane.ungraded_count())
+    invariant share_no_note(@lanes) and every lane in @lanes { @scoreboard.agrees_with(lane) }
     invariant every later in index..@lanes.size { identical(@lanes[later], (old @lanes)[later]) }
     invariant every done in 0..index {
       is_scanned((old @lanes)[done], @lanes[done], now, is_closed(contacts, done), @rules)
@@ -93,11 +115,15 @@ fn Playfield.change_contacts(edit self, now: Duration, contacts: u32) {
 
     proof changed_bit(contacts, @contacts, index)
     if not has_bit(changed, index) { continue }
+    spec lanes = @lanes
+    spec board = @scoreboard
     if not has_bit(contacts, index) {
       @lanes[index].open(now)
     } else if @lanes[index].close(now, @rules) is some(judgment) {
       @scoreboard.record(judgment)
     }
+
+    proof other_lanes_still_agree(lanes, board, index, @lanes, @scoreboard)
   }
 
   @contacts = contacts
@@ -111,6 +137,7 @@ fn Playfield.expire(edit self, due: Due) {
 
   judgment = @lanes[due.lane].expire(@rules) else panic("a lane that was due has no deadline")
   @scoreboard.record(judgment)
+  proof other_lanes_still_agree(old @lanes, old @scoreboard, due.lane, @lanes, @scoreboard)
   @next_due = earliest_due(@lanes, @rules)
 }
 
@@ -170,4 +197,45 @@ spec fn is_earliest(next_due: Due?, lanes: [Lane], rules: Rules) -> Bool {
   due.lane < lanes.size
     and lanes[due.lane].is_due_at(due.time, rules)
     and every lane in lanes { lane.is_quiet_until(due.time, rules) }
+}
+
+// It has the same notes and rules, and has only added to the judgments.
+pub spec fn Playfield.continues(self, before: Playfield) -> Bool {
+  @rules == before.rules
+    and @scoreboard.note_count() == before.scoreboard.note_count()
+    and before.scoreboard.judgments().is_prefix_of(@scoreboard.judgments())
+    and @lanes.size == before.lanes.size
+    and every index, lane in @lanes { identical(lane.notes, before.lanes[index].notes) }
+}
+
+spec fn share_no_note(lanes: [Lane]) -> Bool {
+  opaque
+
+  every a, one in lanes {
+    every b, other in lanes {
+      a == b or every note in one.notes {
+        every each in other.notes { each.id != note.id }
+      }
+    }
+  }
+}
+
+proof fn other_lanes_still_agree(
+  before: [Lane],
+  board_before: Scoreboard,
+  changed: Size,
+  lanes: [Lane],
+  board: Scoreboard,
+) {
+  require share_no_note(before) and every lane in before { board_before.agrees_with(lane) }
+  require changed < lanes.size == before.size and board.note_count() == board_before.note_count()
+  require every index, lane in lanes { index == changed or identical(lane, before[index]) }
+  require identical(lanes[changed].notes, before[changed].notes)
+    and board.agrees_with(lanes[changed])
+  require every id: Size {
+    board.judgment_of(id) == board_before.judgment_of(id)
+      or any note in before[changed].notes { note.id == id }
+  }
+
+  claim share_no_note(lanes) and every lane in lanes { board.agrees_with(lane) }
 }

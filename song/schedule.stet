@@ -17,6 +17,7 @@ pub data TimedNote {
 pub fn by_lane(chart: Chart, timeline: Timeline) -> List<List<TimedNote>> fails ChartError {
   claim if succeeds { is_schedule_of(result, chart, timeline) }
   claim if succeeds { result.sum(notes => notes.size) == chart.notes.size }
+  claim if succeeds { has_unique_ids(result, chart.notes.size) }
 
   var ids_by_lane = List.filled(chart.lane_count, List<Size>())
   for id, note in chart.notes {
@@ -103,6 +104,16 @@ pub spec fn is_lane_of(notes: [TimedNote], lane: Int, chart: Chart, timeline: Ti
         any note in notes { note.id == id }
       }
     }
+}
+
+pub spec fn has_unique_ids(lanes: [List<TimedNote>], count: Int) -> Bool {
+  every lane, notes in lanes {
+    notes.all_distinct(note => note.id) and every note in notes {
+      note.id < count and every other, others in lanes {
+        other == lane or every each in others { each.id != note.id }
+      }
+    }
+  }
 }
 
 spec fn is_timing_of(note: TimedNote, written: Note, timeline: Timeline) -> Bool {
