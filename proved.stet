@@ -1,6 +1,6 @@
-// This file is only here for its claim, and the package's users can't import it.
+// The claims that are about several calls of a Judge. The package's users can't import this file.
 
-import ./rhythm { Judge, View }
+import ./rhythm { Chart, Delays, Judge, Judgment, Rules, View }
 
 // A function that takes a closure is only checked where it's called, so this runs a whole frame. It
 // returns how many things there are to draw.
@@ -12,4 +12,43 @@ pub fn run_frame(edit judge: Judge, time: Duration, contacts: u32, view: View) -
   while judge.next_judgment() is not none { sprites += 1 }
   judge.each_arrow(time, view, _ => { sprites += 1 })
   sprites
+}
+
+// The calls that can change a Judge during a song. Drawing only reads it.
+pub type Call = scan(Duration, u32) | next_judgment
+
+// Plays any chart with any calls, stale scans included, and returns all that `next_judgment` gave.
+pub fn play_song(
+  chart: Chart,
+  delays: Delays,
+  rules: Rules,
+  calls: [Call],
+  end: Duration,
+) -> List<Judgment> {
+  // Each of the chart's notes comes out exactly once, and nothing else does.
+  claim if succeeds {
+    result.size == chart.notes.size
+      and every note in 0..chart.notes.size { result.count(judgment => judgment.note == note) == 1 }
+  }
+
+  var judge = Judge(chart, delays, rules), shown = List<Judgment>()
+  for call in calls {
+    invariant judge.has_reported(shown) and judge.note_count() == chart.notes.size
+
+    match call {
+      :scan(time, contacts) => judge.scan(time, contacts) catch _ {}
+      :next_judgment => if judge.next_judgment() is some(judgment) { shown.push(judgment) }
+    }
+  }
+
+  judge.finish(end)
+  while judge.next_judgment() is some(judgment) {
+    invariant judge.has_reported(shown) and judge.note_count() == chart.notes.size
+    invariant judge.is_finished()
+
+    shown.push(judgment)
+  }
+
+  prove shown == judge.judgments() and judge.is_finished()
+  shown
 }

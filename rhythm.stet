@@ -11,6 +11,7 @@ import ./play/delays { heard_at, shown_at }
 import ./play/lane { is_fair }
 import ./play/playfield { Playfield }
 import ./play/rules
+import ./play/scoreboard { a_full_board_has_each_note_once }
 import ./song/chart
 import ./song/fraction
 import ./song/schedule
@@ -48,16 +49,29 @@ pub type Judge {
   reported: Size = 0,
   latest_scan: Duration? = none,
 }
+  claim @reported <= @field.scoreboard.size
+
+  // The song stays the same, and no grade is changed or taken back.
   claim every method {
-    identical(@timeline, old @timeline)
-      and @delays == old @delays
-      and @field.rules == old @field.rules
+    identical(@timeline, old @timeline) and @delays == old @delays and @field.continues(old @field)
   }
+  claim every method except [next_judgment] { @reported == old @reported }
 
 // Checks the chart, and allocates all the memory that the song will need.
 pub fn Judge.new(chart: Chart, delays: Delays = Delays {}, rules: Rules = Rules {}) -> Judge
     fails ChartError {
   claim if succeeds { result.delays == delays and result.field.rules == rules }
+  claim if succeeds { identical(result.timeline, Timeline(chart)) }
+  claim if succeeds { result.judgments().is_empty() and result.latest_scan is none }
+
+  // Each of the chart's notes is waiting in its own lane, and has a place on the scoreboard.
+  claim if succeeds {
+    result.note_count() == chart.notes.size
+      and result.field.lanes.size == chart.lane_count
+      and every index, lane in result.field.lanes {
+        lane.is_new() and schedule.is_lane_of(lane.notes, index, chart, result.timeline)
+      }
+  }
 
   timeline = Timeline(chart)
   field = Playfield(schedule.by_lane(chart, timeline), rules)
@@ -94,6 +108,7 @@ pub fn Judge.scan(edit self, time: Duration, contacts: u32) fails StaleScan {
 pub fn Judge.finish(edit self, time: Duration) fails StaleScan {
   claim never allocates
   claim fails == (old @latest_scan is some(latest) and time < latest)
+  claim if fails { identical(self, old self) }
   claim if succeeds {
     @is_finished() and every lane in @field.lanes { lane.is_all_graded() }
   }
@@ -105,6 +120,9 @@ pub fn Judge.finish(edit self, time: Duration) fails StaleScan {
 // Returns the oldest grade that this hasn't returned yet. A frame calls it until it returns none.
 pub fn Judge.next_judgment(edit self) -> Judgment? {
   claim never allocates
+  claim result == @judgments().get(old @reported)
+  claim @reported == old @reported + Int(result is not none)
+  claim identical(@field, old @field) and @latest_scan == old @latest_scan
 
   judgment = try @judgments().get(@reported)
   @reported += 1
@@ -120,6 +138,7 @@ pub fn Judge.judgments(self) -> [Judgment] {
 
 pub fn Judge.score(self) -> Int {
   claim never allocates
+  claim result == @judgments().sum(judgment => judgment.grade.points)
 
   @field.scoreboard.score
 }
@@ -127,6 +146,12 @@ pub fn Judge.score(self) -> Int {
 // Returns true once every note has its grade.
 pub fn Judge.is_finished(self) -> Bool {
   claim never allocates
+  claim result == every lane in @field.lanes { lane.is_all_graded() }
+  claim if result {
+    every note in 0..@note_count() { @judgments().count(judgment => judgment.note == note) == 1 }
+  } by {
+    a_full_board_has_each_note_once(@field.scoreboard)
+  }
 
   @field.scoreboard.is_full()
 }
@@ -137,6 +162,8 @@ pub fn Judge.is_finished(self) -> Bool {
 // It reads every grade so far about 20 times, so it suits the end of a song better than each frame.
 pub fn Judge.suggested_correction(self) -> Duration? {
   claim never allocates
+  claim (result is none) == (@judgments().count(judgment => judgment.error is not none) < 16)
+  claim if result is some(median) { correction.is_median(median, @judgments()) }
 
   correction.suggest(@judgments())
 }
@@ -144,6 +171,7 @@ pub fn Judge.suggested_correction(self) -> Duration? {
 // Returns the beat that belongs at the targets in a frame that's drawn at `time`.
 pub fn Judge.beat_on_screen(self, time: Duration) -> F64 {
   claim never allocates
+  claim identical(result, @timeline.beat_at(time + @delays.screen - @delays.sound))
 
   @timeline.beat_at(shown_at(time, @delays))
 }
@@ -152,4 +180,12 @@ pub fn Judge.beat_on_screen(self, time: Duration) -> F64 {
 pub fn Judge.each_arrow<E>(self, time: Duration, view: View, visit: fn(Arrow) fails E) fails E {
   beat = @beat_on_screen(time)
   for index, lane in @field.lanes { arrows.each_in_view(lane, index, beat, view, visit) }
+}
+
+// The claims here and in proved.stet are written in these terms.
+
+internal spec fn Judge.note_count(self) -> Int { @field.scoreboard.note_count() }
+
+internal spec fn Judge.has_reported(self, judgments: [Judgment]) -> Bool {
+  judgments == @judgments()[..@reported]
 }

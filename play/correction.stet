@@ -8,15 +8,8 @@ const min_presses = 16
 // Returns the median of the presses' errors, or the lower of the middle two. Unlike a mean, that
 // isn't pulled about by a few stumbles.
 pub fn suggest(judgments: [Judgment]) -> Duration? {
-  spec total = judgments.count(judgment => judgment.error is not none)
-
-  claim (result is none) == (total < 16)
-
-  // Fewer than half of the presses were earlier than it, and at least half were no later.
-  claim if result is some(median) {
-    2 * count_before(judgments, median.micros()) < total
-      and total <= 2 * count_before(judgments, median.micros() + 1)
-  }
+  claim (result is none) == (judgments.count(judgment => judgment.error is not none) < 16)
+  claim if result is some(median) { is_median(median, judgments) }
 
   var presses = 0, low = 0s, high = 0s
   for index, judgment in judgments {
@@ -46,6 +39,13 @@ pub fn suggest(judgments: [Judgment]) -> Duration? {
 
 fn count_up_to(judgments: [Judgment], limit: Duration) -> Size {
   judgments.count(judgment => judgment.error is some(error) and error <= limit)
+}
+
+// Fewer than half of the presses were earlier than it, and at least half were no later.
+pub spec fn is_median(median: Duration, judgments: [Judgment]) -> Bool {
+  total = judgments.count(judgment => judgment.error is not none)
+  2 * count_before(judgments, median.micros()) < total
+    and total <= 2 * count_before(judgments, median.micros() + 1)
 }
 
 spec fn count_before(judgments: [Judgment], tick: Int) -> Int {
