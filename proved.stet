@@ -52,3 +52,37 @@ pub fn play_song(
   prove shown == judge.judgments() and judge.is_finished()
   shown
 }
+
+// Plays a song twice. One judge gets every call, and the other only the steps, which are the scans
+// in which a contact changed. So two games that pass on the same steps agree with each other,
+// however often either scans in between or asks for grades.
+pub fn only_the_steps_matter(
+  chart: Chart,
+  delays: Delays,
+  rules: Rules,
+  calls: [Call],
+  end: Duration,
+) -> Bool {
+  claim if succeeds { result }
+
+  var game = Judge(chart, delays, rules), steps_only = copy game, previous: u32 = 0
+  for call in calls {
+    invariant game.is_ahead_of(steps_only) and game.contacts() == previous
+
+    match call {
+      :scan(time, contacts) => {
+        game.scan(time, contacts) catch _ { continue }
+        if contacts != previous {
+          steps_only.scan(time, contacts) catch _ { return false }
+        }
+
+        previous = contacts
+      }
+      :next_judgment => _ = game.next_judgment()
+    }
+  }
+
+  game.finish(end)
+  steps_only.finish(end) catch _ { return false }
+  game.judgments() == steps_only.judgments() and game.score() == steps_only.score()
+}

@@ -9,7 +9,7 @@ import ./play/arrows
 import ./play/correction
 import ./play/delays { heard_at, shown_at }
 import ./play/lane { is_fair }
-import ./play/playfield { Playfield }
+import ./play/playfield { Playfield, a_pause_changes_nothing }
 import ./play/rules
 import ./play/scoreboard { a_full_board_has_each_note_once }
 import ./song/chart
@@ -84,6 +84,8 @@ pub fn Judge.new(chart: Chart, delays: Delays = Delays {}, rules: Rules = Rules 
 // ignored. `time` is when the pads were read, and not when the frame began.
 pub fn Judge.scan(edit self, time: Duration, contacts: u32) fails StaleScan {
   claim never allocates
+  claim never panics
+  claim terminates
   claim fails == (old @latest_scan is some(previous) and time < previous)
   claim if fails { identical(self, old self) } else { @latest_scan == time }
 
@@ -98,17 +100,28 @@ pub fn Judge.scan(edit self, time: Duration, contacts: u32) fails StaleScan {
     }
   }
 
+  // The scans that came between the steps leave no trace in the next one.
+  claim if succeeds { identical(@field, (old self).field_after(time, contacts)) }
+  claim if succeeds and contacts == old @field.contacts { @is_ahead_of(old self) }
+
   if @latest_scan is some(latest) and time < latest { fail StaleScan { time, latest } }
   @latest_scan = time
   @field.scan(heard_at(time, @delays), contacts)
+  proof a_pause_changes_nothing(old @field, time - @delays.sound)
 }
 
 // Ends the song, as if the player stepped off the pads for good at `time`. Every note then has a
 // grade.
 pub fn Judge.finish(edit self, time: Duration) fails StaleScan {
   claim never allocates
+  claim never panics
+  claim terminates
   claim fails == (old @latest_scan is some(latest) and time < latest)
   claim if fails { identical(self, old self) }
+  claim if succeeds {
+    identical(@field, (old self).field_after(time, 0).finished())
+  }
+
   claim if succeeds {
     @is_finished() and every lane in @field.lanes { lane.is_all_graded() }
   }
@@ -189,3 +202,24 @@ internal spec fn Judge.note_count(self) -> Int { @field.scoreboard.note_count() 
 internal spec fn Judge.has_reported(self, judgments: [Judgment]) -> Bool {
   judgments == @judgments()[..@reported]
 }
+
+// The two differ only in what they've reported, and in that this one has seen more time go by.
+internal spec fn Judge.is_ahead_of(self, other: Judge) -> Bool {
+  @delays == other.delays and @field.contacts == other.field.contacts and every time: Duration {
+    if @accepts(time) {
+      now = time - @delays.sound
+      other.accepts(time) and identical(@field.advanced(now), other.field.advanced(now))
+    }
+  }
+}
+
+spec fn Judge.field_after(self, time: Duration, contacts: u32) -> Playfield {
+  now = time - @delays.sound
+  @field.advanced(now).with_contacts(now, contacts)
+}
+
+spec fn Judge.accepts(self, time: Duration) -> Bool {
+  if @latest_scan is some(latest) { latest <= time } else { true }
+}
+
+internal spec fn Judge.contacts(self) -> u32 { @field.contacts }

@@ -67,6 +67,8 @@ pub fn Lane.close(edit self, now: Duration, rules: Rules) -> Judgment? {
   spec before = old self
   spec is_press = before.pad.is_at_rest(now, rules.bounce)
 
+  claim never panics
+  claim terminates
   claim @pad is :down
   claim if before.is_quiet_until(now, rules) { is_scanned(before, self, now, true, rules) }
   claim identical(@notes, before.notes) and reports_change(before, self, result)
@@ -135,6 +137,8 @@ pub fn Lane.next_deadline(self, rules: Rules) -> Deadline? {
 
 // Lets the next deadline pass, if there is one.
 pub fn Lane.expire(edit self, rules: Rules) -> Judgment? {
+  claim never panics
+  claim terminates
   claim identical(@notes, old @notes) and reports_change(old self, self, result)
   claim @ungraded_count() == (old self).ungraded_count() - Int(result is not none)
   claim (result is none) == (old self).is_all_graded()
@@ -201,8 +205,11 @@ fn Lane.award(edit self, index: Size, grade: Grade, error: Duration?) -> Judgmen
 
 // Moves a note on from waiting or from being held, and moves the window with it.
 fn Lane.set_status(edit self, index: Size, status: Status) {
-  require status is not :waiting
+  require index < @statuses.size and status is not :waiting
   proved require if status is :held(hit) { hit.grade.points > 0 }
+
+  claim @statuses == (old @statuses).with_item_at(index, status)
+  claim identical(@notes, old @notes) and @pad == old @pad
 
   @statuses[index] = status
   while @first_waiting < @statuses.size and @statuses[@first_waiting] is not :waiting {

@@ -61,6 +61,7 @@ pub fn Playfield.new(take notes_by_lane: List<List<TimedNote>>, rules: Rules) ->
 
 pub fn Playfield.scan(edit self, now: Duration, contacts: u32) {
   claim @is_scan_of(old self, now, contacts)
+  claim identical(self, (old self).advanced(now).with_contacts(now, contacts))
 
   @advance(now)
   spec caught_up = self
@@ -88,10 +89,12 @@ pub fn Playfield.finish(edit self) {
 }
 
 fn Playfield.advance(edit self, now: Duration) {
+  claim identical(self, (old self).advanced(now))
   claim @is_catching_up_from(old self, now)
   claim every lane in @lanes { lane.is_quiet_until(now, @rules) }
 
   while @next_due is some(due) and due.time < now {
+    invariant identical(@advanced(now), (old self).advanced(now))
     invariant @is_catching_up_from(old self, now)
 
     @expire(due)
@@ -101,6 +104,8 @@ fn Playfield.advance(edit self, now: Duration) {
 fn Playfield.change_contacts(edit self, now: Duration, contacts: u32) {
   proved require every lane in @lanes { lane.is_quiet_until(now, @rules) }
 
+  claim never panics
+  claim terminates
   claim @is_scan_of(old self, now, contacts)
 
   changed = contacts ^ @contacts
@@ -135,7 +140,13 @@ fn Playfield.change_contacts(edit self, now: Duration, contacts: u32) {
 fn Playfield.expire(edit self, due: Due) {
   proved require @next_due == due
 
+  claim never panics
+  claim terminates
+  claim @scoreboard.room() == (old @scoreboard).room() - 1
+
   judgment = @lanes[due.lane].expire(@rules) else panic("a lane that was due has no deadline")
+  prove identical(@lanes, (old @lanes).with_item_at(due.lane, @lanes[due.lane]))
+  proof sum_with(old @lanes, due.lane, @lanes[due.lane], lane => lane.ungraded_count())
   @scoreboard.record(judgment)
   proof other_lanes_still_agree(old @lanes, old @scoreboard, due.lane, @lanes, @scoreboard)
   @next_due = earliest_due(@lanes, @rules)
@@ -238,4 +249,54 @@ proof fn other_lanes_still_agree(
   }
 
   claim share_no_note(lanes) and every lane in lanes { board.agrees_with(lane) }
+}
+
+// The playfield once every deadline before `now` has passed.
+pub spec fn Playfield.advanced(self, now: Duration) -> Playfield {
+  decreases @scoreboard.room()
+
+  claim every lane in result.lanes { lane.is_quiet_until(now, result.rules) }
+
+  if @next_due is some(due) and due.time < now { @expired(due).advanced(now) } else { self }
+}
+
+// A claim can't make a call that edits, so these three make it on a copy. No code calls them.
+
+fn Playfield.expired(self, due: Due) -> Playfield {
+  proved require @next_due == due
+
+  claim result.scoreboard.room() == @scoreboard.room() - 1
+
+  var next = self
+  next.expire(due)
+  next
+}
+
+pub fn Playfield.with_contacts(self, now: Duration, contacts: u32) -> Playfield {
+  proved require every lane in @lanes { lane.is_quiet_until(now, @rules) }
+
+  var next = self
+  if contacts != @contacts { next.change_contacts(now, contacts) }
+  next
+}
+
+pub fn Playfield.finished(self) -> Playfield {
+  var next = self
+  next.finish()
+  next
+}
+
+// Stopping on the way to a time changes neither the grades nor their order.
+pub proof fn a_pause_changes_nothing(field: Playfield, pause: Duration) {
+  decreases field.scoreboard.room()
+
+  claim every now: Duration {
+    if pause <= now {
+      identical(field.advanced(pause).advanced(now), field.advanced(now))
+    }
+  }
+
+  if field.next_due is some(due) and due.time < pause {
+    a_pause_changes_nothing(field.expired(due), pause)
+  }
 }

@@ -1,6 +1,7 @@
 // The grades that have been given so far, in room that's set aside before the song.
 
 import ./lane { Judgment, Lane }
+import ./rules { Grade }
 
 pub type Scoreboard {
   slots: List<Judgment>,
@@ -11,20 +12,25 @@ pub type Scoreboard {
   claim every judgment in @slots[..@size] { judgment.note < @slots.size }
   claim @slots[..@size].all_distinct(judgment => judgment.note)
   claim @score == @slots[..@size].sum(judgment => judgment.grade.points)
+  claim 0 <= @score <= @size * Grade.perfect.points
 
 pub fn Scoreboard.new(note_count: Size) -> Scoreboard {
   Scoreboard { slots: List.filled(note_count, Judgment { note: 0, grade: :miss, error: none }) }
 }
 
 pub fn Scoreboard.record(edit self, judgment: Judgment) {
-  require @size < @slots.size
   proved require judgment.note < @note_count() and @judgment_of(judgment.note) is none
 
+  claim never panics
   claim @judgments() == (old self).judgments() + [judgment]
   claim @note_count() == (old self).note_count() and @size == old @size + 1
   claim every note: Size {
     @judgment_of(note)
       == if note == judgment.note { some(judgment) } else { (old self).judgment_of(note) }
+  }
+
+  prove @size < @slots.size by {
+    pigeonhole_in_range(@judgments(), each => each.note, 0, @note_count())
   }
 
   @slots[@size] = judgment
