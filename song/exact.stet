@@ -5,36 +5,56 @@
 
 import big { Division, Integer }
 import ./fraction { Denominator, Fraction }
+import ./ratio { Ratio }
 
 pub type Sum { numerator: Integer, denominator: Integer }
+  claim @denominator.value() > 0
 
 // Stands in for a Sum. Multiplied by any Denominator and rounded down, the two agree exactly.
 pub type Factor { whole: i128, part: Fraction }
 
 pub fn Sum.new(start: Int) -> Sum {
+  claim result.value() == Ratio { top: start }
+
   Sum { numerator: Integer.from_int(start), denominator: Integer.from_int(1) }
 }
 
 pub fn Sum.add(edit self, numerator: i128, denominator: i128 = 1) {
   require denominator > 0
 
+  claim @value().is_same_as((old self).value().plus(Ratio { top: numerator, bottom: denominator }))
+
   // With the least common denominator, a tempo that comes back doesn't make the sum any longer.
   other = Integer.from_i128(denominator)
   common = divide(@denominator, other).remainder.magnitude.gcd(other.magnitude).to_integer()
-  growth = divide(other, common).quotient
-  added = Integer.from_i128(numerator).mul(divide(@denominator, common).quotient)
+  growth = divide_exactly(other, common)
+  added = Integer.from_i128(numerator).mul(divide_exactly(@denominator, common))
   @numerator = @numerator.mul(growth).add(added)
   @denominator = @denominator.mul(growth)
 }
 
 // Returns the sum multiplied by `scale`, which has to fit in an i128.
 pub fn Sum.to_factor(self, scale: Int) -> Factor {
+  claim result.stands_for(@value().times(scale))
+
   split = divide(@numerator.mul_int(scale), @denominator)
   whole = split.quotient.to_i128() else panic("the sum is too large for a Factor")
-  Factor { whole, part: round_down(split.remainder, @denominator) }
+  part = round_down(split.remainder, @denominator)
+  prove every multiplier: Denominator {
+    @value()
+      .times(scale)
+      .times(multiplier)
+      .rounds_down_to(whole * multiplier + part.numerator * multiplier / part.denominator)
+  } by {
+    rounds_like(part, split.remainder.value(), @denominator.value(), multiplier)
+  }
+
+  Factor { whole, part }
 }
 
 pub fn Factor.times_rounded_down(self, multiplier: Denominator) -> i128 {
+  claim result == @rounded_product(multiplier)
+
   @whole * multiplier + u64(@part.numerator) * multiplier / @part.denominator
 }
 
@@ -44,18 +64,38 @@ pub fn Factor.times_rounded_down(self, multiplier: Denominator) -> i128 {
 // by d and rounding down gives the same k. The search closes in from both sides, by the terms of
 // the value's continued fraction. Each gap is that side's error, times both denominators.
 fn round_down(numerator: Integer, denominator: Integer) -> Fraction {
+  spec top = numerator.value()
+  spec bottom = denominator.value()
+
+  proved require 0 <= top < bottom
+  claim is_best_below(result.numerator, result.denominator, top, bottom)
+
   var below = Bound { numerator: 0, denominator: 1, gap: numerator }
   var above = Bound { numerator: 1, denominator: 1, gap: denominator.sub(numerator) }
   while not below.gap.is_zero() and below.denominator <= u32.max_value() - above.denominator {
+    invariant 0 <= below.gap.value() == top * below.denominator - below.numerator * bottom
+    invariant 0 < above.gap.value() == above.numerator * bottom - top * above.denominator
+    invariant above.numerator * below.denominator - below.numerator * above.denominator == 1
+
     above.approach(below)
-    if above.gap.is_zero() { return Fraction(above.numerator, above.denominator) }
+    if above.gap.is_zero() {
+      prove is_best_below(above.numerator, above.denominator, top, bottom)
+      return above.to_fraction()
+    }
+
     below.approach(above)
   }
 
-  Fraction(below.numerator, below.denominator)
+  prove is_best_below(below.numerator, below.denominator, top, bottom) by {
+    if below.gap.value() > 0 { nothing_fits_between(below, above, top, bottom) }
+  }
+
+  below.to_fraction()
 }
 
 type Bound { numerator: u32, denominator: Denominator, gap: Integer }
+
+fn Bound.to_fraction(self) -> Fraction { Fraction(@numerator, @denominator) }
 
 // Moves as far toward the other bound as it can without passing the value or outgrowing a Fraction.
 fn Bound.approach(edit self, other: Bound) {
@@ -69,4 +109,66 @@ fn Bound.approach(edit self, other: Bound) {
 
 fn divide(dividend: Integer, divisor: Integer) -> Division {
   dividend.div_rem_floor(divisor) else panic("division by zero")
+}
+
+// The greatest common divisor of big integers isn't proved, so this checks that it does divide.
+fn divide_exactly(dividend: Integer, divisor: Integer) -> Integer {
+  claim result.value() * divisor.value() == dividend.value()
+
+  division = divide(dividend, divisor)
+  if not division.remainder.is_zero() { panic("a common divisor left a remainder") }
+  division.quotient
+}
+
+// The claims above are written in these terms.
+
+pub spec fn Sum.value(self) -> Ratio {
+  Ratio { top: @numerator.value(), bottom: @denominator.value() }
+}
+
+pub spec fn Factor.rounded_product(self, multiplier: Int) -> Int {
+  @whole * multiplier + @part.numerator * multiplier / @part.denominator
+}
+
+pub spec fn Factor.stands_for(self, exact: Ratio) -> Bool {
+  every multiplier: Denominator {
+    exact.times(multiplier).rounds_down_to(@rounded_product(multiplier))
+  }
+}
+
+// No Fraction is above numerator / denominator without being above top / bottom too.
+spec fn is_best_below(numerator: Int, denominator: Int, top: Int, bottom: Int) -> Bool {
+  numerator * bottom <= top * denominator and every d: Denominator {
+    every k: u32 {
+      if is_at_most(k, d, top, bottom) { is_at_most(k, d, numerator, denominator) }
+    }
+  }
+}
+
+spec fn is_at_most(k: Int, d: Int, top: Int, bottom: Int) -> Bool {
+  opaque
+
+  k * bottom <= top * d
+}
+
+proof fn nothing_fits_between(below: Bound, above: Bound, top: Int, bottom: Int) {
+  require bottom > 0 and below.numerator * bottom <= top * below.denominator
+  require top * above.denominator < above.numerator * bottom
+  require above.numerator * below.denominator - below.numerator * above.denominator == 1
+  require below.denominator + above.denominator > u32.max_value()
+
+  claim is_best_below(below.numerator, below.denominator, top, bottom)
+}
+
+proof fn rounds_like(part: Fraction, top: Int, bottom: Int, multiplier: Denominator) {
+  require 0 <= top < bottom and is_best_below(part.numerator, part.denominator, top, bottom)
+  claim Ratio { top: top * multiplier, bottom }.rounds_down_to(
+    part.numerator * multiplier / part.denominator
+  )
+
+  whole = part.numerator * multiplier / part.denominator
+  prove part.numerator < part.denominator and whole < multiplier
+  next = u32(whole + 1)
+  prove not is_at_most(next, multiplier, part.numerator, part.denominator)
+  prove not is_at_most(next, multiplier, top, bottom)
 }

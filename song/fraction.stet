@@ -16,6 +16,7 @@ pub Fraction is Shown {
 // `Fraction(7, 3)` is seven thirds, and `Fraction(7)` is seven.
 pub fn Fraction.new(numerator: u32, denominator: Denominator = 1) -> Fraction {
   claim never allocates  // A game makes one for each bar line that it asks the time of.
+  claim result.numerator * denominator == numerator * result.denominator
 
   common = u32(Int(numerator).gcd(denominator))
   Fraction { numerator: numerator / common, denominator: denominator / common }
