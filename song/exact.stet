@@ -5,7 +5,7 @@
 
 import big { Division, Integer }
 import ./fraction { Denominator, Fraction }
-import ./ratio { Ratio }
+import ./ratio { Ratio, the_same_round_alike }
 
 pub type Sum { numerator: Integer, denominator: Integer }
   claim @denominator.value() > 0
@@ -133,6 +133,22 @@ pub spec fn Factor.rounded_product(self, multiplier: Int) -> Int {
 pub spec fn Factor.stands_for(self, exact: Ratio) -> Bool {
   every multiplier: Denominator {
     exact.times(multiplier).rounds_down_to(@rounded_product(multiplier))
+  }
+}
+
+pub proof fn stands_for_the_same(factor: Factor, a: Ratio, b: Ratio, scale: Int) {
+  require factor.stands_for(a.times(scale)) and a.is_same_as(b)
+
+  claim factor.stands_for(b.times(scale))
+
+  prove every multiplier: Denominator {
+    b.times(scale).times(multiplier).rounds_down_to(factor.rounded_product(multiplier))
+  } by {
+    the_same_round_alike(
+      a.times(scale).times(multiplier),
+      b.times(scale).times(multiplier),
+      factor.rounded_product(multiplier),
+    )
   }
 }
 

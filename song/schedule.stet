@@ -120,10 +120,8 @@ spec fn is_timing_of(note: TimedNote, written: Note, timeline: Timeline) -> Bool
   opaque
 
   last_beat = written.hold_until else written.beat
-  timeline.time_of(written.beat) returns time
-    and note.time == time
-    and timeline.time_of(last_beat) returns end
-    and note.end == end
+  note.time.micros() == timeline.tick_of(written.beat)
+    and note.end.micros() == timeline.tick_of(last_beat)
     and identical(note.beat, written.beat.to_float())
     and identical(note.end_beat, last_beat.to_float())
 }

@@ -75,22 +75,23 @@ test "no chart causes a panic, and the arrows never scroll backward" (
 }
 
 // The plain version adds up every stretch before the beat, in big fractions, and rounds once.
-type Ratio { top: Integer, bottom: Integer }
+type Rational { top: Integer, bottom: Integer }
 
-fn Ratio.new(top: Int, bottom: Int) -> Ratio {
-  Ratio { top: Integer.from_int(top), bottom: Integer.from_int(bottom) }
+fn Rational.new(top: Int, bottom: Int) -> Rational {
+  Rational { top: Integer.from_int(top), bottom: Integer.from_int(bottom) }
 }
 
-fn Ratio.plus(self, other: Ratio) -> Ratio {
-  Ratio {
+fn Rational.plus(self, other: Rational) -> Rational {
+  Rational {
     top: @top.mul(other.bottom).add(other.top.mul(@bottom)),
     bottom: @bottom.mul(other.bottom),
   }
 }
 
-fn stretch(from: Fraction, to: Fraction, bpm: Fraction) -> Ratio {
-  beats = Ratio(to.numerator, to.denominator).plus(Ratio(-Int(from.numerator), from.denominator))
-  Ratio {
+fn stretch(from: Fraction, to: Fraction, bpm: Fraction) -> Rational {
+  beats =
+    Rational(to.numerator, to.denominator).plus(Rational(-Int(from.numerator), from.denominator))
+  Rational {
     top: beats.top.mul_int(60_000_000).mul_int(bpm.denominator),
     bottom: beats.bottom.mul_int(bpm.numerator),
   }
@@ -99,15 +100,15 @@ fn stretch(from: Fraction, to: Fraction, bpm: Fraction) -> Ratio {
 fn plain_time_of(chart: Chart, beat: Fraction) -> Duration? {
   var changes = chart.tempo_changes.filter(change => change.beat.is_less_than(beat))
   changes.sort_with((a, b) => a.beat.is_less_than(b.beat))
-  var total = Ratio(chart.offset.micros(), 1), from = Fraction(0), bpm = chart.bpm
+  var total = Rational(chart.offset.micros(), 1), from = Fraction(0), bpm = chart.bpm
   for change in changes {
     total = total.plus(stretch(from, change.beat, bpm))
     (from, bpm) = (change.beat, change.bpm)
   }
 
-  total = total.plus(stretch(from, beat, bpm)).plus(Ratio(1, 2))
+  total = total.plus(stretch(from, beat, bpm)).plus(Rational(1, 2))
   for stop in chart.stops {
-    if stop.beat.is_less_than(beat) { total = total.plus(Ratio(stop.length.micros(), 1)) }
+    if stop.beat.is_less_than(beat) { total = total.plus(Rational(stop.length.micros(), 1)) }
   }
 
   ticks = try total.top.div_rounded(total.bottom, :floor)
