@@ -117,9 +117,12 @@ pub fn Judge.finish(edit self, time: Duration) fails StaleScan {
   claim never panics
   claim terminates
   claim fails == (old @latest_scan is some(latest) and time < latest)
-  claim if fails { identical(self, old self) }
+  claim if fails { identical(self, old self) } else { @latest_scan == time }
   claim if succeeds {
-    identical(@field, (old self).field_after(time, 0).finished())
+    stepped_off = (old self).field_after(time, 0)
+    stepped_off.is_scan_of(old @field, time - @delays.sound, 0)
+      and @field.is_running_out_from(stepped_off)
+      and identical(@field, stepped_off.finished())
   }
 
   claim if succeeds {

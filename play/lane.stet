@@ -321,6 +321,12 @@ pub spec fn Lane.status_at(self, index: Size, now: Duration, rules: Rules) -> St
   }
 }
 
+// The same, if the pad stays as it is for good.
+pub spec fn Lane.final_status(self, index: Size, rules: Rules) -> Status {
+  deadline = @deadline_of(index, rules) else return @statuses[index]
+  :graded(deadline.grade, deadline.error)
+}
+
 // What becomes of the note that a press goes to.
 pub spec fn after_press(note: TimedNote, now: Duration, rules: Rules) -> Status {
   error = now - note.time
@@ -380,6 +386,15 @@ pub spec fn is_catching_up(before: Lane, after: Lane, now: Duration, rules: Rule
     and after.pad == before.pad
     and every index, status in after.statuses {
       status == before.statuses[index] or status == before.status_at(index, now, rules)
+    }
+}
+
+// Some deadlines have passed, however late they were, and nothing else has happened.
+pub spec fn is_running_out(before: Lane, after: Lane, rules: Rules) -> Bool {
+  identical(after.notes, before.notes)
+    and after.pad == before.pad
+    and every index, status in after.statuses {
+      status == before.statuses[index] or status == before.final_status(index, rules)
     }
 }
 

@@ -5,7 +5,7 @@
 // depend on the display rate.
 
 import ../song/schedule { TimedNote, has_unique_ids }
-import ./lane { Lane, catching_up_is_part_of_a_scan, is_catching_up, is_scanned }
+import ./lane { Lane, catching_up_is_part_of_a_scan, is_catching_up, is_running_out, is_scanned }
 import ./rules { Rules }
 import ./scoreboard { Scoreboard }
 
@@ -84,8 +84,13 @@ pub fn Playfield.scan(edit self, now: Duration, contacts: u32) {
 // Lets every deadline pass, with the pads as they are.
 pub fn Playfield.finish(edit self) {
   claim @scoreboard.is_full() and every lane in @lanes { lane.is_all_graded() }
+  claim @is_running_out_from(old self)
 
-  while @next_due is some(due) { @expire(due) }
+  while @next_due is some(due) {
+    invariant @is_running_out_from(old self)
+
+    @expire(due)
+  }
 }
 
 fn Playfield.advance(edit self, now: Duration) {
@@ -201,6 +206,12 @@ spec fn Playfield.is_catching_up_from(self, before: Playfield, now: Duration) ->
     and @contacts == before.contacts
     and @lanes.size == before.lanes.size
     and every index, lane in before.lanes { is_catching_up(lane, @lanes[index], now, @rules) }
+}
+
+pub spec fn Playfield.is_running_out_from(self, before: Playfield) -> Bool {
+  @rules == before.rules
+    and @lanes.size == before.lanes.size
+    and every index, lane in before.lanes { is_running_out(lane, @lanes[index], @rules) }
 }
 
 spec fn is_earliest(next_due: Due?, lanes: [Lane], rules: Rules) -> Bool {
