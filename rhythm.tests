@@ -119,6 +119,12 @@ test "a hold is dropped if its pad is up for longer than the grace" {
   expect grades_for(notes, [1s, 2_879_999us]) == [:dropped]
 }
 
+test "a contact that closes again within 10ms has only bounced" {
+  notes: List<Note> = [tap(0, 1000), tap(0, 1030)]
+  expect grades_for(notes, [1s, 1020ms, 1030ms]) == [:perfect, :miss]
+  expect grades_for(notes, [1s, 1020ms, 1_030_001us]) == [:perfect, :perfect]
+}
+
 test "a hold whose start was missed can't be joined" {
   expect grades_for([hold(0, 1000, 3000)], [1200ms]) == [:miss]
 }

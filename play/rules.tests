@@ -4,3 +4,8 @@ test "each window includes its edge, early or late" {
   grades = errors.map(error => Rules {}.grade(error * side))
   expect grades == [:perfect, :perfect, :great, :great, :good, :good, :miss]
 }
+
+test "only a hit earns points" {
+  points = Grade.all.map(grade => "{grade.name} {grade.points}")
+  expect points.join(", ") == "perfect 3, great 2, good 1, dropped 0, miss 0"
+}
