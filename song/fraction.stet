@@ -1,5 +1,7 @@
 // The exact numbers that a chart is written in.
 
+import ./ratio { Ratio }
+
 pub type Denominator = u32 where it >= 1
 
 // A beat or a tempo. It's kept in lowest terms, so `==` compares values.
@@ -23,10 +25,14 @@ pub fn Fraction.new(numerator: u32, denominator: Denominator = 1) -> Fraction {
 }
 
 pub fn Fraction.is_less_than(self, other: Fraction) -> Bool {
+  claim result == (@value().minus(other.value()).top < 0)
+
   u64(@numerator) * other.denominator < u64(other.numerator) * @denominator
 }
 
 pub fn Fraction.to_float(self) -> F64 { F64(@numerator) / F64(@denominator) }
+
+spec fn Fraction.value(self) -> Ratio { Ratio { top: @numerator, bottom: @denominator } }
 
 // This is what makes `is_less_than` an order that a list can be sorted and searched by.
 pub proof fn is_on_one_side(low: Fraction, other: Fraction, high: Fraction) {
