@@ -1,5 +1,7 @@
 // Matches one pad's steps to one lane's notes. Its times are positions in the music as it's heard.
 
+part proofs/lane
+
 import ../song/schedule { TimedNote }
 import ./pad { Pad }
 import ./rules { Grade, Hit, Rules }
@@ -302,10 +304,6 @@ pub spec fn Lane.deadline_of(self, index: Size, rules: Rules) -> Deadline? {
   }
 }
 
-pub spec fn Lane.is_due_at(self, time: Duration, rules: Rules) -> Bool {
-  any index in 0..@notes.size { @deadline_of(index, rules)?.time == time }
-}
-
 pub spec fn Lane.is_quiet_until(self, time: Duration, rules: Rules) -> Bool {
   every index in 0..@notes.size {
     if @deadline_of(index, rules) is some(deadline) { time <= deadline.time }
@@ -380,15 +378,6 @@ pub spec fn Lane.judgment_of(self, index: Int) -> Judgment? {
   Judgment { note: @notes[index].id, grade, error }
 }
 
-// Some of the deadlines before `now` have passed, and nothing else has happened.
-pub spec fn is_catching_up(before: Lane, after: Lane, now: Duration, rules: Rules) -> Bool {
-  identical(after.notes, before.notes)
-    and after.pad == before.pad
-    and every index, status in after.statuses {
-      status == before.statuses[index] or status == before.status_at(index, now, rules)
-    }
-}
-
 // Some deadlines have passed, however late they were, and nothing else has happened.
 pub spec fn is_running_out(before: Lane, after: Lane, rules: Rules) -> Bool {
   identical(after.notes, before.notes)
@@ -396,32 +385,4 @@ pub spec fn is_running_out(before: Lane, after: Lane, rules: Rules) -> Bool {
     and every index, status in after.statuses {
       status == before.statuses[index] or status == before.final_status(index, rules)
     }
-}
-
-// A note that's missed by `now` isn't open then, so catching up can't send a press elsewhere.
-pub proof fn catching_up_is_part_of_a_scan(
-  before: Lane,
-  caught_up: Lane,
-  after: Lane,
-  now: Duration,
-  is_closed: Bool,
-  rules: Rules,
-) {
-  require is_catching_up(before, caught_up, now, rules)
-  require is_scanned(caught_up, after, now, is_closed, rules)
-
-  claim is_scanned(before, after, now, is_closed, rules)
-
-  prove every index in 0..before.notes.size {
-    before.is_open(index, now, rules.good) == caught_up.is_open(index, now, rules.good)
-  }
-
-  prove every index in 0..before.notes.size {
-    before.is_nearest_open(index, now, rules.good)
-      == caught_up.is_nearest_open(index, now, rules.good)
-  }
-
-  prove every index in 0..before.notes.size {
-    before.status_at(index, now, rules) == caught_up.status_at(index, now, rules)
-  }
 }

@@ -4,6 +4,8 @@
 // Nothing here records when the pads were last scanned or what the game has been told, since those
 // depend on the display rate.
 
+part proofs/playfield
+
 import ../song/schedule { TimedNote, has_unique_ids }
 import ./lane { Lane, catching_up_is_part_of_a_scan, is_catching_up, is_running_out, is_scanned }
 import ./rules { Rules }
@@ -187,11 +189,6 @@ pub spec fn is_closed(contacts: u32, lane: Int) -> Bool {
   0 <= lane < 32 and (contacts >> lane) % 2 == 1
 }
 
-proof fn changed_bit(a: u32, b: u32, index: Int) {
-  require 0 <= index < 32
-  claim is_closed(a ^ b, index) == (is_closed(a, index) != is_closed(b, index))
-}
-
 pub spec fn Playfield.is_scan_of(self, before: Playfield, now: Duration, contacts: u32) -> Bool {
   @rules == before.rules
     and @contacts == contacts
@@ -199,13 +196,6 @@ pub spec fn Playfield.is_scan_of(self, before: Playfield, now: Duration, contact
     and every index, lane in before.lanes {
       is_scanned(lane, @lanes[index], now, is_closed(contacts, index), @rules)
     }
-}
-
-spec fn Playfield.is_catching_up_from(self, before: Playfield, now: Duration) -> Bool {
-  @rules == before.rules
-    and @contacts == before.contacts
-    and @lanes.size == before.lanes.size
-    and every index, lane in before.lanes { is_catching_up(lane, @lanes[index], now, @rules) }
 }
 
 pub spec fn Playfield.is_running_out_from(self, before: Playfield) -> Bool {
@@ -242,26 +232,6 @@ spec fn share_no_note(lanes: [Lane]) -> Bool {
   }
 }
 
-proof fn other_lanes_still_agree(
-  before: [Lane],
-  board_before: Scoreboard,
-  changed: Size,
-  lanes: [Lane],
-  board: Scoreboard,
-) {
-  require share_no_note(before) and every lane in before { board_before.agrees_with(lane) }
-  require changed < lanes.size == before.size and board.note_count() == board_before.note_count()
-  require every index, lane in lanes { index == changed or identical(lane, before[index]) }
-  require identical(lanes[changed].notes, before[changed].notes)
-    and board.agrees_with(lanes[changed])
-  require every id: Size {
-    board.judgment_of(id) == board_before.judgment_of(id)
-      or any note in before[changed].notes { note.id == id }
-  }
-
-  claim share_no_note(lanes) and every lane in lanes { board.agrees_with(lane) }
-}
-
 // The playfield once every deadline before `now` has passed.
 pub spec fn Playfield.advanced(self, now: Duration) -> Playfield {
   decreases @scoreboard.room()
@@ -295,19 +265,4 @@ pub fn Playfield.finished(self) -> Playfield {
   var next = self
   next.finish()
   next
-}
-
-// Stopping on the way to a time changes neither the grades nor their order.
-pub proof fn a_pause_changes_nothing(field: Playfield, pause: Duration) {
-  decreases field.scoreboard.room()
-
-  claim every now: Duration {
-    if pause <= now {
-      identical(field.advanced(pause).advanced(now), field.advanced(now))
-    }
-  }
-
-  if field.next_due is some(due) and due.time < pause {
-    a_pause_changes_nothing(field.expired(due), pause)
-  }
 }

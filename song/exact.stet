@@ -3,6 +3,8 @@
 // Each new tempo can make the sum's denominator longer, so it needs big integers. Those are only
 // used while a chart is loaded. What's kept is a Factor, which has a fixed size.
 
+part proofs/exact
+
 import big { Division, Integer }
 import ./fraction { Denominator, Fraction }
 import ./ratio { Ratio, the_same_round_alike }
@@ -134,57 +136,4 @@ pub spec fn Factor.stands_for(self, exact: Ratio) -> Bool {
   every multiplier: Denominator {
     exact.times(multiplier).rounds_down_to(@rounded_product(multiplier))
   }
-}
-
-pub proof fn stands_for_the_same(factor: Factor, a: Ratio, b: Ratio, scale: Int) {
-  require factor.stands_for(a.times(scale)) and a.is_same_as(b)
-
-  claim factor.stands_for(b.times(scale))
-
-  prove every multiplier: Denominator {
-    b.times(scale).times(multiplier).rounds_down_to(factor.rounded_product(multiplier))
-  } by {
-    the_same_round_alike(
-      a.times(scale).times(multiplier),
-      b.times(scale).times(multiplier),
-      factor.rounded_product(multiplier),
-    )
-  }
-}
-
-// No Fraction is above numerator / denominator without being above top / bottom too.
-spec fn is_best_below(numerator: Int, denominator: Int, top: Int, bottom: Int) -> Bool {
-  numerator * bottom <= top * denominator and every d: Denominator {
-    every k: u32 {
-      if is_at_most(k, d, top, bottom) { is_at_most(k, d, numerator, denominator) }
-    }
-  }
-}
-
-spec fn is_at_most(k: Int, d: Int, top: Int, bottom: Int) -> Bool {
-  opaque
-
-  k * bottom <= top * d
-}
-
-proof fn nothing_fits_between(below: Bound, above: Bound, top: Int, bottom: Int) {
-  require bottom > 0 and below.numerator * bottom <= top * below.denominator
-  require top * above.denominator < above.numerator * bottom
-  require above.numerator * below.denominator - below.numerator * above.denominator == 1
-  require below.denominator + above.denominator > u32.max_value()
-
-  claim is_best_below(below.numerator, below.denominator, top, bottom)
-}
-
-proof fn rounds_like(part: Fraction, top: Int, bottom: Int, multiplier: Denominator) {
-  require 0 <= top < bottom and is_best_below(part.numerator, part.denominator, top, bottom)
-  claim Ratio { top: top * multiplier, bottom }.rounds_down_to(
-    part.numerator * multiplier / part.denominator
-  )
-
-  whole = part.numerator * multiplier / part.denominator
-  prove part.numerator < part.denominator and whole < multiplier
-  next = u32(whole + 1)
-  prove not is_at_most(next, multiplier, part.numerator, part.denominator)
-  prove not is_at_most(next, multiplier, top, bottom)
 }

@@ -1,0 +1,44 @@
+// Why a scan can let a lane's deadlines pass one at a time, before it looks at the pad.
+
+part of lane
+
+pub spec fn Lane.is_due_at(self, time: Duration, rules: Rules) -> Bool {
+  any index in 0..@notes.size { @deadline_of(index, rules)?.time == time }
+}
+
+// Some of the deadlines before `now` have passed, and nothing else has happened.
+pub spec fn is_catching_up(before: Lane, after: Lane, now: Duration, rules: Rules) -> Bool {
+  identical(after.notes, before.notes)
+    and after.pad == before.pad
+    and every index, status in after.statuses {
+      status == before.statuses[index] or status == before.status_at(index, now, rules)
+    }
+}
+
+// A note that's missed by `now` isn't open then, so catching up can't send a press elsewhere.
+pub proof fn catching_up_is_part_of_a_scan(
+  before: Lane,
+  caught_up: Lane,
+  after: Lane,
+  now: Duration,
+  is_closed: Bool,
+  rules: Rules,
+) {
+  require is_catching_up(before, caught_up, now, rules)
+  require is_scanned(caught_up, after, now, is_closed, rules)
+
+  claim is_scanned(before, after, now, is_closed, rules)
+
+  prove every index in 0..before.notes.size {
+    before.is_open(index, now, rules.good) == caught_up.is_open(index, now, rules.good)
+  }
+
+  prove every index in 0..before.notes.size {
+    before.is_nearest_open(index, now, rules.good)
+      == caught_up.is_nearest_open(index, now, rules.good)
+  }
+
+  prove every index in 0..before.notes.size {
+    before.status_at(index, now, rules) == caught_up.status_at(index, now, rules)
+  }
+}

@@ -1,0 +1,50 @@
+// The lemmas behind a Playfield's claims.
+
+part of playfield
+
+spec fn Playfield.is_catching_up_from(self, before: Playfield, now: Duration) -> Bool {
+  @rules == before.rules
+    and @contacts == before.contacts
+    and @lanes.size == before.lanes.size
+    and every index, lane in before.lanes { is_catching_up(lane, @lanes[index], now, @rules) }
+}
+
+proof fn changed_bit(a: u32, b: u32, index: Int) {
+  require 0 <= index < 32
+  claim is_closed(a ^ b, index) == (is_closed(a, index) != is_closed(b, index))
+}
+
+proof fn other_lanes_still_agree(
+  before: [Lane],
+  board_before: Scoreboard,
+  changed: Size,
+  lanes: [Lane],
+  board: Scoreboard,
+) {
+  require share_no_note(before) and every lane in before { board_before.agrees_with(lane) }
+  require changed < lanes.size == before.size and board.note_count() == board_before.note_count()
+  require every index, lane in lanes { index == changed or identical(lane, before[index]) }
+  require identical(lanes[changed].notes, before[changed].notes)
+    and board.agrees_with(lanes[changed])
+  require every id: Size {
+    board.judgment_of(id) == board_before.judgment_of(id)
+      or any note in before[changed].notes { note.id == id }
+  }
+
+  claim share_no_note(lanes) and every lane in lanes { board.agrees_with(lane) }
+}
+
+// Stopping on the way to a time changes neither the grades nor their order.
+pub proof fn a_pause_changes_nothing(field: Playfield, pause: Duration) {
+  decreases field.scoreboard.room()
+
+  claim every now: Duration {
+    if pause <= now {
+      identical(field.advanced(pause).advanced(now), field.advanced(now))
+    }
+  }
+
+  if field.next_due is some(due) and due.time < pause {
+    a_pause_changes_nothing(field.expired(due), pause)
+  }
+}
