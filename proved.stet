@@ -33,6 +33,7 @@ pub fn play_song(
 
   var judge = Judge(chart, delays, rules), shown = List<Judgment>()
   for call in calls {
+    // What has been shown is the start of the scoreboard, which has no note twice.
     invariant judge.has_reported(shown) and judge.note_count() == chart.notes.size
 
     match call {
@@ -44,7 +45,6 @@ pub fn play_song(
   judge.finish(end)
   while judge.next_judgment() is some(judgment) {
     invariant judge.has_reported(shown) and judge.note_count() == chart.notes.size
-    invariant judge.is_finished()
 
     shown.push(judgment)
   }

@@ -68,7 +68,6 @@ pub fn Playfield.scan(edit self, now: Duration, contacts: u32) {
   @advance(now)
   spec caught_up = self
   if contacts != @contacts { @change_contacts(now, contacts) }
-  prove @is_scan_of(caught_up, now, contacts)
   prove every index, lane in old @lanes {
     is_scanned(lane, @lanes[index], now, is_closed(contacts, index), @rules)
   } by {
@@ -101,6 +100,7 @@ fn Playfield.advance(edit self, now: Duration) {
   claim every lane in @lanes { lane.is_quiet_until(now, @rules) }
 
   while @next_due is some(due) and due.time < now {
+    // Wherever the loop has got to, the rest of the way leads to the same place.
     invariant identical(@advanced(now), (old self).advanced(now))
     invariant @is_catching_up_from(old self, now)
 
@@ -117,8 +117,6 @@ fn Playfield.change_contacts(edit self, now: Duration, contacts: u32) {
 
   changed = contacts ^ @contacts
   for index in 0..@lanes.size {
-    invariant @lanes.size == old @lanes.size
-    invariant @scoreboard.room() == @lanes.sum(lane => lane.ungraded_count())
     invariant share_no_note(@lanes) and every lane in @lanes { @scoreboard.agrees_with(lane) }
     invariant every later in index..@lanes.size { identical(@lanes[later], (old @lanes)[later]) }
     invariant every done in 0..index {
@@ -152,8 +150,6 @@ fn Playfield.expire(edit self, due: Due) {
   claim @scoreboard.room() == (old @scoreboard).room() - 1
 
   judgment = @lanes[due.lane].expire(@rules) else panic("a lane that was due has no deadline")
-  prove identical(@lanes, (old @lanes).with_item_at(due.lane, @lanes[due.lane]))
-  proof sum_with(old @lanes, due.lane, @lanes[due.lane], lane => lane.ungraded_count())
   @scoreboard.record(judgment)
   proof other_lanes_still_agree(old @lanes, old @scoreboard, due.lane, @lanes, @scoreboard)
   @next_due = earliest_due(@lanes, @rules)
@@ -164,8 +160,6 @@ fn earliest_due(lanes: [Lane], rules: Rules) -> Due? {
 
   var earliest: Due? = none
   for index, lane in lanes {
-    invariant is_earliest(earliest, lanes[..index], rules)
-
     deadline = lane.next_deadline(rules) else continue
     if earliest is some(due) and due.time <= deadline.time { continue }
     earliest = Due { time: deadline.time, lane: index }

@@ -7,7 +7,7 @@ part proofs/exact
 
 import big { Division, Integer }
 import ./fraction { Denominator, Fraction }
-import ./ratio { Ratio, the_same_round_alike }
+import ./ratio { Ratio }
 
 pub type Sum { numerator: Integer, denominator: Integer }
   claim @denominator.value() > 0
@@ -77,6 +77,8 @@ fn round_down(numerator: Integer, denominator: Integer) -> Fraction {
   while not below.gap.is_zero() and below.denominator <= u32.max_value() - above.denominator {
     invariant 0 <= below.gap.value() == top * below.denominator - below.numerator * bottom
     invariant 0 < above.gap.value() == above.numerator * bottom - top * above.denominator
+
+    // So any fraction between the two has a denominator of at least the sum of theirs.
     invariant above.numerator * below.denominator - below.numerator * above.denominator == 1
 
     above.approach(below)

@@ -33,8 +33,3 @@ pub fn Fraction.is_less_than(self, other: Fraction) -> Bool {
 pub fn Fraction.to_float(self) -> F64 { F64(@numerator) / F64(@denominator) }
 
 spec fn Fraction.value(self) -> Ratio { Ratio { top: @numerator, bottom: @denominator } }
-
-// This is what makes `is_less_than` an order that a list can be sorted and searched by.
-pub proof fn is_on_one_side(low: Fraction, other: Fraction, high: Fraction) {
-  claim if low.is_less_than(high) { low.is_less_than(other) or other.is_less_than(high) }
-}

@@ -33,11 +33,6 @@ pub proof fn the_same_stay_the_same(a: Ratio, b: Ratio, added: Ratio, sum: Ratio
   claim sum.is_same_as(b.plus(added))
 }
 
-pub proof fn the_same_round_alike(a: Ratio, b: Ratio, whole: Int) {
-  require a.is_same_as(b) and a.rounds_down_to(whole)
-  claim b.rounds_down_to(whole)
-}
-
 pub proof fn a_sum_can_be_rounded_in_two_steps(a: Ratio, b: Ratio, scaled: Int) {
   require a.times(b.bottom).rounds_down_to(scaled)
   claim a.plus(b).rounds_down_to((scaled + b.top).floor_div(b.bottom))

@@ -36,13 +36,7 @@ pub fn by_lane(chart: Chart, timeline: Timeline) -> List<List<TimedNote>> fails 
     put_in_order(edit ids, chart.notes)
   }
 
-  lanes = ids_by_lane.map(ids => all_timed(ids, chart, timeline))
-  prove every lane, notes in lanes {
-    lists_lane(ids_by_lane[lane], lane, chart, chart.notes.size)
-      and is_lane_of(notes, lane, chart, timeline)
-  }
-
-  lanes
+  ids_by_lane.map(ids => all_timed(ids, chart, timeline))
 }
 
 fn all_timed(ids: [Size], chart: Chart, timeline: Timeline) -> List<TimedNote> {
@@ -54,9 +48,7 @@ fn all_timed(ids: [Size], chart: Chart, timeline: Timeline) -> List<TimedNote> {
     }
   }
 
-  notes = ids.map(id => timed(id, chart.notes[id], timeline))
-  prove every index, id in ids { notes[index].id == id }
-  notes
+  ids.map(id => timed(id, chart.notes[id], timeline))
 }
 
 fn put_in_order(edit ids: List<Size>, notes: [Note]) fails ChartError {

@@ -3,8 +3,8 @@
 part exact_time, proofs/timeline
 
 import ./chart { Chart, ChartError }
-import ./exact { Factor, Sum, stands_for_the_same }
-import ./fraction { Fraction, is_on_one_side }
+import ./exact { Factor, Sum }
+import ./fraction { Fraction }
 import ./ratio {
   Ratio, a_sum_can_be_rounded_in_two_steps, order_is_ignored, the_same_stay_the_same,
 }
@@ -40,7 +40,6 @@ pub fn Timeline.new(chart: Chart) -> Timeline fails ChartError {
   var origin = Sum(chart.offset.micros())
   origin.add(1, 2)
   var segments: List<Segment> = [Segment(Fraction(0), chart.bpm, chart.offset, origin)]
-  proof segment_comes_after(segments[0], origin, chart, [])
   var last_change: Fraction? = none
   events = events_in_order(chart)
   for index, event in events {
@@ -62,7 +61,6 @@ pub fn Timeline.new(chart: Chart) -> Timeline fails ChartError {
         // Moving the origin by this much leaves the change's own beat where it was.
         origin.add(tick_numerator(beat, current.bpm), tick_denominator(beat, current.bpm))
         spec halfway = origin.value()
-        proof the_same_stay_the_same(before, exact, length_of(beat, current.bpm), halfway)
         origin.add(-tick_numerator(beat, bpm), tick_denominator(beat, bpm))
         proof the_same_stay_the_same(
           halfway,

@@ -30,15 +30,7 @@ pub proof fn catching_up_is_part_of_a_scan(
   claim is_scanned(before, after, now, is_closed, rules)
 
   prove every index in 0..before.notes.size {
-    before.is_open(index, now, rules.good) == caught_up.is_open(index, now, rules.good)
-  }
-
-  prove every index in 0..before.notes.size {
     before.is_nearest_open(index, now, rules.good)
       == caught_up.is_nearest_open(index, now, rules.good)
-  }
-
-  prove every index in 0..before.notes.size {
-    before.status_at(index, now, rules) == caught_up.status_at(index, now, rules)
   }
 }

@@ -2,22 +2,6 @@
 
 part of exact
 
-pub proof fn stands_for_the_same(factor: Factor, a: Ratio, b: Ratio, scale: Int) {
-  require factor.stands_for(a.times(scale)) and a.is_same_as(b)
-
-  claim factor.stands_for(b.times(scale))
-
-  prove every multiplier: Denominator {
-    b.times(scale).times(multiplier).rounds_down_to(factor.rounded_product(multiplier))
-  } by {
-    the_same_round_alike(
-      a.times(scale).times(multiplier),
-      b.times(scale).times(multiplier),
-      factor.rounded_product(multiplier),
-    )
-  }
-}
-
 // No Fraction is above numerator / denominator without being above top / bottom too.
 spec fn is_best_below(numerator: Int, denominator: Int, top: Int, bottom: Int) -> Bool {
   numerator * bottom <= top * denominator and every d: Denominator {
@@ -49,8 +33,6 @@ proof fn rounds_like(part: Fraction, top: Int, bottom: Int, multiplier: Denomina
   )
 
   whole = part.numerator * multiplier / part.denominator
-  prove part.numerator < part.denominator and whole < multiplier
   next = u32(whole + 1)
-  prove not is_at_most(next, multiplier, part.numerator, part.denominator)
   prove not is_at_most(next, multiplier, top, bottom)
 }

@@ -55,13 +55,6 @@ proof fn segment_comes_after(segment: Segment, origin: Sum, chart: Chart, passed
   require segment.origin.stands_for(origin.value().times(segment.bpm.numerator))
 
   claim segment.comes_after(chart, passed)
-
-  stands_for_the_same(
-    segment.origin,
-    origin.value(),
-    origin_after(chart, passed),
-    segment.bpm.numerator,
-  )
 }
 
 proof fn time_counts_from_the_origin(chart: Chart, passed: [Event], beat: Fraction) {
@@ -77,21 +70,13 @@ proof fn time_counts_from_the_origin(chart: Chart, passed: [Event], beat: Fracti
       pause = Ratio { top: length.micros() }
       time_counts_from_the_origin(chart, earlier, beat)
       order_is_ignored(exact_time(chart, earlier, beat), pause, half)
-      order_is_ignored(
-        origin_after(chart, earlier),
-        pause,
-        length_of(beat, tempo_after(chart, earlier)),
-      )
     }
 
     if last.effect is :tempo(bpm) {
       reached = exact_time(chart, earlier, last.beat)
       time_counts_from_the_origin(chart, earlier, last.beat)
-      order_is_ignored(reached, length_of(beat, bpm).minus(length_of(last.beat, bpm)), half)
       order_is_ignored(reached.plus(half), length_of(beat, bpm), length_of(last.beat, bpm))
     }
-  } else {
-    order_is_ignored(Ratio { top: chart.offset.micros() }, length_of(beat, chart.bpm), half)
   }
 }
 
@@ -102,7 +87,6 @@ proof fn rounding_twice_is_harmless(segment: Segment, origin: Ratio, beat: Fract
 
   length = length_of(beat, segment.bpm)
   scaled = segment.origin.rounded_product(beat.denominator)
-  prove origin.times(length.bottom).rounds_down_to(scaled)
   a_sum_can_be_rounded_in_two_steps(origin, length, scaled)
 }
 
@@ -123,19 +107,9 @@ proof fn beat_is_exact(timeline: Timeline, chart: Chart, events: [Event], beat: 
 
   claim is_tick_of(timeline.tick_of(beat), beat, chart, events)
 
-  prove every later in 0..events.size {
-    every earlier in 0..later {
-      events[earlier].beat.is_less_than(beat) or not events[later].beat.is_less_than(beat)
-    }
-  } by {
-    is_on_one_side(events[later].beat, events[earlier].beat, beat)
-  }
-
   count = events.count(event => event.beat.is_less_than(beat))
   earlier_ones_come_first(events, event => event.beat.is_less_than(beat))
   segments_split_at(timeline, beat)
-  prove max(timeline.segments.count(segment => segment.beat.is_less_than(beat)) - 1, 0) == count
-  prove timeline.segments[count].comes_after(chart, events[..count])
   time_counts_from_the_origin(chart, events[..count], beat)
   rounding_twice_is_harmless(timeline.segments[count], origin_after(chart, events[..count]), beat)
 }
@@ -146,16 +120,7 @@ proof fn segments_split_at(timeline: Timeline, beat: Fraction) {
       == (index < timeline.segments.count(each => each.beat.is_less_than(beat)))
   }
 
-  segments = timeline.segments
-  prove every later in 0..segments.size {
-    every earlier in 0..later {
-      segments[earlier].beat.is_less_than(beat) or not segments[later].beat.is_less_than(beat)
-    }
-  } by {
-    is_on_one_side(segments[later].beat, segments[earlier].beat, beat)
-  }
-
-  earlier_ones_come_first(segments, segment => segment.beat.is_less_than(beat))
+  earlier_ones_come_first(timeline.segments, segment => segment.beat.is_less_than(beat))
 }
 
 proof fn earlier_ones_come_first<T: Exact>(items: [T], is_earlier: fn(T) -> Bool) {
@@ -169,16 +134,4 @@ proof fn earlier_ones_come_first<T: Exact>(items: [T], is_earlier: fn(T) -> Bool
 
 proof fn events_can_be_sorted(events: [Event]) {
   claim is_strict_weak_order(events, (a, b) => a.beat.is_less_than(b.beat))
-
-  prove every a in events {
-    every b in events {
-      every c in events {
-        not a.beat.is_less_than(c.beat)
-          or a.beat.is_less_than(b.beat)
-          or b.beat.is_less_than(c.beat)
-      }
-    }
-  } by {
-    is_on_one_side(a.beat, b.beat, c.beat)
-  }
 }
