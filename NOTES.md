@@ -26,12 +26,14 @@
 - A contact that's closed for a single scan is a press, and so is one that's closed in the first scan.
 - A hold whose start was missed can't be joined. One that's pressed after its end is graded at once.
 - A note on a stop's beat is due as the stop begins, and stops on the same beat add up.
+- Two notes in a lane may fall on the same tick. A press then goes to the one on the earlier beat.
 - A beat that falls halfway between two ticks gets the later one.
 - A chart's lists may be in any order. A note may start just as a hold in its lane ends, and a hold
   of no length is a tap.
 - A chart is refused for a zero tempo, two different tempo changes on one beat, a negative stop, a
   lane that it doesn't have, a hold that ends before it starts, notes that overlap in a lane, or a
   time too large for a Duration. Beats and tempos can't be negative.
-- An arrow vanishes once it has earned points. A missed or dropped one scrolls on, and a held one
-  stays on its target.
+- An arrow vanishes once it has earned points. A missed or dropped one scrolls on. Each end of a
+  held one scrolls as far as its target and stays there, even if it was pressed early.
+- An arrow leaves the view when its last beat does, even if it's still held.
 - The delays and rules are fixed for a song. The correction is only suggested, and never applied.

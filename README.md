@@ -104,29 +104,54 @@ frame of 36 arrows. Loading took 0.3ms for 2,000 notes, and 0.6s for a million n
 different tempos.
 
 ## What's proved
-These hold for every call that returns.
-- In a lane, a press changes the nearest open note, with ties going to the earlier, and no other.
-  A contact that closes again within the bounce time changes none.
-- A lane never changes a grade, and reports each one as it gives it.
-- The judge records as many grades as its lanes have given, and after `finish`, every note in its
-  lanes has one.
-- A lane never schedules a miss before the note's window ends, or the loss of a hold before its pad
-  has been up for the bounce time.
-- A scan is refused exactly when it's older than the last, and then changes nothing.
-- The correction is the median of the recorded errors, and there's one exactly when there are at
-  least 16 of them.
+These hold for every chart that loads, and for any delays, rules and scans. The claims are on the
+calls in [rhythm.stet](rhythm.stet), and those about a whole song are in [proved.stet](proved.stet).
 
-The compiler also checks that scanning, finishing, `next_judgment`, placing arrows, converting times
-and finding the correction never allocate in a native build. Your `visit` closure is up to you.
+- **Each note gets exactly one grade.** Each of the chart's notes is in its own lane once. If you
+  call `finish` and read `next_judgment` until it's empty, each has come out exactly once over the
+  song. A grade is never changed, and the score is the sum of the grades' points.
+- **A press goes to the nearest open note in its lane, and to no other,** with a tie going to the
+  note on the earlier tick. It's judged at its scan's time less the sound delay, and its error and
+  the `Rules` decide its grade.
+- **The same steps earn the same grades, in the same order, and the same score at any display
+  rate.** Scans in which no contact changed make no difference to how a song ends, and nor does when
+  you ask for grades. Stamping each step with the time when it was read is up to you.
+- **The notes never drift.** A beat, and so each note's start and end, gets the tick that's nearest
+  to its [exact time](song/exact_time.stet), through any tempo changes and stops.
+- **A bouncing contact is one step, and never costs a hold.** A scan misses a note exactly when its
+  window has passed, and drops a hold exactly when its pad has been up for longer than the grace
+  before its end.
+- `scan` and `finish` always end, and never panic. Each is refused exactly when its time is before
+  the last scan's, and then changes nothing.
+- The correction is the median of the graded presses' errors, and there's one exactly when there are
+  at least 16 of them.
+
+The compiler also checks that no call in the table above allocates in a native build, apart from
+`Judge(…)` itself, and that `Fraction(…)` doesn't. Your `visit` closure is up to you.
+
+The proofs rely on the claims of Stet's own sorts and big integers. Sums of times stop at the limits
+of a Duration, which is about 36,000 years, in the claims as in the code.
 
 ## What's only tested
-- **The same steps earn the same grades, in the same order, at any display rate.** Random songs are
-  played at five rates, and compared with a plain judge that looks at every note on every tick. That
-  also covers getting each note and scan to its lane, acting on the schedule at the right tick,
-  which grade a press earns, and the score.
-- Beats become the right ticks. That's compared with a plain sum of big fractions.
-- Arrow positions, the two delays, and the refusal of bad charts.
+- **Which charts load.** Generated charts are refused just when they have a mistake, whose beat is
+  named. Playable ones with extreme numbers load without a panic, unless a time is too large.
+- **The arrows.** Placing one arrow is proved: each end is as far from the target as its beat, and
+  a held one never passes it. Choosing the arrows in view, with their lanes and states, is only
+  tested, and so is finding the beat that's on screen.
+- **The order of grades** that one scan reveals, and that of two notes on the same tick, the one on
+  the earlier beat is hit first.
+- The default windows and the points.
 
+Random songs with tempo changes, stops and fractional beats are played at five display rates and
+with uneven frames. Their grades, scores and arrows are compared with those of a plain judge that
+looks at every note on every tick.
+
+## What's checked at run time
 A zero denominator, a lane count outside 1 to 32, a negative `View`, or `Rules` whose limits are out
-of order is checked at run time, and panics. For numbers from a file, `Denominator.of(n)` and
-`LaneCount.of(n)` return none instead. Some indexes and sums also keep run-time checks.
+of order panics. For numbers from a file, `Denominator.of(n)` and `LaneCount.of(n)` return none
+instead.
+
+Every load also checks three things that the proofs build on, and would panic if one were false:
+that a lane's notes start and end in order, that a greatest common divisor divides exactly, and that
+an exact sum fits in 128 bits. Loading, drawing and finding the correction keep checks on some
+indexes and sums too.
