@@ -130,7 +130,8 @@ The compiler also checks that no call in the table above allocates in a native b
 `Judge(…)` itself, and that `Fraction(…)` doesn't. Your `visit` closure is up to you.
 
 The proofs rely on the claims of Stet's own sorts and big integers. Sums of times stop at the limits
-of a Duration, which is about 36,000 years, in the claims as in the code.
+of a Duration, which is about 36,000 years, in the claims as in the code. Your game's first
+`stet prove` repeats some of these proofs, which takes about 15 seconds.
 
 ## What's only tested
 - **Which charts load.** Generated charts are refused just when they have a mistake, whose beat is
