@@ -201,6 +201,14 @@ test "a held tail stops at the target, though a slow screen is drawn ahead of th
   expect judge.picture(2950ms) == [(0, 0.0, 0.0, :held)]
 }
 
+test "a held arrow is drawn until it's graded, even with no room behind the targets" {
+  var judge = Judge(chart_of([hold(0, 1, 3)]), Delays { screen: 100ms }), seen = List<Arrow>()
+  judge.scan(1s, 1)
+  judge.scan(2950ms, 1)
+  judge.each_arrow(2950ms, View { behind: 0.0 }, arrow => seen.push(arrow))
+  expect seen == [Arrow { note: 0, lane: 0, head: 0.0, tail: 0.0, state: :held }]
+}
+
 test "arrows freeze during a stop, and the note after it is due that much later" {
   stops: List<Stop> = [Stop { beat: Fraction(1), length: 500ms }]
   var judge = Judge(Chart { ..chart_of([tap(0, 2)]), stops })
