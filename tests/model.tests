@@ -195,8 +195,9 @@ fn Song.arrow(self, verdict: Verdict, tick: Int, beat: F64) -> Arrow? {
   arrow
 }
 
-fn Span.is_in_view(self, beat: F64, view: View) -> Bool {
-  F64(@head) / 12.0 - beat <= view.ahead and F64(@tail) / 12.0 - beat >= -view.behind
+// Some part of it is on the screen.
+fn is_visible(arrow: Arrow, view: View) -> Bool {
+  max(arrow.head, -view.behind) <= min(arrow.tail, view.ahead)
 }
 
 test "each frame has the plain judge's new grades, score and arrows" (seed: u64) {
@@ -225,7 +226,7 @@ test "each frame has the plain judge's new grades, score and arrows" (seed: u64)
     var drawn = List<Arrow>()
     judge.each_arrow(time, view, arrow => drawn.push(arrow))
     arrows = in_drawing_order.filter_map(verdict => song.arrow(verdict, tick, beat))
-    expect drawn == arrows.filter(arrow => song.spans[arrow.note].is_in_view(beat, view))
+    expect drawn == arrows.filter(arrow => is_visible(arrow, view))
   }
 }
 
