@@ -35,5 +35,5 @@
   time too large for a Duration. Beats and tempos can't be negative.
 - An arrow vanishes once it has earned points. A missed or dropped one scrolls on. Each end of a
   held one scrolls as far as its target and stays there, even if it was pressed early.
-- An arrow leaves the view when its last beat does, even if it's still held.
+- An arrow is drawn while any part of it is in view, so a held one stays until it's graded.
 - The delays and rules are fixed for a song. The correction is only suggested, and never applied.

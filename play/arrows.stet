@@ -22,6 +22,14 @@ pub fn each_in_view<E>(
   visit: fn(Arrow) fails E,
 ) fails E {
   first = lane.notes.partition_point(note => note.end_beat - beat < -view.behind)
+
+  // A held arrow stays on its target, even once its beats have scrolled out of view.
+  for index in (lane.first_held else first)..min(lane.held_end, first) {
+    if lane.statuses[index] is :held(_) {
+      visit(place(lane.notes[index], lane_number, beat, :held))
+    }
+  }
+
   for index in first..lane.notes.size {
     note = lane.notes[index]
     if note.beat - beat > view.ahead { break }

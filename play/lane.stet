@@ -27,8 +27,8 @@ pub type Lane {
   // These mark out the lane's window, so that no search passes the notes that are done with or
   // those that are far off. No note from `held_end` on is held.
   first_waiting: Size = 0,
-  first_held: Size? = none,
-  held_end: Size = 0,
+  pub readonly first_held: Size? = none,
+  pub readonly held_end: Size = 0,
 }
   claim @statuses.size == @notes.size and @first_waiting <= @notes.size and @held_end <= @notes.size
   claim every later in 0..@notes.size {
