@@ -74,6 +74,39 @@ test "no chart causes a panic, and the arrows never scroll backward" (
   expect time >= chart.offset
 }
 
+// From 1 to 2,000 beats a minute.
+type MilliBpm = u32 where 1000 <= it <= 2_000_000
+
+test "the arrows reach each beat on time, all through a long song with fractional tempos" (
+  bpm: MilliBpm,
+  offset: i32,
+  changes: Map<u16, MilliBpm>,
+  stops: List<(u16, u16)>,
+  places: List<u16>,
+) {
+  timeline = Timeline(Chart {
+    bpm: Fraction(bpm, 1000),
+    offset: Int(offset) * 1us,
+    tempo_changes: changes.map((place, tempo) => TempoChange {
+      beat: Fraction(place, 48),
+      bpm: Fraction(tempo, 1000),
+    }),
+    stops: stops.map(((place, ms)) => Stop { beat: Fraction(place, 48), length: Int(ms) * 1ms }),
+  })
+
+  // A beat and its segment's start are each rounded by up to half a tick, and floats round too.
+  for place in places + changes.keys() + stops.map(stop => stop.0) {
+    time = timeline.time_of(Fraction(place, 48))
+    expect timeline.beat_at(time - 2us) < F64(place) / 48.0 <= timeline.beat_at(time + 2us)
+  }
+}
+
+test "a lead-in scrolls at the chart's first tempo" (bpm: MilliBpm, ms: u16) {
+  timeline = Timeline(Chart { bpm: Fraction(bpm, 1000), offset: 250ms })
+  beats_to_go = F64(Int(ms) * bpm) / 60_000_000.0
+  expect (timeline.beat_at(250ms - Int(ms) * 1ms) + beats_to_go).abs() < 1e-9
+}
+
 // The plain version adds up every stretch before the beat, in big fractions, and rounds once.
 type Rational { top: Integer, bottom: Integer }
 
