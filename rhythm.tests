@@ -187,6 +187,32 @@ test "each arrow is in its note's lane" {
   expect seen == [(2, 0), (1, 1), (0, 3)]
 }
 
+test "every lane of a wide chart is drawn" {
+  notes = List.filled_by(32, lane => tap(lane, 1))
+  judge = Judge(Chart { ..chart_of(notes), lane_count: 32 })
+  var lanes = List<Int>()
+  judge.each_arrow(0s, View {}, arrow => lanes.push(arrow.lane))
+  expect lanes == notes.map(note => note.lane)
+}
+
+type OutOfSprites {}
+
+test "a visit that fails ends the frame, and its failure reaches the game" {
+  judge = Judge(chart_of([tap(0, 1), tap(0, 2), tap(1, 1)]))
+  var visits = 0
+  expect judge.each_arrow(0s, View {}, _ => {
+    visits += 1
+    fail OutOfSprites {}
+  }) fails OutOfSprites {}
+
+  expect visits == 1
+}
+
+test "by default a chart has four lanes, and a view has eight beats ahead and one behind" {
+  expect chart_of([]).lane_count == 4
+  expect View {} == View { ahead: 8.0, behind: 1.0 }
+}
+
 test "a hold that's pressed early scrolls on to its target" {
   var judge = Judge(chart_of([hold(0, 1, 3)]))
   judge.scan(900ms, 1)
