@@ -19,8 +19,10 @@ pub Fraction is Shown {
 pub fn Fraction.new(numerator: u32, denominator: Denominator = 1) -> Fraction {
   claim never allocates  // A game makes one for each bar line that it asks the time of.
   claim result.numerator * denominator == numerator * result.denominator
+  claim Int(result.numerator).gcd(result.denominator) == 1
 
   common = u32(Int(numerator).gcd(denominator))
+  proof nothing_more_is_shared(numerator, denominator, numerator / common, denominator / common)
   Fraction { numerator: numerator / common, denominator: denominator / common }
 }
 
@@ -33,3 +35,22 @@ pub fn Fraction.is_less_than(self, other: Fraction) -> Bool {
 pub fn Fraction.to_float(self) -> F64 { F64(@numerator) / F64(@denominator) }
 
 spec fn Fraction.value(self) -> Ratio { Ratio { top: @numerator, bottom: @denominator } }
+
+// Anything that still divided both would make a greater common divisor.
+proof fn nothing_more_is_shared(a: u32, b: Denominator, top: u32, bottom: u32) {
+  spec common = Int(a).gcd(b)
+  spec left = Int(top).gcd(bottom)
+
+  require a == top * common and b == bottom * common
+
+  claim left == 1
+
+  a_multiple_divides(a, top / left, common * left)
+  a_multiple_divides(b, bottom / left, common * left)
+  prove common % (common * left) == 0
+}
+
+proof fn a_multiple_divides(product: Int, count: Int, divisor: Int) {
+  require divisor > 0 and product == count * divisor
+  claim product % divisor == 0
+}
