@@ -51,7 +51,8 @@ test "after a long gap, misses come in the order of the music" {
 test "a stale scan is refused, and changes nothing" {
   var judge = Judge(chart_of([tap(0, 1)]))
   judge.scan(1s, 0)
-  expect judge.scan(999ms, 1) fails StaleScan { .. }
+  expect judge.scan(999ms, 1) fails StaleScan { time: 999ms, latest: 1s }
+  expect judge.finish(998ms) fails StaleScan { time: 998ms, latest: 1s }
   expect grades(judge.news(1s, 1)) == [:perfect]
 }
 

@@ -17,6 +17,17 @@ test "notes are sorted into lanes, and remember their place in the chart" {
   expect lanes[1] == [(1, 2, 2)]
 }
 
+test "a note that's too late for a Duration is refused, and its beat is named" {
+  // A beat lasts about 8,000 years.
+  chart = Chart { bpm: Fraction(1, u32.max_value()), notes: [each(tap(0, 5), hold(0, 4, 5))] }
+  _ = by_lane(chart, Timeline(chart)) catch refusal {
+    expect refusal == :too_late(Fraction(5))
+    return
+  }
+
+  panic("the chart was accepted")
+}
+
 test "notes that can't be played are refused" {
   expect times([tap(each(-1, 2), 0)]) fails :no_such_lane(_)
   expect times([hold(0, 3, 2)]) fails :backward_hold(_)
