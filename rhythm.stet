@@ -73,6 +73,11 @@ pub fn Judge.new(chart: Chart, delays: Delays = Delays {}, rules: Rules = Rules 
       }
   }
 
+  // A tie goes to the note that's first in its lane, so that has to be the earlier in the chart.
+  claim if succeeds {
+    every lane in result.field.lanes { schedule.is_in_beat_order(lane.notes, chart) }
+  }
+
   timeline = Timeline(chart)
   field = Playfield(schedule.by_lane(chart, timeline), rules)
   Judge { timeline, delays, field }

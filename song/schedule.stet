@@ -16,6 +16,10 @@ pub data TimedNote {
 // Returns each lane's notes, in order of both their starts and their ends.
 pub fn by_lane(chart: Chart, timeline: Timeline) -> List<List<TimedNote>> fails ChartError {
   claim if succeeds { is_schedule_of(result, chart, timeline) }
+  claim if succeeds {
+    every notes in result { is_in_beat_order(notes, chart) }
+  }
+
   claim if succeeds { result.sum(notes => notes.size) == chart.notes.size }
   claim if succeeds { has_unique_ids(result, chart.notes.size) }
 
@@ -29,11 +33,12 @@ pub fn by_lane(chart: Chart, timeline: Timeline) -> List<List<TimedNote>> fails 
     ids.push(id)
   }
 
-  for edit ids in ids_by_lane {
+  for index in 0..ids_by_lane.size {
+    invariant every done in 0..index { are_in_order(ids_by_lane[done], chart.notes) }
     invariant ids_by_lane.sum(each => each.size) == chart.notes.size
     invariant every lane, each in ids_by_lane { lists_lane(each, lane, chart, chart.notes.size) }
 
-    put_in_order(edit ids, chart.notes)
+    put_in_order(edit ids_by_lane[index], chart.notes)
   }
 
   ids_by_lane.map(ids => all_timed(ids, chart, timeline))
@@ -48,10 +53,15 @@ fn all_timed(ids: [Size], chart: Chart, timeline: Timeline) -> List<TimedNote> {
     }
   }
 
+  claim if succeeds and are_in_order(ids, chart.notes) { is_in_beat_order(result, chart) }
+
   ids.map(id => timed(id, chart.notes[id], timeline))
 }
 
 fn put_in_order(edit ids: List<Size>, notes: [Note]) fails ChartError {
+  proved require every id in ids { id < notes.size }
+
+  claim are_in_order(ids, notes)
   claim ids.size == old ids.size
   claim ids.all_distinct(id => id) == (old ids).all_distinct(id => id)
   claim every id: Size { ids.has(id) == (old ids).has(id) }
@@ -96,6 +106,25 @@ pub spec fn is_lane_of(notes: [TimedNote], lane: Int, chart: Chart, timeline: Ti
         any note in notes { note.id == id }
       }
     }
+}
+
+// So of two notes that fall on one tick, the one on the earlier beat comes first.
+pub spec fn is_in_beat_order(notes: [TimedNote], chart: Chart) -> Bool {
+  every later in 0..notes.size {
+    every earlier in 0..later { is_no_later(notes[earlier].id, notes[later].id, chart.notes) }
+  }
+}
+
+spec fn are_in_order(ids: [Size], notes: [Note]) -> Bool {
+  every later in 0..ids.size {
+    every earlier in 0..later { is_no_later(ids[earlier], ids[later], notes) }
+  }
+}
+
+spec fn is_no_later(id: Size, other: Size, notes: [Note]) -> Bool {
+  opaque
+
+  id < notes.size and other < notes.size and not notes[other].beat.is_less_than(notes[id].beat)
 }
 
 pub spec fn has_unique_ids(lanes: [List<TimedNote>], count: Int) -> Bool {
