@@ -59,6 +59,9 @@ to the speakers at that moment. It may be negative during a lead-in. A tick is o
   them once a frame, the steps are rounded to frames before the judge sees them.
 - **Keep scanning while nothing changes,** at least once a frame. Only a scan moves the judge on, so
   that's what reveals a miss or the end of a hold.
+- **Scan from the lead-in until `is_finished()`.** A pad that's down in the first scan counts as a
+  press. And the player is still hearing the music after you've sent its end, so calling `finish`
+  then can cost them the last notes.
 - **Scans have to be in order.** One that's older than the last fails with `StaleScan`, and changes
   nothing. If your audio position can jitter backward, smooth it first.
 
@@ -97,6 +100,10 @@ Have the player step to the music without looking, and add the correction to `De
 have them step to the arrows in silence, and add that correction to `Delays.screen`. Only presses
 that hit a note are measured, so for equipment that may be far out, use a note each second and
 `Rules { good: 450ms }`. If you know the pads' own delay, subtract it from each scan's time.
+
+Don't calibrate on a dense chart. Once the lag nears half the gap between a lane's notes, presses go
+to the next note, and the correction points the wrong way. With notes 250ms apart, a player who was
+about 120ms late got a correction of -108ms.
 
 ## Speed
 [bench/main.stet](bench/main.stet) measured about 4ns for an average scan, and at most 0.5µs for a

@@ -139,6 +139,27 @@ test "an early press for the next hold doesn't cost the one before it" {
   expect grades_for(notes, [1s, 1870ms, 1950ms]) == [:perfect, :great]
 }
 
+test "a press that hits the next note also keeps a hold that would have been dropped" {
+  notes: List<Note> = [hold(0, 1000, 2000), tap(0, 2000)]
+  expect grades_for(notes, [1s, 1870ms]) == [:dropped, :miss]
+  expect grades_for(notes, [1s, 1870ms, 1980ms]) == [:perfect, :perfect]
+  expect grades_for(notes, [1s, 1870ms, 2s]) == [:dropped, :perfect]
+}
+
+test "a late player whose two steps swap a tap and a hold still keeps the hold" {
+  notes: List<Note> = [tap(0, 1000), hold(0, 1100, 5000)]
+  expect grades_for(notes, [1060ms, 1090ms, 1120ms]) == [:good, :great]
+}
+
+test "finishing as the music's end is sent drops a hold that the player is still hearing" {
+  var judge = Judge(chart_of([hold(0, 1, 2)]), Delays { sound: 200ms })
+  judge.scan(1200ms, 1)
+  var cut_short = copy judge
+  cut_short.finish(2s)
+  expect grades(cut_short.judgments()) == [:dropped]
+  expect grades(judge.news(2201ms, 1)) == [:perfect] and judge.is_finished()
+}
+
 test "quitting during a hold drops it" {
   var judge = Judge(chart_of([hold(0, 1, 3)]))
   judge.scan(1s, 1)
