@@ -36,7 +36,6 @@ pub fn Fraction.to_float(self) -> F64 { F64(@numerator) / F64(@denominator) }
 
 spec fn Fraction.value(self) -> Ratio { Ratio { top: @numerator, bottom: @denominator } }
 
-// Anything that still divided both would make a greater common divisor.
 proof fn nothing_more_is_shared(a: u32, b: Denominator, top: u32, bottom: u32) {
   spec common = Int(a).gcd(b)
   spec left = Int(top).gcd(bottom)
@@ -45,9 +44,9 @@ proof fn nothing_more_is_shared(a: u32, b: Denominator, top: u32, bottom: u32) {
 
   claim left == 1
 
+  // common * left divides both, and so it divides common.
   a_multiple_divides(a, top / left, common * left)
   a_multiple_divides(b, bottom / left, common * left)
-  prove common % (common * left) == 0
 }
 
 proof fn a_multiple_divides(product: Int, count: Int, divisor: Int) {

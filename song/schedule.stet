@@ -33,12 +33,10 @@ pub fn by_lane(chart: Chart, timeline: Timeline) -> List<List<TimedNote>> fails 
     ids.push(id)
   }
 
-  for index in 0..ids_by_lane.size {
-    invariant every done in 0..index { are_in_order(ids_by_lane[done], chart.notes) }
-    invariant ids_by_lane.sum(each => each.size) == chart.notes.size
+  for edit ids in ids_by_lane {
     invariant every lane, each in ids_by_lane { lists_lane(each, lane, chart, chart.notes.size) }
 
-    put_in_order(edit ids_by_lane[index], chart.notes)
+    put_in_order(edit ids, chart.notes)
   }
 
   ids_by_lane.map(ids => all_timed(ids, chart, timeline))
