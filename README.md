@@ -108,7 +108,8 @@ about 120ms late got a correction of -108ms.
 ## Speed
 [bench/main.stet](bench/main.stet) measured about 4ns for an average scan, and at most 0.5µs for a
 frame of 36 arrows. Loading took 0.3ms for 2,000 notes, and 0.6s for a million notes with 10,000
-different tempos.
+different tempos. That grows with the square of the number of unrelated tempos: 32,000 of them, each
+with six decimal places, took 8s.
 
 ## What's proved
 These hold for every chart that loads, and for any delays, rules and scans. The claims are on the
@@ -117,9 +118,10 @@ calls in [rhythm.stet](rhythm.stet), and those about a whole song are in [proved
 - **Each note gets exactly one grade.** Each of the chart's notes is in its own lane once. If you
   call `finish` and read `next_judgment` until it's empty, each has come out exactly once over the
   song. A grade is never changed, and the score is the sum of the grades' points.
-- **A press goes to the nearest open note in its lane, and to no other,** with a tie going to the
-  note on the earlier tick. It's judged at its scan's time less the sound delay, and its error and
-  the `Rules` decide its grade.
+- **A press goes to the nearest open note in its lane, and hits no other,** with a tie going to the
+  earlier note, even of two that share a tick. It's judged at its scan's time less the sound delay,
+  and its error and the `Rules` decide its grade. A hold that has begun only needs its pad down, so
+  the same press can also keep one going ([an open question](NOTES.md)).
 - **The same steps earn the same grades, in the same order, and the same score at any display
   rate.** Scans in which no contact changed make no difference to how a song ends, and nor does when
   you ask for grades. Stamping each step with the time when it was read is up to you.
@@ -145,9 +147,9 @@ of a Duration, which is about 36,000 years, in the claims as in the code. Your g
   named. Playable ones with extreme numbers load without a panic, unless a time is too large.
 - **The arrows.** Placing one arrow is proved: each end is as far from the target as its beat, and
   a held one never passes it. Choosing the arrows in view, with their lanes and states, is only
-  tested, and so is finding the beat that's on screen.
-- **The order of grades** that one scan reveals, and that of two notes on the same tick, the one on
-  the earlier beat is hit first.
+  tested, and so are finding the beat that's on screen and turning a beat into a float.
+- **The order of grades** that one scan reveals.
+- **That a long song makes no scan or frame slow,** since each only searches a lane's window.
 - The default windows and the points.
 
 Random songs with tempo changes, stops and fractional beats are played at five display rates and
