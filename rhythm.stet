@@ -73,7 +73,7 @@ pub fn Judge.new(chart: Chart, delays: Delays = Delays {}, rules: Rules = Rules 
       }
   }
 
-  // A tie goes to the note that's first in its lane, so that has to be the earlier in the chart.
+  // A tie goes to the note that's first in its lane, so that has to be on the earlier beat.
   claim if succeeds {
     every lane in result.field.lanes { schedule.is_in_beat_order(lane.notes, chart) }
   }
