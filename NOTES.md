@@ -1,30 +1,14 @@
 # Notes
 
 ## Open questions
-- **May one press both hit a note and keep the hold before it?** We say yes: a press hits at most one
-  note, and a hold only asks that its pad be down. But the spec says that a press *counts toward* at
-  most one. Take a hold that ends at 2s, a tap at 2s in its lane, and a foot that lifts at 1.87s.
-  With no further press they earn 0 points, with one at 1.98s they earn 6, and with one at 2s, 3.
-  If the press went only to the note, a hold could be dropped with a foot on it. If it went only to
-  the hold, a well-timed step could miss its note.
-- **Should a foot that wobbles on a hold hit the lane's next note?** It does, if the pad was up for
-  longer than a bounce and that note is open, and the real step then finds nothing to hit. The
-  alternative is a longer bounce time during a hold, which would swallow some quick steps.
-- **Is a pad that's already down in the first scan a press?** We say yes, so a player who's standing
-  on it hits a note that's open then. The alternative is to wait until it has been seen open.
 - **Should the correction be withheld when it can't be trusted?** It's always the median. Once the
   lag nears half the gap between a lane's notes, presses go to the next note, and it points the
   wrong way. The alternative is to give none when the errors are large or scattered.
-- **Does a hold get one grade or two?** Many games grade its head and its tail. The spec says that
-  each note gets exactly one, so a hold gets its press's grade once it has been held to its end, and
-  otherwise `dropped`.
-- **Which delay does the correction belong to?** Steps can't show whether the player followed the
-  music or the arrows. There's one correction, and the game chooses which delay to add it to.
-- **How long is a tick?** We say one microsecond.
 
 ## Rules that must always hold
 1. Each note gets exactly one grade.
-2. A press counts toward at most one note.
+2. A press counts toward at most one note, which means that it hits at most one. A hold that an
+   earlier press began only asks that its pad be down, whichever step put it down.
 3. The same steps earn the same score at any display rate.
 4. A press between two open notes goes to the nearer, with ties going to the earlier.
 5. The notes never drift from the music, however many tempo changes and stops come before them.
@@ -32,9 +16,13 @@
 7. Nothing that the game calls during a song allocates memory.
 
 ## Other rules
+- A tick is one microsecond.
 - A press with no open note costs nothing. A note that a press passed over stays open.
 - Every limit includes its edge, so a note is missed by the first scan after its window's last tick.
 - A contact that's closed for a single scan is a press. Staying on a pad hits no further note.
+- A pad that's down in the first scan is a press.
+- A pad that was up for longer than a bounce makes a new press when it closes, also during a hold.
+- A hold gets one grade: its press's if it's held to its end, and otherwise `dropped`.
 - A hold whose start was missed can't be joined. One that's pressed after its end is graded at once.
 - A note on a stop's beat is due as the stop begins, and stops on the same beat add up.
 - Two notes in a lane may fall on the same tick. A press then goes to the one on the earlier beat.
@@ -48,3 +36,4 @@
   held one scrolls as far as its target and stays there, even if it was pressed early.
 - An arrow is drawn while any part of it is in view, so a held one stays until it's graded.
 - The delays and rules are fixed for a song. The correction is only suggested, and never applied.
+- There's one correction, and the game chooses which delay to add it to.

@@ -121,7 +121,7 @@ calls in [rhythm.stet](rhythm.stet), and those about a whole song are in [proved
 - **A press goes to the nearest open note in its lane, and hits no other,** with a tie going to the
   earlier note, even of two that share a tick. It's judged at its scan's time less the sound delay,
   and its error and the `Rules` decide its grade. A hold that has begun only needs its pad down, so
-  the same press can also keep one going ([an open question](NOTES.md)).
+  the same press can also keep one going.
 - **The same steps earn the same grades, in the same order, and the same score at any display
   rate.** Scans in which no contact changed make no difference to how a song ends, and nor does when
   you ask for grades. Stamping each step with the time when it was read is up to you.

@@ -43,6 +43,11 @@ test "standing on a pad hits nothing" {
   expect grades(judge.judgments()) == [:miss]
 }
 
+test "a pad that's down in the first scan is a press" {
+  var judge = Judge(chart_of([tap(0, 0)]))
+  expect grades(judge.news(0s, 1)) == [:perfect]
+}
+
 test "after a long gap, misses come in the order of the music" {
   var judge = Judge(chart_of([tap(0, 3), tap(1, 2), tap(0, 1)]))
   expect judge.news(1m, 0).map(judgment => judgment.note) == [2, 1, 0]
@@ -144,6 +149,12 @@ test "a press that hits the next note also keeps a hold that would have been dro
   expect grades_for(notes, [1s, 1870ms]) == [:dropped, :miss]
   expect grades_for(notes, [1s, 1870ms, 1980ms]) == [:perfect, :perfect]
   expect grades_for(notes, [1s, 1870ms, 2s]) == [:dropped, :perfect]
+}
+
+test "a pad that's up for longer than a bounce during a hold makes a new press" {
+  notes: List<Note> = [hold(0, 1000, 2000), tap(0, 2000)]
+  expect grades_for(notes, [1s, 1890ms, 1900ms]) == [:perfect, :miss]
+  expect grades_for(notes, [1s, 1890ms, 1_900_001us]) == [:perfect, :good]
 }
 
 test "a late player whose two steps swap a tap and a hold still keeps the hold" {
