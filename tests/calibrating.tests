@@ -1,6 +1,7 @@
 // Plays whole songs at real tempos, and checks the correction that each one ends with.
 
-import rhythm { Chart, Delays, Fraction, Judge, Note, Rules, Stop, Timeline }
+import random { Rng }
+import rhythm { Chart, Delays, Fraction, Judge, Note, Rules, Stop, TempoChange, Timeline }
 
 const press_length = 50ms
 
@@ -95,4 +96,100 @@ test "holds are clear by their starts, and a dropped one's press counts" {
   judge = play(chart, presses_for(chart, 60ms))
   expect judge.score() == 0
   expect judge.suggested_correction() == 60ms
+}
+
+// A random chart is laid out in units that last a tick at its first tempo.
+const units_per_beat = 500_000
+const chart_units = 20 * units_per_beat
+const close_gaps = [1, 125_000, 250_000, 400_000, 499_999]
+const wide_gaps = [500_000, 500_001, 750_000]
+
+fn beat_at(units: Int) -> Fraction { Fraction(u32(units), units_per_beat) }
+
+fn one_of(edit rng: Rng, choices: [Int]) -> Int { choices[rng.below(choices.size)] }
+
+fn random_chart(edit rng: Rng) -> Chart {
+  var chart = Chart { bpm: Fraction(120), offset: rng.between(-1000, 1000) * 1ms, lane_count: 6 }
+  for lane in 0..chart.lane_count {
+    crowding = rng.float() * 0.8
+    var head = rng.below(if rng.chance(0.8) { units_per_beat } else { 2 * chart_units })
+    while head < chart_units {
+      gap = one_of(edit rng, if rng.chance(crowding) { close_gaps } else { wide_gaps })
+      length = one_of(edit rng, [0, 0, gap / 2, gap])
+      chart.notes.push(Note { lane, beat: beat_at(head), hold_until: beat_at(head + length) })
+      head += gap
+    }
+  }
+
+  for beat in 0..chart_units by units_per_beat {
+    if rng.chance(0.04) {
+      bpm = Fraction(u32(rng.between(600, 1800)), 10)
+      chart.tempo_changes.push(TempoChange { beat: beat_at(beat), bpm })
+    }
+
+    if rng.chance(0.1) {
+      chart.stops.push(Stop { beat: beat_at(beat), length: one_of(edit rng, close_gaps) * 1us })
+    }
+  }
+
+  rng.shuffle(edit chart.notes)
+  chart
+}
+
+// Presses once for each note, each time with one of the lags, which are in ticks.
+fn unsteady_presses(edit rng: Rng, chart: Chart, lags: [Int]) -> List<Press> {
+  presses_for(chart, 0s).map(press => {
+    Press { ..press, time: press.time + one_of(edit rng, lags) * 1us }
+  })
+}
+
+test "the correction is between the least and the most that a player was out by" (seed: u64) {
+  var rng = random.new(seed)
+  chart = random_chart(edit rng)
+  for most in [rng.between(1, 135_000), rng.between(135_000, 364_999), 364_999] {
+    least = one_of(edit rng, [1, rng.between(1, most), most])
+    for direction in [1, -1] {
+      lags = [least, rng.between(least, most), most].map(lag => lag * direction)
+      judge = play(chart, unsteady_presses(edit rng, chart, lags))
+      correction = judge.suggested_correction() else continue
+      expect least <= correction.micros() * direction <= most
+    }
+  }
+}
+
+// Compares every pair of the chart's notes.
+fn plain_clear_notes(chart: Chart) -> List<Bool> {
+  starts = presses_for(chart, 0s)
+  starts.map(own => {
+    starts.count(each => each.lane == own.lane and (each.time - own.time).abs() < 500ms) == 1
+  })
+}
+
+fn plain_correction(judge: Judge, is_clear: [Bool]) -> Duration? {
+  on_clear_notes = judge.judgments().filter(judgment => is_clear[judgment.note])
+  errors = on_clear_notes.filter_map(judgment => judgment.error).sorted()
+  if errors.size < 16 { none } else { errors[(errors.size - 1) / 2] }
+}
+
+test "after each scan, it's the middle error of the clear notes that have been graded" (seed: u64) {
+  var rng = random.new(seed)
+  chart = random_chart(edit rng)
+  is_clear = plain_clear_notes(chart)
+  delays = Delays { sound: rng.between(-300, 300) * 1ms, screen: rng.between(-300, 300) * 1ms }
+  lags = List.filled_by(50, _ => rng.between(-150_000, 150_000))
+  var judge = Judge(chart, delays, Rules { good: rng.between(70, 600) * 1ms })
+  for (time, contacts) in scans_of(unsteady_presses(edit rng, chart, lags)) {
+    judge.scan(time + delays.sound, contacts)
+    expect judge.suggested_correction() == plain_correction(judge, is_clear)
+  }
+
+  judge.finish(1h)
+  expect judge.suggested_correction() == plain_correction(judge, is_clear)
+}
+
+test "most of the random charts have 16 notes that are clear, and 16 that aren't" {
+  var rng = random.new(1)
+  charts = List.filled_by(20, _ => plain_clear_notes(random_chart(edit rng)))
+  mixed = charts.count(notes => 16 <= notes.count(is_clear => is_clear) <= notes.size - 16)
+  expect mixed > 10
 }
