@@ -1,9 +1,7 @@
 # Notes
 
 ## Open questions
-- **Should the correction be withheld when it can't be trusted?** It's always the median. Once the
-  lag nears half the gap between a lane's notes, presses go to the next note, and it points the
-  wrong way. The alternative is to give none when the errors are large or scattered.
+None.
 
 ## Rules that must always hold
 1. Each note gets exactly one grade.
@@ -14,6 +12,9 @@
 5. The notes never drift from the music, however many tempo changes and stops come before them.
 6. A bouncing contact is one step, and never costs me a hold.
 7. Nothing that the game calls during a song allocates memory.
+8. With the default rules, if I press once for each note and am always late, by less than 365ms, I'm
+   never told that I'm early. The same goes the other way round.
+9. Asking for the correction changes no grade and allocates nothing.
 
 ## Other rules
 - A tick is one microsecond.

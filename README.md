@@ -78,7 +78,7 @@ is worked out exactly, and rounded once to the nearest tick.
 | `beat_on_screen(time)`, `timeline.time_of(beat)` | Convert between beats and times, for bar lines and effects. |
 | `finish(time)` | Ends the song, as if the player stepped off then, and grades every note that's left. |
 | `score()`, `judgments()`, `is_finished()` | Give the results so far. |
-| `suggested_correction()` | Returns the median error, once 16 pressed notes have been graded. |
+| `suggested_correction()` | Returns the median error on [clear notes](#calibrating), or none until 16 of them have been pressed and graded. |
 
 ## Grades
 A press goes to the nearest open note in its lane, and a tie goes to the earlier. The times below
@@ -97,13 +97,26 @@ and a contact that closes again within 10ms of opening has only bounced.
 
 ## Calibrating
 Have the player step to the music without looking, and add the correction to `Delays.sound`. Then
-have them step to the arrows in silence, and add that correction to `Delays.screen`. Only presses
-that hit a note are measured, so for equipment that may be far out, use a note each second and
-`Rules { good: 450ms }`. If you know the pads' own delay, subtract it from each scan's time.
+have them step to the arrows in silence, and add that correction to `Delays.screen`. If you know the
+pads' own delay, subtract it from each scan's time.
 
-Don't calibrate on a dense chart. Once the lag nears half the gap between a lane's notes, presses go
-to the next note, and the correction points the wrong way. With notes 250ms apart, a player who was
-about 120ms late got a correction of -108ms.
+Steps can't show which of two close notes the player meant, so only clear notes are measured. A note
+is **clear** when no other note of its lane starts less than 500ms before or after its own start.
+Exactly 500ms is far enough. That goes by the ticks on which the notes start, after tempo changes
+and stops, and depends on the chart alone. Other lanes and the ends of holds make no difference.
+
+The correction is the median error of the presses on clear notes that have been graded, or the lower
+of the middle two. A dropped hold's press counts too. With fewer than 16 such presses there's none.
+
+**When there's no correction,** keep the delays as they are. It doesn't mean that they're right: the
+chart had too few clear notes, or the player hit too few of them. Offer a calibration song, with
+30 or so notes, one each second. Only presses that hit a note are measured, so for equipment that
+may be far out, play it with `Rules { good: 450ms }`.
+
+**A large lag can still mislead it:** one of 500ms less the `good` window, or more, which is 365ms
+by default. A press that far out can hit the next clear note, or the one before, and the correction
+can then point the wrong way. A wider window lowers that limit, and wider gaps between the notes
+raise it, so on that calibration song it's 550ms.
 
 ## Speed
 [bench/main.stet](bench/main.stet) measured about 4ns for an average scan, and at most 0.5µs for a
@@ -132,8 +145,8 @@ calls in [rhythm.stet](rhythm.stet), and those about a whole song are in [proved
   before its end.
 - `scan` and `finish` always end, and never panic. Each is refused exactly when its time is before
   the last scan's, and then changes nothing.
-- The correction is the median of the graded presses' errors, and there's one exactly when there are
-  at least 16 of them.
+- The correction is the median error of the graded presses on clear notes, and there's one exactly
+  when there are at least 16 of them. Asking for it only reads the judge, so it changes no grade.
 
 The compiler also checks that no call in the table above allocates in a native build, apart from
 `Judge(…)` itself, and that `Fraction(…)` doesn't. Your `visit` closure is up to you.
@@ -154,7 +167,8 @@ of a Duration, which is about 36,000 years, in the claims as in the code. Your g
 
 Random songs with tempo changes, stops and fractional beats are played at five display rates and
 with uneven frames. Their grades, scores and arrows are compared with those of a plain judge that
-looks at every note on every tick.
+looks at every note on every tick. Others, at real tempos, have their correction compared after each
+scan with a plain one that looks at every pair of notes.
 
 ## What's checked at run time
 A zero denominator, a lane count outside 1 to 32, a negative `View`, or `Rules` whose limits are out

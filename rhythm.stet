@@ -46,10 +46,13 @@ pub type Judge {
   pub readonly timeline: Timeline,
   delays: Delays,
   field: Playfield,
+  is_clear: List<Bool>,  // Whether each of the chart's notes counts toward the correction.
   reported: Size = 0,
   latest_scan: Duration? = none,
 }
   claim @reported <= @field.scoreboard.size
+  claim @is_clear.size == @field.scoreboard.note_count()
+  claim every lane in @field.lanes { correction.marks_clear_notes(@is_clear, lane.notes) }
 
   // The song stays the same, and no grade is changed or taken back.
   claim every method {
@@ -80,7 +83,8 @@ pub fn Judge.new(chart: Chart, delays: Delays = Delays {}, rules: Rules = Rules 
 
   timeline = Timeline(chart)
   field = Playfield(schedule.by_lane(chart, timeline), rules)
-  Judge { timeline, delays, field }
+  is_clear = correction.clear_notes(field.lanes, chart.notes.size)
+  Judge { timeline, delays, field, is_clear }
 }
 
 // Takes one raw reading of the pads, and grades the notes that it settles.
@@ -177,16 +181,19 @@ pub fn Judge.is_finished(self) -> Bool {
   @field.scoreboard.is_full()
 }
 
-// Returns how late the player typically steps, or none until 16 pressed notes have been graded. Add
-// it to the sound delay if they were following the music, or to the screen delay if the arrows.
+// Returns how late the player typically steps. Add it to the sound delay if they were following the
+// music, or to the screen delay if the arrows.
+//
+// It goes by the clear notes, which start at least 500ms from every other in their lane, and is
+// none until 16 of those have been pressed and graded.
 //
 // It reads every grade so far about 20 times, so it suits the end of a song better than each frame.
 pub fn Judge.suggested_correction(self) -> Duration? {
   claim never allocates
-  claim (result is none) == (@judgments().count(judgment => judgment.error is not none) < 16)
-  claim if result is some(median) { correction.is_median(median, @judgments()) }
+  claim (result is none) == (correction.press_count(@judgments(), @is_clear) < 16)
+  claim if result is some(median) { correction.is_median(median, @judgments(), @is_clear) }
 
-  correction.suggest(@judgments())
+  correction.suggest(@judgments(), @is_clear)
 }
 
 // Returns the beat that belongs at the targets in a frame that's drawn at `time`.

@@ -63,6 +63,10 @@ fn measure(chart: Chart) {
 
   Console.print("  a frame of {arrows / frames} arrows: {nanoseconds_each(start, frames)}ns")
 
+  // At this tempo every note is clear, and the notes fall between scans, so their errors differ.
+  slowed = Chart { bpm: Fraction(119), notes: chart.notes }
+  judge = Judge(slowed)
+  _ = play(edit judge, slowed)
   start = Clock.monotonic()
   correction = judge.suggested_correction() else panic("there's no suggestion")
   Console.print("  finding a correction of {correction}: {Clock.monotonic() - start}")

@@ -11,6 +11,7 @@ const real_sound_delay = 45ms
 
 fn sample_chart() -> Chart {
   // Four taps, a hold with triplets beside it, and a run after the tempo change and the stop.
+  // The triplets are too close together to count toward the correction.
   var notes = List<Note>()
   for lane in 0..4 { notes.push(Note { lane, beat: Fraction(u32(lane)) }) }
   notes.push(Note { lane: 0, beat: Fraction(4), hold_until: Fraction(7) })
@@ -18,7 +19,7 @@ fn sample_chart() -> Chart {
     notes.push(Note { lane: 2 + third % 2, beat: Fraction(u32(third), 3) })
   }
 
-  for half in 16..26 {
+  for half in 16..32 {
     notes.push(Note { lane: half % 4, beat: Fraction(u32(half), 2) })
   }
 
@@ -72,5 +73,7 @@ fn main() {
   Console.print("Score: {judge.score()}")
   if judge.suggested_correction() is some(correction) {
     Console.print("Try a sound delay of {(delays.sound + correction).ms()}ms.")
+  } else {
+    Console.print("Too few clear notes were pressed to check the delay.")
   }
 }

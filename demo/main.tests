@@ -9,6 +9,6 @@ test "the dancer hits every note, and the demo finds the speakers' real delay" {
   expect output.count("perfect") + output.count("great") == sample_chart().notes.size
   expect output.contains("    < _ _ _\n    | . . .\n")
 
-  // The speakers take 45ms, and the dancer's median step is 1ms early.
-  expect output.ends_with("Try a sound delay of 44ms.\n")
+  // The speakers take 45ms, and the dancer's median step on a clear note is 2ms late.
+  expect output.ends_with("Try a sound delay of 47ms.\n")
 }

@@ -214,7 +214,7 @@ pub spec fn Playfield.continues(self, before: Playfield) -> Bool {
     and every index, lane in @lanes { identical(lane.notes, before.lanes[index].notes) }
 }
 
-spec fn share_no_note(lanes: [Lane]) -> Bool {
+pub spec fn share_no_note(lanes: [Lane]) -> Bool {
   opaque
 
   every a, one in lanes {

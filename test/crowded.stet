@@ -32,5 +32,10 @@ fn main() -> u8 {
     return 1
   }
 
+  if judge.suggested_correction() is some(correction) {
+    Log.line("no note is clear, but there's a correction of {correction}")
+    return 1
+  }
+
   0
 }

@@ -31,5 +31,10 @@ fn main() -> u8 {
     }
   }
 
+  if judge.suggested_correction() != 0s {
+    Log.line("a perfect run didn't get a correction of zero")
+    return 1
+  }
+
   0
 }
