@@ -6,7 +6,7 @@
 pub module
 
 import ./play/arrows
-import ./play/correction
+import ./play/correction { clear_in_a_lane_is_clear_in_the_chart }
 import ./play/delays { heard_at, shown_at }
 import ./play/lane { is_fair }
 import ./play/playfield { Playfield, a_pause_changes_nothing }
@@ -58,6 +58,7 @@ pub type Judge {
   claim every method {
     identical(@timeline, old @timeline) and @delays == old @delays and @field.continues(old @field)
   }
+  claim every method { @is_clear == old @is_clear }
   claim every method except [next_judgment] { @reported == old @reported }
 
 // Checks the chart, and allocates all the memory that the song will need.
@@ -81,9 +82,22 @@ pub fn Judge.new(chart: Chart, delays: Delays = Delays {}, rules: Rules = Rules 
     every lane in result.field.lanes { schedule.is_in_beat_order(lane.notes, chart) }
   }
 
+  // Which notes are clear depends on the chart alone.
+  claim if succeeds {
+    every id in 0..chart.notes.size {
+      result.is_clear[id] == correction.is_clear_in_chart(id, chart, result.timeline)
+    }
+  }
+
   timeline = Timeline(chart)
   field = Playfield(schedule.by_lane(chart, timeline), rules)
   is_clear = correction.clear_notes(field.lanes, chart.notes.size)
+  prove every id, note in chart.notes {
+    is_clear[id] == correction.is_clear_in_chart(id, chart, timeline)
+  } by {
+    clear_in_a_lane_is_clear_in_the_chart(field.lanes[note.lane].notes, note.lane, chart, timeline)
+  }
+
   Judge { timeline, delays, field, is_clear }
 }
 

@@ -3,7 +3,11 @@
 // A note is clear if no other in its lane starts near it. Between close notes, a late press for one
 // looks just like an early press for the next, so its error says nothing about the delay.
 
-import ../song/schedule { TimedNote }
+part proofs/correction
+
+import ../song/chart { Chart }
+import ../song/schedule { TimedNote, is_lane_of }
+import ../song/timeline { Timeline }
 import ./lane { Judgment, Lane }
 import ./playfield { share_no_note }
 
@@ -91,6 +95,16 @@ pub spec fn marks_clear_notes(is_clear: [Bool], notes: [TimedNote]) -> Bool {
 pub spec fn is_clear_among(note: TimedNote, notes: [TimedNote]) -> Bool {
   every other in notes {
     other.id == note.id or (other.time.micros() - note.time.micros()).abs() >= 500_000
+  }
+}
+
+// The same, for a note as the chart's author wrote it.
+pub spec fn is_clear_in_chart(id: Int, chart: Chart, timeline: Timeline) -> Bool {
+  note = chart.notes[id]
+  every other_id, other in chart.notes {
+    if other_id != id and other.lane == note.lane {
+      (timeline.tick_of(other.beat) - timeline.tick_of(note.beat)).abs() >= 500_000
+    }
   }
 }
 

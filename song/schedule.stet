@@ -20,6 +20,7 @@ pub fn by_lane(chart: Chart, timeline: Timeline) -> List<List<TimedNote>> fails 
     every notes in result { is_in_beat_order(notes, chart) }
   }
 
+  claim if succeeds { chart.notes.all(note => 0 <= note.lane < chart.lane_count) }
   claim if succeeds { result.sum(notes => notes.size) == chart.notes.size }
   claim if succeeds { has_unique_ids(result, chart.notes.size) }
 
