@@ -145,6 +145,9 @@ calls in [rhythm.stet](rhythm.stet), and those about a whole song are in [proved
   before its end.
 - `scan` and `finish` always end, and never panic. Each is refused exactly when its time is before
   the last scan's, and then changes nothing.
+- **A player who is always late is never told that they're early,** or the other way round, while
+  their lag is under 500ms less the `good` window. If each press is that near a note of its lane,
+  the correction is between the least and the most that they were out by.
 - The correction is the median error of the graded presses on clear notes, and there's one exactly
   when there are at least 16 of them. Asking for it only reads the judge, so it changes no grade.
 

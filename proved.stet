@@ -1,6 +1,12 @@
 // The claims that are about several calls of a Judge. The package's users can't import this file.
 
-import ./rhythm { Chart, Delays, Judge, Judgment, Rules, View }
+import ./play/lags {
+  Lags, a_scan_keeps_to_the_lags, has_the_notes_of, running_out_keeps_to_the_lags,
+  the_median_is_one_of_the_lags,
+}
+import ./play/pad { Pad }
+import ./play/playfield { is_closed }
+import ./rhythm { Chart, Delays, Judge, Judgment, Rules, Timeline, View }
 
 // A function that takes a closure is only checked where it's called, so this runs a whole frame. It
 // returns how many things there are to draw.
@@ -85,4 +91,101 @@ pub fn only_the_steps_matter(
   game.finish(end)
   steps_only.finish(end) catch _ { return false }
   game.judgments() == steps_only.judgments() and game.score() == steps_only.score()
+}
+
+pub data Scan { time: Duration, contacts: u32 }
+
+// Plays any chart, to its end or partway, and returns the correction.
+pub fn correction_after(
+  chart: Chart,
+  delays: Delays,
+  rules: Rules,
+  scans: [Scan],
+  end: Duration?,
+  lags: Lags,
+) -> Duration? {
+  // It's between the least and the most that the player was out by. So one who is always late is
+  // never told that they're early, or the other way round.
+  claim if succeeds and result is some(correction) {
+    if is_played_with(lags, scans, chart, Timeline(chart), delays, rules) {
+      lags.has(correction.micros())
+    }
+  }
+
+  var judge = Judge(chart, delays, rules)
+  spec timeline = judge.timeline
+  spec keeps_to_lags = is_played_with(lags, scans, chart, timeline, delays, rules)
+  for index, scan in scans {
+    invariant judge.is_set_to(delays, rules)
+      and has_the_notes_of(judge.playfield(), chart, timeline)
+    invariant every number, lane in judge.playfield().lanes {
+      lane.pad == pad_after(scans[..index], number, delays)
+    }
+
+    invariant if keeps_to_lags {
+      every lane in judge.playfield().lanes { lags.cover(lane) }
+    }
+
+    spec before = judge.playfield()
+    spec now = scan.time - delays.sound
+    judge.scan(scan.time, scan.contacts)
+    prove if keeps_to_lags {
+      every lane in judge.playfield().lanes { lags.cover(lane) }
+    } by {
+      a_scan_keeps_to_the_lags(lags, before, judge.playfield(), now, chart, timeline)
+    }
+  }
+
+  if end is some(time) {
+    spec before = judge.playfield()
+    spec stepped_off = judge.field_after(time, 0)
+    judge.finish(time)
+    prove if keeps_to_lags {
+      every lane in judge.playfield().lanes { lags.cover(lane) }
+    } by {
+      a_scan_keeps_to_the_lags(lags, before, stepped_off, time - delays.sound, chart, timeline)
+      running_out_keeps_to_the_lags(lags, stepped_off, judge.playfield())
+    }
+  }
+
+  correction = try judge.suggested_correction()
+  prove if keeps_to_lags { lags.has(correction.micros()) } by {
+    the_median_is_one_of_the_lags(
+      lags,
+      correction,
+      judge.playfield(),
+      judge.clear_notes(),
+      chart,
+      timeline,
+    )
+  }
+
+  correction
+}
+
+// The lags are under the limit, and each press is out from a note of its lane by one of them. A
+// contact may bounce at any time.
+spec fn is_played_with(
+  lags: Lags,
+  scans: [Scan],
+  chart: Chart,
+  timeline: Timeline,
+  delays: Delays,
+  rules: Rules,
+) -> Bool {
+  lags.are_under_the_limit(rules) and every index, scan in scans {
+    now = scan.time - delays.sound
+    every lane in 0..chart.lane_count {
+      pad = pad_after(scans[..index], lane, delays)
+      if is_closed(scan.contacts, lane) and pad.is_at_rest(now, rules.bounce) {
+        lags.explain(now, lane, chart, timeline)
+      }
+    }
+  }
+}
+
+spec fn pad_after(scans: [Scan], lane: Int, delays: Delays) -> Pad {
+  last = scans.last() else return :untouched
+  before = pad_after(scans[..scans.size - 1], lane, delays)
+  before.after_scan(last.time - delays.sound, is_closed(last.contacts, lane))
 }

@@ -77,6 +77,8 @@ pub fn Judge.new(chart: Chart, delays: Delays = Delays {}, rules: Rules = Rules 
       }
   }
 
+  claim if succeeds { chart.notes.all(note => 0 <= note.lane < chart.lane_count) }
+
   // A tie goes to the note that's first in its lane, so that has to be on the earlier beat.
   claim if succeeds {
     every lane in result.field.lanes { schedule.is_in_beat_order(lane.notes, chart) }
@@ -242,7 +244,7 @@ internal spec fn Judge.is_ahead_of(self, other: Judge) -> Bool {
   }
 }
 
-spec fn Judge.field_after(self, time: Duration, contacts: u32) -> Playfield {
+internal spec fn Judge.field_after(self, time: Duration, contacts: u32) -> Playfield {
   now = time - @delays.sound
   @field.advanced(now).with_contacts(now, contacts)
 }
@@ -252,3 +254,11 @@ spec fn Judge.accepts(self, time: Duration) -> Bool {
 }
 
 internal spec fn Judge.contacts(self) -> u32 { @field.contacts }
+
+internal spec fn Judge.playfield(self) -> Playfield { @field }
+
+internal spec fn Judge.clear_notes(self) -> [Bool] { @is_clear }
+
+internal spec fn Judge.is_set_to(self, delays: Delays, rules: Rules) -> Bool {
+  @delays == delays and @field.rules == rules
+}

@@ -98,6 +98,14 @@ test "holds are clear by their starts, and a dropped one's press counts" {
   expect judge.suggested_correction() == 60ms
 }
 
+test "it takes a lag of 365ms to mislead it by default" {
+  chart = chart_of(taps(0, 17, per_beat: 1))
+  direction = each(1, -1)
+  expect play(chart, presses_for(chart, 364_999us * direction)).suggested_correction() is none
+  misled = play(chart, presses_for(chart, 365ms * direction))
+  expect misled.suggested_correction() == -135ms * direction
+}
+
 // A random chart is laid out in units that last a tick at its first tempo.
 const units_per_beat = 500_000
 const chart_units = 20 * units_per_beat
