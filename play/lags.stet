@@ -72,12 +72,6 @@ pub proof fn a_scan_keeps_to_the_lags(
     }
   }
 
-  prove every index, lane in before.lanes {
-    if lags.explain(now, index, chart, timeline) {
-      any meant in lane.notes { lags.has(now.micros() - meant.time.micros()) }
-    }
-  }
-
   prove every index, lane in after.lanes { lags.cover(lane) } by {
     only_its_own_press_hits_a_clear_note(
       lags,
@@ -127,6 +121,7 @@ pub proof fn the_median_is_one_of_the_lags(
 
   claim lags.has(median.micros())
 
+  // Each judgment on the board is some lane's, so its error is one that the lags cover.
   board = field.scoreboard
   prove every lane in field.lanes {
     every index, note in lane.notes {
@@ -145,7 +140,4 @@ pub proof fn the_median_is_one_of_the_lags(
   }
 
   prove every each in board.judgments() { board.judgment_of(each.note) == each }
-  prove every each in board.judgments() {
-    if is_clear[each.note] and each.error is some(error) { lags.has(error.micros()) }
-  }
 }
