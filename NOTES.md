@@ -1,7 +1,9 @@
 # Notes
 
 ## Open questions
-None.
+- When ending a song early fails it, which moment is that? The ticket says that those grades "count
+  as usual", so each miss counts on its window's last tick, and the moment of failure can be later
+  than the time given to `finish`. The other reading is that time itself.
 
 ## Rules that must always hold
 1. Each note gets exactly one grade.
@@ -11,14 +13,20 @@ None.
 4. A press between two open notes goes to the nearer, with ties going to the earlier.
 5. The notes never drift from the music, however many tempo changes and stops come before them.
 6. A bouncing contact is one step, and never costs me a hold.
-7. Nothing that the game calls during a song allocates memory.
+7. Nothing that the game calls during a song allocates memory, however many strays there are.
 8. With the default rules, if I press once for each note and am always late, by less than 365ms, I'm
    never told that I'm early. The same goes the other way round.
 9. Asking for the correction changes no grade and allocates nothing.
+10. The same steps set off the same mines, and give the same life, combos and moment of failure, at
+    any display rate.
+11. Mines, strays and failing never change a grade, the order of grades, the score or the correction.
+12. A mine goes off at most once, and the game is told of it once.
+13. Life is within 0 to 100. Once it's 0 the song is failed, and it stays 0.
 
 ## Other rules
 - A tick is one microsecond.
-- A press with no open note costs nothing. A note that a press passed over stays open.
+- A press while no lane has an open note costs nothing, unless it sets off a mine.
+- A note that a press passed over stays open. A hold that's being held is no longer open.
 - Every limit includes its edge, so a note is missed by the first scan after its window's last tick.
 - A contact that's closed for a single scan is a press. Staying on a pad hits no further note.
 - A pad that's down in the first scan is a press.
@@ -33,8 +41,15 @@ None.
 - A chart is refused for a zero tempo, two different tempo changes on one beat, a negative stop, a
   lane that it doesn't have, a hold that ends before it starts, notes that overlap in a lane, or a
   time too large for a Duration. Beats and tempos can't be negative.
+- It's also refused for a mine that has no lane, is too late for a Duration, or is on the beat of a
+  note, a mine or any part of a hold in its lane. Sharing only a tick with one is allowed.
+- A pad is down on a tick if the last scan up to and including that tick has it down. So a bounce
+  that closes on a mine's very tick is standing on it, and counts after that tick's closing contacts.
+- A press sets off at most one mine as it lands, but the same step can go on to stand on others.
+- A miss and a dropped hold each have their own cost. Life always starts at 50.
 - An arrow vanishes once it has earned points. A missed or dropped one scrolls on. Each end of a
   held one scrolls as far as its target and stays there, even if it was pressed early.
 - An arrow is drawn while any part of it is in view, so a held one stays until it's graded.
-- The delays and rules are fixed for a song. The correction is only suggested, and never applied.
+- The delays, rules, reach, gains and costs are fixed for a song.
+- The correction is only suggested, and never applied.
 - There's one correction, and the game chooses which delay to add it to.
