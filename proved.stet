@@ -138,7 +138,7 @@ pub fn correction_after(
 
   if end is some(time) {
     spec before = judge.playfield()
-    spec stepped_off = judge.field_after(time, 0)
+    spec stepped_off = judge.stage_after(time, 0).field
     judge.finish(time)
     prove if keeps_to_lags {
       every lane in judge.playfield().lanes { lags.cover(lane) }

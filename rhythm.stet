@@ -7,11 +7,13 @@ pub module
 
 import ./play/arrows
 import ./play/correction { clear_in_a_lane_is_clear_in_the_chart }
-import ./play/delays { heard_at, shown_at }
+import ./play/delays { heard_at, shown_at, when_heard }
 import ./play/lane { is_fair }
-import ./play/playfield { Playfield, a_pause_changes_nothing }
+import ./play/playfield { Playfield }
 import ./play/rules
 import ./play/scoreboard { a_full_board_has_each_note_once }
+import ./play/stage { Stage, a_pause_changes_nothing }
+import ./play/stakes
 import ./song/chart
 import ./song/fraction
 import ./song/schedule
@@ -29,6 +31,7 @@ pub type Judgment = lane.Judgment
 pub type LaneCount = chart.LaneCount
 pub type Note = chart.Note
 pub type Rules = rules.Rules
+pub type Stakes = stakes.Stakes
 pub type Stop = chart.Stop
 pub type TempoChange = chart.TempoChange
 pub type Timeline = timeline.Timeline
@@ -45,34 +48,43 @@ pub StaleScan is Shown {
 pub type Judge {
   pub readonly timeline: Timeline,
   delays: Delays,
-  field: Playfield,
+  stage: Stage,
   is_clear: List<Bool>,  // Whether each of the chart's notes counts toward the correction.
   reported: Size = 0,
   latest_scan: Duration? = none,
 }
-  claim @reported <= @field.scoreboard.size
-  claim @is_clear.size == @field.scoreboard.note_count()
-  claim every lane in @field.lanes { correction.marks_clear_notes(@is_clear, lane.notes) }
+  claim @reported <= @stage.field.scoreboard.size
+  claim @is_clear.size == @stage.field.scoreboard.note_count()
+  claim every lane in @stage.field.lanes { correction.marks_clear_notes(@is_clear, lane.notes) }
 
   // The song stays the same, and no grade is changed or taken back.
   claim every method {
-    identical(@timeline, old @timeline) and @delays == old @delays and @field.continues(old @field)
+    identical(@timeline, old @timeline)
+      and @delays == old @delays
+      and @stage.field.continues(old @stage.field)
   }
   claim every method { @is_clear == old @is_clear }
   claim every method except [next_judgment] { @reported == old @reported }
 
 // Checks the chart, and allocates all the memory that the song will need.
-pub fn Judge.new(chart: Chart, delays: Delays = Delays {}, rules: Rules = Rules {}) -> Judge
-    fails ChartError {
-  claim if succeeds { result.delays == delays and result.field.rules == rules }
+pub fn Judge.new(
+  chart: Chart,
+  delays: Delays = Delays {},
+  rules: Rules = Rules {},
+  stakes: Stakes = Stakes {},
+) -> Judge fails ChartError {
+  claim if succeeds {
+    result.delays == delays and result.stage.field.rules == rules
+  }
+
   claim if succeeds { identical(result.timeline, Timeline(chart)) }
   claim if succeeds { result.judgments().is_empty() and result.latest_scan is none }
 
   // Each of the chart's notes is waiting in its own lane, and has a place on the scoreboard.
   claim if succeeds {
     result.note_count() == chart.notes.size
-      and result.field.lanes.size == chart.lane_count
-      and every index, lane in result.field.lanes {
+      and result.stage.field.lanes.size == chart.lane_count
+      and every index, lane in result.stage.field.lanes {
         lane.is_new() and schedule.is_lane_of(lane.notes, index, chart, result.timeline)
       }
   }
@@ -81,7 +93,7 @@ pub fn Judge.new(chart: Chart, delays: Delays = Delays {}, rules: Rules = Rules 
 
   // A tie goes to the note that's first in its lane, so that has to be on the earlier beat.
   claim if succeeds {
-    every lane in result.field.lanes { schedule.is_in_beat_order(lane.notes, chart) }
+    every lane in result.stage.field.lanes { schedule.is_in_beat_order(lane.notes, chart) }
   }
 
   // Which notes are clear depends on the chart alone.
@@ -100,7 +112,7 @@ pub fn Judge.new(chart: Chart, delays: Delays = Delays {}, rules: Rules = Rules 
     clear_in_a_lane_is_clear_in_the_chart(field.lanes[note.lane].notes, note.lane, chart, timeline)
   }
 
-  Judge { timeline, delays, field, is_clear }
+  Judge { timeline, delays, stage: Stage(field, stakes), is_clear }
 }
 
 // Takes one raw reading of the pads, and grades the notes that it settles.
@@ -116,23 +128,23 @@ pub fn Judge.scan(edit self, time: Duration, contacts: u32) fails StaleScan {
 
   // Each bit reaches its own lane, at the moment of the music that the player was hearing.
   claim if succeeds {
-    @field.is_scan_of(old @field, time - @delays.sound, contacts)
+    @stage.field.is_scan_of(old @stage.field, time - @delays.sound, contacts)
   }
 
   claim if succeeds {
-    every index, before in old @field.lanes {
-      is_fair(before, @field.lanes[index], time - @delays.sound, @field.rules)
+    every index, before in old @stage.field.lanes {
+      is_fair(before, @stage.field.lanes[index], time - @delays.sound, @stage.field.rules)
     }
   }
 
   // The scans that came between the steps leave no trace in the next one.
-  claim if succeeds { identical(@field, (old self).field_after(time, contacts)) }
-  claim if succeeds and contacts == old @field.contacts { @is_ahead_of(old self) }
+  claim if succeeds { identical(@stage, (old self).stage_after(time, contacts)) }
+  claim if succeeds and contacts == old @stage.field.contacts { @is_ahead_of(old self) }
 
   if @latest_scan is some(latest) and time < latest { fail StaleScan { time, latest } }
   @latest_scan = time
-  @field.scan(heard_at(time, @delays), contacts)
-  proof a_pause_changes_nothing(old @field, time - @delays.sound)
+  @stage.scan(heard_at(time, @delays), contacts)
+  proof a_pause_changes_nothing(old @stage, time - @delays.sound)
 }
 
 // Ends the song, as if the player stepped off the pads for good at `time`. Every note then has a
@@ -144,18 +156,18 @@ pub fn Judge.finish(edit self, time: Duration) fails StaleScan {
   claim fails == (old @latest_scan is some(latest) and time < latest)
   claim if fails { identical(self, old self) } else { @latest_scan == time }
   claim if succeeds {
-    stepped_off = (old self).field_after(time, 0)
-    stepped_off.is_scan_of(old @field, time - @delays.sound, 0)
-      and @field.is_running_out_from(stepped_off)
-      and identical(@field, stepped_off.finished())
+    stepped_off = (old self).stage_after(time, 0)
+    stepped_off.field.is_scan_of(old @stage.field, time - @delays.sound, 0)
+      and @stage.field.is_running_out_from(stepped_off.field)
+      and identical(@stage, stepped_off.finished())
   }
 
   claim if succeeds {
-    @is_finished() and every lane in @field.lanes { lane.is_all_graded() }
+    @is_finished() and every lane in @stage.field.lanes { lane.is_all_graded() }
   }
 
   @scan(time, 0)
-  @field.finish()
+  @stage.finish()
 }
 
 // Returns the oldest grade that this hasn't returned yet. A frame calls it until it returns none.
@@ -163,7 +175,7 @@ pub fn Judge.next_judgment(edit self) -> Judgment? {
   claim never allocates
   claim result == @judgments().get(old @reported)
   claim @reported == old @reported + Int(result is not none)
-  claim identical(@field, old @field) and @latest_scan == old @latest_scan
+  claim identical(@stage, old @stage) and @latest_scan == old @latest_scan
 
   judgment = try @judgments().get(@reported)
   @reported += 1
@@ -174,27 +186,55 @@ pub fn Judge.next_judgment(edit self) -> Judgment? {
 pub fn Judge.judgments(self) -> [Judgment] {
   claim never allocates
 
-  @field.scoreboard.judgments()
+  @stage.field.scoreboard.judgments()
 }
 
 pub fn Judge.score(self) -> Int {
   claim never allocates
   claim result == @judgments().sum(judgment => judgment.grade.points)
 
-  @field.scoreboard.score
+  @stage.field.scoreboard.score
+}
+
+// Returns the player's life, from 0 to 100. Once it's 0, it stays there.
+pub fn Judge.life(self) -> Int {
+  claim never allocates
+
+  @stage.gauge.life
+}
+
+// Returns the moment on the song clock at which life reached 0, if it has. Judging goes on, so it's
+// up to the game whether to stop.
+pub fn Judge.failed_at(self) -> Duration? {
+  claim never allocates
+
+  when_heard(try @stage.gauge.failed_at, @delays)
+}
+
+// Returns how many perfects and greats there have been since the combo was last broken.
+pub fn Judge.combo(self) -> Int {
+  claim never allocates
+
+  @stage.gauge.combo
+}
+
+pub fn Judge.best_combo(self) -> Int {
+  claim never allocates
+
+  @stage.gauge.best_combo
 }
 
 // Returns true once every note has its grade.
 pub fn Judge.is_finished(self) -> Bool {
   claim never allocates
-  claim result == every lane in @field.lanes { lane.is_all_graded() }
+  claim result == every lane in @stage.field.lanes { lane.is_all_graded() }
   claim if result {
     every note in 0..@note_count() { @judgments().count(judgment => judgment.note == note) == 1 }
   } by {
-    a_full_board_has_each_note_once(@field.scoreboard)
+    a_full_board_has_each_note_once(@stage.field.scoreboard)
   }
 
-  @field.scoreboard.is_full()
+  @stage.field.scoreboard.is_full()
 }
 
 // Returns how late the player typically steps. Add it to the sound delay if they were following the
@@ -223,12 +263,12 @@ pub fn Judge.beat_on_screen(self, time: Duration) -> F64 {
 // Visits each arrow of a frame that's drawn at `time`, lane by lane and earliest first.
 pub fn Judge.each_arrow<E>(self, time: Duration, view: View, visit: fn(Arrow) fails E) fails E {
   beat = @beat_on_screen(time)
-  for index, lane in @field.lanes { arrows.each_in_view(lane, index, beat, view, visit) }
+  for index, lane in @stage.field.lanes { arrows.each_in_view(lane, index, beat, view, visit) }
 }
 
 // The claims here and in proved.stet are written in these terms.
 
-internal spec fn Judge.note_count(self) -> Int { @field.scoreboard.note_count() }
+internal spec fn Judge.note_count(self) -> Int { @stage.field.scoreboard.note_count() }
 
 internal spec fn Judge.has_reported(self, judgments: [Judgment]) -> Bool {
   judgments == @judgments()[..@reported]
@@ -236,29 +276,31 @@ internal spec fn Judge.has_reported(self, judgments: [Judgment]) -> Bool {
 
 // The two differ only in what they've reported, and in that this one has seen more time go by.
 internal spec fn Judge.is_ahead_of(self, other: Judge) -> Bool {
-  @delays == other.delays and @field.contacts == other.field.contacts and every time: Duration {
-    if @accepts(time) {
-      now = time - @delays.sound
-      other.accepts(time) and identical(@field.advanced(now), other.field.advanced(now))
+  @delays == other.delays
+    and @stage.field.contacts == other.stage.field.contacts
+    and every time: Duration {
+      if @accepts(time) {
+        now = time - @delays.sound
+        other.accepts(time) and identical(@stage.advanced(now), other.stage.advanced(now))
+      }
     }
-  }
 }
 
-internal spec fn Judge.field_after(self, time: Duration, contacts: u32) -> Playfield {
+internal spec fn Judge.stage_after(self, time: Duration, contacts: u32) -> Stage {
   now = time - @delays.sound
-  @field.advanced(now).with_contacts(now, contacts)
+  @stage.advanced(now).with_contacts(now, contacts)
 }
 
 spec fn Judge.accepts(self, time: Duration) -> Bool {
   if @latest_scan is some(latest) { latest <= time } else { true }
 }
 
-internal spec fn Judge.contacts(self) -> u32 { @field.contacts }
+internal spec fn Judge.contacts(self) -> u32 { @stage.field.contacts }
 
-internal spec fn Judge.playfield(self) -> Playfield { @field }
+internal spec fn Judge.playfield(self) -> Playfield { @stage.field }
 
 internal spec fn Judge.clear_notes(self) -> [Bool] { @is_clear }
 
 internal spec fn Judge.is_set_to(self, delays: Delays, rules: Rules) -> Bool {
-  @delays == delays and @field.rules == rules
+  @delays == delays and @stage.field.rules == rules
 }

@@ -11,5 +11,8 @@ pub data Delays {
 // Returns the position in the music that the player hears at a time on the song clock.
 pub fn heard_at(now: Duration, delays: Delays) -> Duration { now - delays.sound }
 
+// Returns the time on the song clock at which the player hears a position in the music.
+pub fn when_heard(position: Duration, delays: Delays) -> Duration { position + delays.sound }
+
 // Returns the position that the player will be hearing when they see a frame that's drawn now.
 pub fn shown_at(now: Duration, delays: Delays) -> Duration { heard_at(now + delays.screen, delays) }

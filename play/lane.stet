@@ -3,7 +3,7 @@
 part proofs/lane
 
 import ../song/schedule { TimedNote }
-import ./pad { Pad }
+import ./pad { Pad, is_bounce }
 import ./rules { Grade, Hit, Rules }
 
 // A hold is `held` from its press until it ends or is dropped. A graded note keeps its error.
@@ -18,6 +18,13 @@ pub data Judgment {
 
 // The grade that a note will get once this time has passed, unless the pad changes by then.
 pub data Deadline { time: Duration, index: Size, grade: Grade, error: Duration? }
+
+// What it means when a contact closes.
+pub type Landing =
+  | bounce(Duration)  // It's the same step as before, whose contact opened at this time.
+  | graded(Grade)     // A press hits a note, which is graded at once.
+  | holding           // A press begins a hold, or hits no note while one is being held.
+  | idle              // Any other press.
 
 pub type Lane {
   pub readonly notes: List<TimedNote>,
@@ -64,6 +71,17 @@ pub fn Lane.new(take notes: List<TimedNote>) -> Lane {
   Lane { notes, statuses }
 }
 
+// Returns what closing the pad's open contact would mean.
+pub fn Lane.landing(self, now: Duration, rules: Rules) -> Landing {
+  if @pad is :up(since) and is_bounce(since, now, rules.bounce) { return :bounce(since) }
+  index = @nearest_open(now, rules.good) else {
+    return if @first_held is none { :idle } else { :holding }
+  }
+
+  note = @notes[index]
+  if is_graded_at_once(note, now) { :graded(rules.grade(now - note.time)) } else { :holding }
+}
+
 // Closes the pad's contact, and returns the judgment that this leads to at once, if any.
 pub fn Lane.close(edit self, now: Duration, rules: Rules) -> Judgment? {
   spec before = old self
@@ -98,7 +116,7 @@ pub fn Lane.close(edit self, now: Duration, rules: Rules) -> Judgment? {
   note = @notes[index]
   error = now - note.time
   grade = rules.grade(error)
-  if note.end <= max(note.time, now) { return @award(index, grade, error) }
+  if is_graded_at_once(note, now) { return @award(index, grade, error) }
 
   // There's some of a hold still to come, so its grade has to wait.
   @set_status(index, :held(Hit { grade, error }))
@@ -199,6 +217,8 @@ fn Lane.nearest_open(self, now: Duration, window: Duration) -> Size? {
 }
 
 fn distance(note: TimedNote, now: Duration) -> Int { (now.micros() - note.time.micros()).abs() }
+
+fn is_graded_at_once(note: TimedNote, now: Duration) -> Bool { note.end <= max(note.time, now) }
 
 fn Lane.award(edit self, index: Size, grade: Grade, error: Duration?) -> Judgment {
   @set_status(index, :graded(grade, error))

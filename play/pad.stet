@@ -13,7 +13,7 @@ pub fn Pad.close(edit self, now: Duration, bounce: Duration) -> Bool {
   is_press = match self {
     :untouched => true
     :down => false
-    :up(since) => now.micros() - since.micros() > bounce.micros()
+    :up(since) => not is_bounce(since, now, bounce)
   }
 
   self = :down
@@ -22,6 +22,10 @@ pub fn Pad.close(edit self, now: Duration, bounce: Duration) -> Bool {
 
 pub fn Pad.open(edit self, now: Duration) {
   if self is :down { self = :up(now) }
+}
+
+pub fn is_bounce(opened: Duration, closed: Duration, bounce: Duration) -> Bool {
+  closed.micros() - opened.micros() <= bounce.micros()
 }
 
 // A pad is at rest if no step is on it, or still bouncing.

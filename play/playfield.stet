@@ -7,8 +7,8 @@
 part proofs/playfield
 
 import ../song/schedule { TimedNote, has_unique_ids }
-import ./lane { Lane, catching_up_is_part_of_a_scan, is_catching_up, is_running_out, is_scanned }
-import ./rules { Rules }
+import ./lane { Lane, is_catching_up, is_running_out, is_scanned }
+import ./rules { Grade, Rules }
 import ./scoreboard { Scoreboard }
 
 pub type Playfield {
@@ -18,7 +18,7 @@ pub type Playfield {
   pub readonly contacts: u32 = 0,
 
   // The earliest of the lanes' deadlines, so that a scan with no news needn't look at any lane.
-  next_due: Due?,
+  pub readonly next_due: Due?,
 }
   // The scoreboard is short of exactly as many grades as there are notes without one.
   claim @scoreboard.room() == @lanes.sum(lane => lane.ungraded_count())
@@ -31,7 +31,7 @@ pub type Playfield {
 
   claim every method { @continues(old self) }
 
-type Due { time: Duration, lane: Size }
+pub data Due { time: Duration, lane: Size }
 
 pub fn Playfield.new(take notes_by_lane: List<List<TimedNote>>, rules: Rules) -> Playfield {
   spec note_count = (old notes_by_lane).sum(notes => notes.size)
@@ -61,55 +61,9 @@ pub fn Playfield.new(take notes_by_lane: List<List<TimedNote>>, rules: Rules) ->
   Playfield { rules, lanes, scoreboard, next_due }
 }
 
-pub fn Playfield.scan(edit self, now: Duration, contacts: u32) {
-  claim @is_scan_of(old self, now, contacts)
-  claim identical(self, (old self).advanced(now).with_contacts(now, contacts))
-
-  @advance(now)
-  spec caught_up = self
-  if contacts != @contacts { @change_contacts(now, contacts) }
-  prove every index, lane in old @lanes {
-    is_scanned(lane, @lanes[index], now, is_closed(contacts, index), @rules)
-  } by {
-    catching_up_is_part_of_a_scan(
-      lane,
-      caught_up.lanes[index],
-      @lanes[index],
-      now,
-      is_closed(contacts, index),
-      @rules,
-    )
-  }
-}
-
-// Lets every deadline pass, with the pads as they are.
-pub fn Playfield.finish(edit self) {
-  claim @scoreboard.is_full() and every lane in @lanes { lane.is_all_graded() }
-  claim @is_running_out_from(old self)
-
-  while @next_due is some(due) {
-    invariant @is_running_out_from(old self)
-
-    @expire(due)
-  }
-}
-
-fn Playfield.advance(edit self, now: Duration) {
-  claim identical(self, (old self).advanced(now))
-  claim @is_catching_up_from(old self, now)
-  claim every lane in @lanes { lane.is_quiet_until(now, @rules) }
-
-  while @next_due is some(due) and due.time < now {
-    // Wherever the loop has got to, the rest of the way leads to the same place.
-    invariant identical(@advanced(now), (old self).advanced(now))
-    invariant @is_catching_up_from(old self, now)
-
-    @expire(due)
-  }
-}
-
-fn Playfield.change_contacts(edit self, now: Duration, contacts: u32) {
-  proved require every lane in @lanes { lane.is_quiet_until(now, @rules) }
+// Every deadline before `now` has to have passed first.
+pub fn Playfield.change_contacts(edit self, now: Duration, contacts: u32) {
+  proved require @is_quiet_until(now)
 
   claim never panics
   claim terminates
@@ -141,8 +95,8 @@ fn Playfield.change_contacts(edit self, now: Duration, contacts: u32) {
 }
 
 // Deadlines pass one at a time, earliest first. If each lane caught up in turn, the order of the
-// grades, and so a game's combo, would depend on how far apart the scans were.
-fn Playfield.expire(edit self, due: Due) {
+// grades, and so the combo, would depend on how far apart the scans were.
+pub fn Playfield.expire(edit self, due: Due) -> Grade {
   proved require @next_due == due
 
   claim never panics
@@ -153,6 +107,7 @@ fn Playfield.expire(edit self, due: Due) {
   @scoreboard.record(judgment)
   proof other_lanes_still_agree(old @lanes, old @scoreboard, due.lane, @lanes, @scoreboard)
   @next_due = earliest_due(@lanes, @rules)
+  judgment.grade
 }
 
 fn earliest_due(lanes: [Lane], rules: Rules) -> Due? {
@@ -168,7 +123,7 @@ fn earliest_due(lanes: [Lane], rules: Rules) -> Due? {
   earliest
 }
 
-fn has_bit(bits: u32, index: Size) -> Bool {
+pub fn has_bit(bits: u32, index: Size) -> Bool {
   claim result == is_closed(bits, index)
 
   ((bits >> index) & 1) == 1
@@ -198,6 +153,10 @@ pub spec fn Playfield.is_running_out_from(self, before: Playfield) -> Bool {
     and every index, lane in before.lanes { is_running_out(lane, @lanes[index], @rules) }
 }
 
+pub spec fn Playfield.is_quiet_until(self, now: Duration) -> Bool {
+  every lane in @lanes { lane.is_quiet_until(now, @rules) }
+}
+
 spec fn is_earliest(next_due: Due?, lanes: [Lane], rules: Rules) -> Bool {
   due = next_due else return every lane in lanes { lane.is_all_graded() }
   due.lane < lanes.size
@@ -224,39 +183,4 @@ pub spec fn share_no_note(lanes: [Lane]) -> Bool {
       }
     }
   }
-}
-
-// The playfield once every deadline before `now` has passed.
-pub spec fn Playfield.advanced(self, now: Duration) -> Playfield {
-  decreases @scoreboard.room()
-
-  claim every lane in result.lanes { lane.is_quiet_until(now, result.rules) }
-
-  if @next_due is some(due) and due.time < now { @expired(due).advanced(now) } else { self }
-}
-
-// A claim can't make a call that edits, so these three make it on a copy. No code calls them.
-
-fn Playfield.expired(self, due: Due) -> Playfield {
-  proved require @next_due == due
-
-  claim result.scoreboard.room() == @scoreboard.room() - 1
-
-  var next = self
-  next.expire(due)
-  next
-}
-
-pub fn Playfield.with_contacts(self, now: Duration, contacts: u32) -> Playfield {
-  proved require every lane in @lanes { lane.is_quiet_until(now, @rules) }
-
-  var next = self
-  if contacts != @contacts { next.change_contacts(now, contacts) }
-  next
-}
-
-pub fn Playfield.finished(self) -> Playfield {
-  var next = self
-  next.finish()
-  next
 }

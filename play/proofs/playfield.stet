@@ -2,7 +2,7 @@
 
 part of playfield
 
-spec fn Playfield.is_catching_up_from(self, before: Playfield, now: Duration) -> Bool {
+pub spec fn Playfield.is_catching_up_from(self, before: Playfield, now: Duration) -> Bool {
   @rules == before.rules
     and @contacts == before.contacts
     and @lanes.size == before.lanes.size
@@ -32,19 +32,4 @@ proof fn other_lanes_still_agree(
   }
 
   claim share_no_note(lanes) and every lane in lanes { board.agrees_with(lane) }
-}
-
-// Stopping on the way to a time changes neither the grades nor their order.
-pub proof fn a_pause_changes_nothing(field: Playfield, pause: Duration) {
-  decreases field.scoreboard.room()
-
-  claim every now: Duration {
-    if pause <= now {
-      identical(field.advanced(pause).advanced(now), field.advanced(now))
-    }
-  }
-
-  if field.next_due is some(due) and due.time < pause {
-    a_pause_changes_nothing(field.expired(due), pause)
-  }
 }

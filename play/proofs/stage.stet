@@ -1,0 +1,18 @@
+// The lemmas behind a Stage's claims.
+
+part of stage
+
+// Stopping on the way to a time changes neither what happens nor its order.
+pub proof fn a_pause_changes_nothing(stage: Stage, pause: Duration) {
+  decreases stage.field.scoreboard.room()
+
+  claim every now: Duration {
+    if pause <= now {
+      identical(stage.advanced(pause).advanced(now), stage.advanced(now))
+    }
+  }
+
+  if stage.field.next_due is some(due) and due.time < pause {
+    a_pause_changes_nothing(stage.expired(due), pause)
+  }
+}
