@@ -209,7 +209,11 @@ fn Lane.nearest_open(self, now: Duration, window: Duration) -> Size? {
     if @statuses[index] is not :waiting or gap > window.micros() { continue }
 
     // Only a note that's strictly nearer takes the press from an earlier one.
-    if nearest is some(earlier) and distance(@notes[earlier], now) <= gap { continue }
+    if nearest is some(earlier) and distance(@notes[earlier], now) <= gap {
+      if @notes[index].time > now { break }  // The rest are no nearer.
+      continue
+    }
+
     nearest = index
   }
 
