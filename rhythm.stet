@@ -224,6 +224,13 @@ pub fn Judge.best_combo(self) -> Int {
   @stage.gauge.best_combo
 }
 
+// Returns how many presses have landed on nothing while another lane had an open note.
+pub fn Judge.strays(self) -> Int {
+  claim never allocates
+
+  @stage.gauge.strays
+}
+
 // Returns true once every note has its grade.
 pub fn Judge.is_finished(self) -> Bool {
   claim never allocates

@@ -8,13 +8,14 @@ const full_life = 100
 type Life = Int where 0 <= it <= full_life
 
 // Something that counts toward life and the combo.
-pub type Event = grade(Grade)
+pub type Event = grade(Grade) | stray
 
 pub type Gauge {
   stakes: Stakes,
   pub readonly life: Life = 50,
   pub readonly combo: Int = 0,
   pub readonly best_combo: Int = 0,
+  pub readonly strays: Int = 0,
   pub readonly failed_at: Duration? = none,
 }
 
@@ -25,6 +26,9 @@ pub fn Gauge.count(edit self, event: Event, time: Duration) {
   match event {
     :grade(:perfect | :great) => @combo += 1
     :grade(:good | :dropped | :miss) => @combo = 0
+
+    // Nothing in a chart limits this count, and a scan must never panic.
+    :stray => @strays = @strays.saturating_add(1)
   }
 
   @best_combo = max(@best_combo, @combo)
@@ -40,5 +44,6 @@ fn life_change(event: Event, stakes: Stakes) -> Int {
     :grade(:good) => stakes.good_gain
     :grade(:dropped) => -stakes.drop_cost
     :grade(:miss) => -stakes.miss_cost
+    :stray => -stakes.stray_cost
   }
 }

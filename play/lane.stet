@@ -130,6 +130,11 @@ pub fn Lane.open(edit self, now: Duration) {
   @pad.open(now)
 }
 
+// Every deadline before `now` has to have passed first.
+pub fn Lane.has_open_note(self, now: Duration, rules: Rules) -> Bool {
+  @notes.get(@first_waiting) is some(note) and distance(note, now) <= rules.good.micros()
+}
+
 pub fn Lane.next_deadline(self, rules: Rules) -> Deadline? {
   claim (result is none) == @is_all_graded()
 

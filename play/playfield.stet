@@ -110,6 +110,10 @@ pub fn Playfield.expire(edit self, due: Due) -> Grade {
   judgment.grade
 }
 
+pub fn Playfield.has_open_note(self, now: Duration) -> Bool {
+  @lanes.any(lane => lane.has_open_note(now, @rules))
+}
+
 fn earliest_due(lanes: [Lane], rules: Rules) -> Due? {
   claim is_earliest(result, lanes, rules)
 

@@ -71,12 +71,14 @@ fn Stage.change_contacts(edit self, now: Duration, contacts: u32) {
   claim terminates
   claim @field.is_scan_of(old @field, now, contacts)
 
+  // The lanes hear of the scan last, so a note that it hits is still open for all of its presses.
   closing = contacts & ~@field.contacts
   for index, lane in @field.lanes {
     if not has_bit(closing, index) { continue }
     match lane.landing(now, @field.rules) {
       :graded(grade) => @gauge.count(:grade(grade), now)
-      :bounce(_) | :holding | :idle => {}
+      :idle => if @field.has_open_note(now) { @gauge.count(:stray, now) }
+      :bounce(_) | :holding => {}
     }
   }
 

@@ -9,4 +9,5 @@ pub data Stakes {
   good_gain: Amount = 0,
   drop_cost: Amount = 8,
   miss_cost: Amount = 8,
+  stray_cost: Amount = 2,
 }
