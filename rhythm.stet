@@ -16,6 +16,7 @@ import ./play/stage { Stage, a_pause_changes_nothing }
 import ./play/stakes
 import ./song/chart
 import ./song/fraction
+import ./song/mines
 import ./song/schedule
 import ./song/timeline
 
@@ -29,6 +30,7 @@ pub type Fraction = fraction.Fraction
 pub type Grade = rules.Grade
 pub type Judgment = lane.Judgment
 pub type LaneCount = chart.LaneCount
+pub type Mine = chart.Mine
 pub type Note = chart.Note
 pub type Rules = rules.Rules
 pub type Stakes = stakes.Stakes
@@ -104,7 +106,9 @@ pub fn Judge.new(
   }
 
   timeline = Timeline(chart)
-  field = Playfield(schedule.by_lane(chart, timeline), rules)
+  notes_by_lane = schedule.by_lane(chart, timeline)
+  _ = mines.in_order(chart, notes_by_lane, timeline)
+  field = Playfield(notes_by_lane, rules)
   is_clear = correction.clear_notes(field.lanes, chart.notes.size)
   prove every id, note in chart.notes {
     is_clear[id] == correction.is_clear_in_chart(id, chart, timeline)

@@ -13,10 +13,14 @@ pub data Chart {
   stops: List<Stop> = [],
   lane_count: LaneCount = 4,
   notes: List<Note> = [],
+  mines: List<Mine> = [],
 }
 
 // A note is a tap, unless it has a later beat to be held until. Lanes count from 0.
 pub data Note { lane: Int, beat: Fraction, hold_until: Fraction? = none }
+
+// A mine is there to be avoided. It isn't a note, and gets no grade.
+pub data Mine { lane: Int, beat: Fraction }
 
 pub data TempoChange { beat: Fraction, bpm: Fraction }
 
@@ -33,6 +37,8 @@ pub type ChartError =
   | no_such_lane(Fraction)
   | backward_hold(Fraction)
   | overlapping_notes(Fraction)
+  | no_lane_for_mine(Fraction)
+  | overlapping_mine(Fraction)
 
 pub ChartError is Shown {
   fn text(self) -> Text {
@@ -44,6 +50,8 @@ pub ChartError is Shown {
       :no_such_lane(beat) => "a note at beat {beat} is in a lane that the chart doesn't have"
       :backward_hold(beat) => "a hold at beat {beat} ends before it starts"
       :overlapping_notes(beat) => "a note at beat {beat} is on top of another in its lane"
+      :no_lane_for_mine(beat) => "a mine at beat {beat} is in a lane that the chart doesn't have"
+      :overlapping_mine(beat) => "a mine at beat {beat} is on top of a note or a mine in its lane"
     }
   }
 }

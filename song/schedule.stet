@@ -77,7 +77,7 @@ fn overlaps(earlier: Note, later: Note) -> Bool {
   later.beat == earlier.beat or later.beat.is_less_than(end_beat(earlier))
 }
 
-fn end_beat(note: Note) -> Fraction { note.hold_until else note.beat }
+pub fn end_beat(note: Note) -> Fraction { note.hold_until else note.beat }
 
 fn timed(id: Size, note: Note, timeline: Timeline) -> TimedNote {
   claim if succeeds { result.id == id and is_timing_of(result, note, timeline) }

@@ -1,6 +1,8 @@
 // The claims about loading only cover a chart that's accepted, so these test which charts are.
 
-import rhythm { Chart, ChartError, Delays, Fraction, Judge, Note, Rules, Stop, TempoChange, View }
+import rhythm {
+  Chart, ChartError, Delays, Fraction, Judge, Mine, Note, Rules, Stop, TempoChange, View,
+}
 
 // Few enough that notes and tempo changes often meet.
 type Half = u32 where it <= 7
@@ -55,6 +57,33 @@ test "notes are refused only for a mistake, and its beat is named" (drafts: List
 
     expect_refusal_for_one_of(mistakes, Chart { bpm: Fraction(120), lane_count: 2, notes })
     if not mistakes.is_empty() { _ = playable.pop() }
+  }
+}
+
+type FewDrafts = List<Draft> where it.size <= 6
+type Places = List<(AnyLane, Beat)> where it.size <= 40
+
+test "mines are refused only for a mistake, and its beat is named" (
+  drafts: FewDrafts,
+  places: Places,
+) {
+  var chart = Chart { bpm: Fraction(120), lane_count: 2 }, taken = Set<(Int, Int)>()
+  for draft in drafts {
+    tail = draft.tail else draft.head
+    note = Note { lane: draft.lane, beat: draft.head.fraction(), hold_until: tail.fraction() }
+    _ = Judge(Chart { ..chart, notes: chart.notes + [note] }) catch _ { continue }
+    chart.notes.push(note)
+    for halves in draft.head.halves..=tail.halves { taken.add((draft.lane, halves)) }
+  }
+
+  for (lane, place) in places {
+    var mistakes = List<ChartError>()
+    beat = place.fraction()
+    if lane is not 0..=1 { mistakes.push(:no_lane_for_mine(beat)) }
+    if taken.has((lane, place.halves)) { mistakes.push(:overlapping_mine(beat)) }
+    chart.mines.push(Mine { lane, beat })
+    expect_refusal_for_one_of(mistakes, chart)
+    if mistakes.is_empty() { taken.add((lane, place.halves)) } else { _ = chart.mines.pop() }
   }
 }
 
