@@ -53,6 +53,7 @@ pub type Judge {
   stage: Stage,
   is_clear: List<Bool>,  // Whether each of the chart's notes counts toward the correction.
   reported: Size = 0,
+  reported_mines: Size = 0,
   latest_scan: Duration? = none,
 }
   claim @reported <= @stage.field.scoreboard.size
@@ -107,7 +108,7 @@ pub fn Judge.new(
 
   timeline = Timeline(chart)
   notes_by_lane = schedule.by_lane(chart, timeline)
-  _ = mines.in_order(chart, notes_by_lane, timeline)
+  timed_mines = mines.in_order(chart, notes_by_lane, timeline)
   field = Playfield(notes_by_lane, rules)
   is_clear = correction.clear_notes(field.lanes, chart.notes.size)
   prove every id, note in chart.notes {
@@ -116,10 +117,10 @@ pub fn Judge.new(
     clear_in_a_lane_is_clear_in_the_chart(field.lanes[note.lane].notes, note.lane, chart, timeline)
   }
 
-  Judge { timeline, delays, stage: Stage(field, stakes), is_clear }
+  Judge { timeline, delays, stage: Stage(field, timed_mines, stakes), is_clear }
 }
 
-// Takes one raw reading of the pads, and grades the notes that it settles.
+// Takes one raw reading of the pads, and settles the notes and mines that it can.
 //
 // Bit n of `contacts` is set if lane n's contact is closed, and bits past the last lane are
 // ignored. `time` is when the pads were read, and not when the frame began.
@@ -152,7 +153,7 @@ pub fn Judge.scan(edit self, time: Duration, contacts: u32) fails StaleScan {
 }
 
 // Ends the song, as if the player stepped off the pads for good at `time`. Every note then has a
-// grade.
+// grade, and the mines that are left are passed.
 pub fn Judge.finish(edit self, time: Duration) fails StaleScan {
   claim never allocates
   claim never panics
@@ -191,6 +192,23 @@ pub fn Judge.judgments(self) -> [Judgment] {
   claim never allocates
 
   @stage.field.scoreboard.judgments()
+}
+
+// Returns the oldest mine to have gone off that this hasn't returned yet, as its position in the
+// chart's list. A frame calls it until it returns none.
+pub fn Judge.next_exploded_mine(edit self) -> Size? {
+  claim never allocates
+
+  mine = try @exploded_mines().get(@reported_mines)
+  @reported_mines += 1
+  mine
+}
+
+// Returns every mine that has gone off so far, oldest first.
+pub fn Judge.exploded_mines(self) -> [Size] {
+  claim never allocates
+
+  @stage.minefield.exploded()
 }
 
 pub fn Judge.score(self) -> Int {
@@ -235,17 +253,19 @@ pub fn Judge.strays(self) -> Int {
   @stage.gauge.strays
 }
 
-// Returns true once every note has its grade.
+// Returns true once every note has its grade, and every mine has gone off or been passed.
 pub fn Judge.is_finished(self) -> Bool {
   claim never allocates
-  claim result == every lane in @stage.field.lanes { lane.is_all_graded() }
+  claim result
+    == (not @stage.minefield.states.has(:armed)
+      and every lane in @stage.field.lanes { lane.is_all_graded() })
   claim if result {
     every note in 0..@note_count() { @judgments().count(judgment => judgment.note == note) == 1 }
   } by {
     a_full_board_has_each_note_once(@stage.field.scoreboard)
   }
 
-  @stage.field.scoreboard.is_full()
+  @stage.field.scoreboard.is_full() and @stage.minefield.is_over()
 }
 
 // Returns how late the player typically steps. Add it to the sound delay if they were following the

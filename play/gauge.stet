@@ -8,7 +8,7 @@ const full_life = 100
 type Life = Int where 0 <= it <= full_life
 
 // Something that counts toward life and the combo.
-pub type Event = grade(Grade) | stray
+pub type Event = grade(Grade) | mine | stray
 
 pub type Gauge {
   stakes: Stakes,
@@ -25,7 +25,7 @@ pub fn Gauge.new(stakes: Stakes) -> Gauge { Gauge { stakes } }
 pub fn Gauge.count(edit self, event: Event, time: Duration) {
   match event {
     :grade(:perfect | :great) => @combo += 1
-    :grade(:good | :dropped | :miss) => @combo = 0
+    :grade(:good | :dropped | :miss) | :mine => @combo = 0
 
     // Nothing in a chart limits this count, and a scan must never panic.
     :stray => @strays = @strays.saturating_add(1)
@@ -44,6 +44,7 @@ fn life_change(event: Event, stakes: Stakes) -> Int {
     :grade(:good) => stakes.good_gain
     :grade(:dropped) => -stakes.drop_cost
     :grade(:miss) => -stakes.miss_cost
+    :mine => -stakes.mine_cost
     :stray => -stakes.stray_cost
   }
 }

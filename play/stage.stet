@@ -1,21 +1,31 @@
-// Runs the playfield, and counts all that happens toward life and the combo, in the order in which
-// it happened. Its times are positions in the music as it's heard.
+// Runs the notes and the mines side by side, and counts all that happens toward life and the combo,
+// in the order in which it happened. Its times are positions in the music as it's heard.
 //
 // Nothing here records when the pads were last scanned or what the game has been told, since those
 // depend on the display rate.
 
 part proofs/stage
 
+import ../song/mines { TimedMine }
 import ./gauge { Gauge }
 import ./lane { catching_up_is_part_of_a_scan, is_scanned }
+import ./minefield { Minefield }
 import ./playfield { Due, Playfield, has_bit, is_closed }
 import ./stakes { Stakes }
 
-pub type Stage { pub readonly field: Playfield, pub readonly gauge: Gauge }
+pub type Stage {
+  pub readonly field: Playfield,
+  pub readonly minefield: Minefield,
+  pub readonly gauge: Gauge,
+}
   claim every method { @field.continues(old @field) }
 
-pub fn Stage.new(take field: Playfield, stakes: Stakes) -> Stage {
-  Stage { field, gauge: Gauge(stakes) }
+// The deadline that's to pass next.
+type Turn { due: Due, is_mine: Bool }
+
+pub fn Stage.new(take field: Playfield, take mines: List<TimedMine>, stakes: Stakes) -> Stage {
+  minefield = Minefield(mines, stakes.reach, field.rules.bounce)
+  Stage { field, minefield, gauge: Gauge(stakes) }
 }
 
 pub fn Stage.scan(edit self, now: Duration, contacts: u32) {
@@ -44,10 +54,10 @@ pub fn Stage.finish(edit self) {
   claim @field.scoreboard.is_full() and every lane in @field.lanes { lane.is_all_graded() }
   claim @field.is_running_out_from(old @field)
 
-  while @field.next_due is some(due) {
+  while @next_turn() is some(turn) {
     invariant @field.is_running_out_from(old @field)
 
-    @expire(due)
+    @expire(turn)
   }
 }
 
@@ -55,12 +65,12 @@ fn Stage.advance(edit self, now: Duration) {
   claim identical(self, (old self).advanced(now))
   claim @field.is_catching_up_from(old @field, now) and @field.is_quiet_until(now)
 
-  while @field.next_due is some(due) and due.time < now {
+  while @next_turn() is some(turn) and turn.due.time < now {
     // Wherever the loop has got to, the rest of the way leads to the same place.
     invariant identical(@advanced(now), (old self).advanced(now))
     invariant @field.is_catching_up_from(old @field, now)
 
-    @expire(due)
+    @expire(turn)
   }
 }
 
@@ -77,21 +87,42 @@ fn Stage.change_contacts(edit self, now: Duration, contacts: u32) {
     if not has_bit(closing, index) { continue }
     match lane.landing(now, @field.rules) {
       :graded(grade) => @gauge.count(:grade(grade), now)
-      :idle => if @field.has_open_note(now) { @gauge.count(:stray, now) }
-      :bounce(_) | :holding => {}
+      :holding => {}
+      :idle => if @minefield.press(index, now) {
+        @gauge.count(:mine, now)
+      } else if @field.has_open_note(now) {
+        @gauge.count(:stray, now)
+      }
+      :bounce(opened) => {
+        for _ in 0..@minefield.end_bounce(index, opened, now) { @gauge.count(:mine, now) }
+      }
     }
   }
 
   @field.change_contacts(now, contacts)
 }
 
-fn Stage.expire(edit self, due: Due) {
-  proved require @field.next_due == due
+// On one tick, lower lanes go first, and then notes before mines.
+fn Stage.next_turn(self) -> Turn? {
+  mine = @minefield.next_due() else return Turn { due: try @field.next_due, is_mine: false }
+  if @field.next_due is some(note) and (note.time, note.lane) <= (mine.time, mine.lane) {
+    return Turn { due: note, is_mine: false }
+  }
+
+  Turn { due: mine, is_mine: true }
+}
+
+fn Stage.expire(edit self, turn: Turn) {
+  proved require @next_turn() == turn
 
   claim never panics
   claim terminates
 
-  @gauge.count(:grade(@field.expire(due)), due.time)
+  if not turn.is_mine {
+    @gauge.count(:grade(@field.expire(turn.due)), turn.due.time)
+  } else if @minefield.expire(@field.contacts) {
+    @gauge.count(:mine, turn.due.time)
+  }
 }
 
 // The claims above are written in these terms.
@@ -102,18 +133,22 @@ pub spec fn Stage.advanced(self, now: Duration) -> Stage {
 
   claim result.field.is_quiet_until(now)
 
-  if @field.next_due is some(due) and due.time < now { @expired(due).advanced(now) } else { self }
+  if @next_turn() is some(turn) and turn.due.time < now {
+    @expired(turn).advanced(now)
+  } else {
+    self
+  }
 }
 
 // A claim can't make a call that edits, so these three make it on a copy. No code calls them.
 
-fn Stage.expired(self, due: Due) -> Stage {
-  proved require @field.next_due == due
+fn Stage.expired(self, turn: Turn) -> Stage {
+  proved require @next_turn() == turn
 
   claim result.field.scoreboard.room() == @field.scoreboard.room() - 1
 
   var next = self
-  next.expire(due)
+  next.expire(turn)
   next
 }
 

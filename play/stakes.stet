@@ -1,5 +1,5 @@
-// What a player gains and loses in life. These are apart from the Rules, since no grade depends on
-// them.
+// What a player gains and loses in life, and how easily a mine goes off. These are apart from the
+// Rules, since no grade depends on them.
 
 type Amount = Int where it >= 0
 
@@ -9,5 +9,9 @@ pub data Stakes {
   good_gain: Amount = 0,
   drop_cost: Amount = 8,
   miss_cost: Amount = 8,
+  mine_cost: Amount = 10,
   stray_cost: Amount = 2,
-}
+
+  // How early or late an idle press may be, and still set off a mine. It includes its edges.
+  reach: Duration = 70ms,
+} where reach >= 0s

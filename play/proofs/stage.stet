@@ -12,7 +12,7 @@ pub proof fn a_pause_changes_nothing(stage: Stage, pause: Duration) {
     }
   }
 
-  if stage.field.next_due is some(due) and due.time < pause {
-    a_pause_changes_nothing(stage.expired(due), pause)
+  if stage.next_turn() is some(turn) and turn.due.time < pause {
+    a_pause_changes_nothing(stage.expired(turn), pause)
   }
 }

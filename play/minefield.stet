@@ -1,0 +1,107 @@
+// All the mines, and which of them have gone off. Its times are positions in the music as it's
+// heard.
+
+import ../song/mines { TimedMine }
+import ./playfield { Due, has_bit }
+
+pub type MineState = armed | exploded | passed
+
+pub type Minefield {
+  pub readonly mines: List<TimedMine>,
+  pub readonly states: List<MineState>,
+  reach: Duration,
+  linger: Duration,  // How long a mine stays armed after its tick.
+
+  // The ids of the mines that have gone off, in room that's set aside before the song.
+  slots: List<Size>,
+  exploded_count: Size = 0,
+
+  // Searches start at the first armed mine. The ticks of the first `reached` mines are over.
+  first_armed: Size = 0,
+  reached: Size = 0,
+}
+
+pub fn Minefield.new(take mines: List<TimedMine>, reach: Duration, bounce: Duration) -> Minefield {
+  states = List.filled(mines.size, MineState.armed)
+  slots = List.filled(mines.size, Size(0))
+  Minefield { mines, states, reach, linger: max(reach, bounce), slots }
+}
+
+// Returns the ids of the mines that have gone off, oldest first.
+pub fn Minefield.exploded(self) -> [Size] { @slots[..@exploded_count] }
+
+pub fn Minefield.is_over(self) -> Bool { @first_armed == @mines.size }
+
+// Takes an idle press, and returns true if it sets off a mine.
+pub fn Minefield.press(edit self, lane: Size, now: Duration) -> Bool {
+  index = @nearest_in_reach(lane, now) else return false
+  @settle(index, :exploded)
+  true
+}
+
+// Sets off the mines whose ticks went by while a contact was bouncing, and returns how many.
+pub fn Minefield.end_bounce(edit self, lane: Size, opened: Duration, now: Duration) -> Int {
+  before = @exploded_count
+  for index in @first_armed..@reached {
+    mine = @mines[index]
+    if mine.lane == lane and opened <= mine.time < now and @states[index] is :armed {
+      @settle(index, :exploded)
+    }
+  }
+
+  @exploded_count - before
+}
+
+// Returns the next mine's tick, or the last tick on which one is armed if that's sooner.
+pub fn Minefield.next_due(self) -> Due? {
+  oldest = try @mines.get(@first_armed)
+  next = @next_to_reach() else return Due { time: oldest.time + @linger, lane: oldest.lane }
+  Due { time: next.time, lane: next.lane }
+}
+
+// Lets the next deadline pass, and returns true if a mine was stood on.
+pub fn Minefield.expire(edit self, contacts: u32) -> Bool {
+  mine = @next_to_reach() else {
+    @settle(@first_armed, :passed)
+    return false
+  }
+
+  is_stood_on = @states[@reached] is :armed and has_bit(contacts, mine.lane)
+  if is_stood_on { @settle(@reached, :exploded) }
+  @reached += 1
+  is_stood_on
+}
+
+// Returns the mine whose tick is next, unless another is passed before then.
+fn Minefield.next_to_reach(self) -> TimedMine? {
+  next = try @mines.get(@reached)
+  if next.time <= @mines[@first_armed].time + @linger { next } else { none }
+}
+
+fn Minefield.nearest_in_reach(self, lane: Size, now: Duration) -> Size? {
+  var nearest: Size? = none
+  for index in @first_armed..@mines.size {
+    mine = @mines[index]
+    gap = distance(mine, now)
+
+    // Only a mine that's strictly nearer takes the press from an earlier one.
+    limit = if nearest is some(best) { distance(@mines[best], now) - 1 } else { @reach.micros() }
+    if gap > limit and mine.time >= now { break }
+    if gap <= limit and mine.lane == lane and @states[index] is :armed { nearest = index }
+  }
+
+  nearest
+}
+
+fn distance(mine: TimedMine, now: Duration) -> Int { (now.micros() - mine.time.micros()).abs() }
+
+// Moves a mine on from being armed.
+fn Minefield.settle(edit self, index: Size, state: MineState) {
+  @states[index] = state
+  if state is :exploded {
+    @slots[@exploded_count] = @mines[index].id
+    @exploded_count += 1
+  }
+
+  while @first_armed < @states.size and @states[@first_armed] is not :armed { @first_armed += 1 }
+}
