@@ -16,7 +16,9 @@ pub fn run_frame(edit judge: Judge, time: Duration, contacts: u32, view: View) -
   var sprites = 0
   judge.scan(time, contacts)
   while judge.next_judgment() is not none { sprites += 1 }
+  while judge.next_exploded_mine() is not none { sprites += 1 }
   judge.each_arrow(time, view, _ => { sprites += 1 })
+  judge.each_mine(time, view, _ => { sprites += 1 })
   sprites
 }
 

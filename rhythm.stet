@@ -31,6 +31,7 @@ pub type Grade = rules.Grade
 pub type Judgment = lane.Judgment
 pub type LaneCount = chart.LaneCount
 pub type Mine = chart.Mine
+pub type MineMarker = arrows.MineMarker
 pub type Note = chart.Note
 pub type Rules = rules.Rules
 pub type Stakes = stakes.Stakes
@@ -295,6 +296,11 @@ pub fn Judge.beat_on_screen(self, time: Duration) -> F64 {
 pub fn Judge.each_arrow<E>(self, time: Duration, view: View, visit: fn(Arrow) fails E) fails E {
   beat = @beat_on_screen(time)
   for index, lane in @stage.field.lanes { arrows.each_in_view(lane, index, beat, view, visit) }
+}
+
+// Visits each mine of a frame that's drawn at `time`, earliest first.
+pub fn Judge.each_mine<E>(self, time: Duration, view: View, visit: fn(MineMarker) fails E) fails E {
+  arrows.each_mine_in_view(@stage.minefield, @beat_on_screen(time), view, visit)
 }
 
 // The claims here and in proved.stet are written in these terms.

@@ -1,7 +1,8 @@
-// Works out where a lane's arrows are. It only reads the lane, so drawing can't affect a grade.
+// Works out where the arrows and mines are. It only reads them, so drawing can't affect a song.
 
 import ../song/schedule { TimedNote }
 import ./lane { Lane, Status }
+import ./minefield { Minefield }
 
 // How many beats of the chart the screen has room for, on each side of the targets.
 pub data View { ahead: F64 = 8.0, behind: F64 = 1.0 } where ahead >= 0.0 and behind >= 0.0
@@ -12,6 +13,10 @@ pub type ArrowState = waiting | held | lost
 // `head` and `tail` are in beats from the target, and are negative once past it. They're the same
 // for a tap, and either end of a hold may be out of view.
 pub data Arrow { note: Size, lane: Size, head: F64, tail: F64, state: ArrowState }
+
+// `mine` is its position in the chart's list. `position` is in beats from the target, as for an
+// arrow.
+pub data MineMarker { mine: Size, lane: Size, position: F64, is_passed: Bool }
 
 // Visits the arrows that are in view when `beat` is at the targets, earliest first.
 pub fn each_in_view<E>(
@@ -35,6 +40,26 @@ pub fn each_in_view<E>(
     if note.beat - beat > view.ahead { break }
     state = state_of(lane.statuses[index]) else continue
     visit(place(note, lane_number, beat, state))
+  }
+}
+
+// Visits the mines that are in view and haven't gone off, earliest first.
+pub fn each_mine_in_view<E>(
+  minefield: Minefield,
+  beat: F64,
+  view: View,
+  visit: fn(MineMarker) fails E,
+) fails E {
+  mines = minefield.mines
+  by_beat = minefield.by_beat
+  first = by_beat.partition_point(index => mines[index].beat.to_float() - beat < -view.behind)
+  for index in by_beat[first..] {
+    mine = mines[index]
+    position = mine.beat.to_float() - beat
+    if position > view.ahead { break }
+    state = minefield.states[index]
+    if state is :exploded { continue }
+    visit(MineMarker { mine: mine.id, lane: mine.lane, position, is_passed: state is :passed })
   }
 }
 

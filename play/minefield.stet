@@ -9,6 +9,10 @@ pub type MineState = armed | exploded | passed
 pub type Minefield {
   pub readonly mines: List<TimedMine>,
   pub readonly states: List<MineState>,
+
+  // The indexes of `mines` in the order of drawing. On one tick, `mines` itself goes by lane.
+  pub readonly by_beat: List<Size>,
+
   reach: Duration,
   linger: Duration,  // How long a mine stays armed after its tick.
 
@@ -24,7 +28,9 @@ pub type Minefield {
 pub fn Minefield.new(take mines: List<TimedMine>, reach: Duration, bounce: Duration) -> Minefield {
   states = List.filled(mines.size, MineState.armed)
   slots = List.filled(mines.size, Size(0))
-  Minefield { mines, states, reach, linger: max(reach, bounce), slots }
+  var by_beat = List.filled_by(mines.size, index => Size(index))
+  by_beat.sort_by(index => mines[index].beat.to_float())
+  Minefield { mines, states, by_beat, reach, linger: max(reach, bounce), slots }
 }
 
 // Returns the ids of the mines that have gone off, oldest first.

@@ -1,6 +1,6 @@
 // Mines, as a game sees them.
 
-import rhythm { Chart, ChartError, Delays, Fraction, Judge, Mine, Note, Stakes }
+import rhythm { Chart, ChartError, Delays, Fraction, Judge, Mine, MineMarker, Note, Stakes, View }
 import ./steps { chart_of, grades, hold, played, press, presses, stand, tap, taps }
 
 fn mine(lane: Int, beat: u32, per: u32 = 1) -> Mine { Mine { lane, beat: Fraction(beat, per) } }
@@ -127,4 +127,27 @@ test "ending a song early passes the mines ahead, but not one that was already s
   judge.scan(1001ms, 1)
   judge.scan(2s, 1)
   expect judge.exploded_mines() == [0] and judge.life() == 40
+}
+
+fn markers(judge: Judge, time: Duration) -> List<MineMarker> {
+  var seen = List<MineMarker>()
+  judge.each_mine(time, View { ahead: 4.0, behind: 1.0 }, marker => seen.push(marker))
+  seen
+}
+
+test "a mine is seen on its target just as it's heard, and isn't among the arrows" {
+  judge = Judge(mined([mine(3, 2)]), Delays { sound: 150ms, screen: 45ms })
+  expect markers(judge, 1105ms)
+    == [MineMarker { mine: 0, lane: 3, position: 0.0, is_passed: false }]
+  judge.each_arrow(1105ms, View {}, _ => panic("a mine was drawn as an arrow"))
+}
+
+test "a mine that went off vanishes, and a passed one scrolls on until it's out of view" {
+  var judge = Judge(mined([mine(0, 8), mine(0, 7), mine(0, 2), mine(1, 2), mine(1, 1)]))
+  judge.scan(1s, 0b01)
+  judge.scan(1500ms, 0)
+  expect markers(judge, 1500ms) == [
+    MineMarker { mine: 3, lane: 1, position: -1.0, is_passed: true },
+    MineMarker { mine: 1, lane: 0, position: 4.0, is_passed: false },
+  ]
 }
