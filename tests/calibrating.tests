@@ -1,7 +1,9 @@
 // Plays whole songs at real tempos, and checks the correction that each one ends with.
 
 import random { Rng }
-import rhythm { Chart, Delays, Fraction, Judge, Note, Rules, Stop, TempoChange, Timeline }
+import rhythm {
+  Chart, Delays, Fraction, Judge, Mine, Note, Rules, Stakes, Stop, TempoChange, Timeline,
+}
 
 const press_length = 50ms
 
@@ -26,8 +28,8 @@ fn scans_of(presses: [Press]) -> List<(Duration, u32)> {
   })
 }
 
-fn play(chart: Chart, presses: [Press]) -> Judge {
-  var judge = Judge(chart)
+fn play(chart: Chart, presses: [Press], stakes: Stakes = Stakes {}) -> Judge {
+  var judge = Judge(chart, stakes: stakes)
   for (time, contacts) in scans_of(presses) { judge.scan(time, contacts) }
   judge.finish(1h)
   judge
@@ -193,6 +195,26 @@ test "after each scan, it's the middle error of the clear notes that have been g
 
   judge.finish(1h)
   expect judge.suggested_correction() == plain_correction(judge, is_clear)
+}
+
+test "mines and failing change no grade, nor the score or the correction" (seed: u64) {
+  var rng = random.new(seed)
+  chart = random_chart(edit rng)
+
+  // Each mine is half a unit after a tap, so an early step stands on it.
+  mines = chart.notes.filter(note => note.hold_until == note.beat).map(note => {
+    units = Int(note.beat.numerator) * units_per_beat / note.beat.denominator
+    Mine { lane: note.lane, beat: Fraction(u32(2 * units + 1), 2 * units_per_beat) }
+  })
+
+  presses =
+    unsteady_presses(edit rng, chart, List.filled_by(50, _ => rng.between(-50_000, 50_000)) + [0])
+  mined = play(Chart { ..chart, mines }, presses, Stakes { mine_cost: 100 })
+  expect mines.size < 50 or mined.failed_at() is not none
+
+  bare = play(chart, presses)
+  expect mined.judgments() == bare.judgments() and mined.score() == bare.score()
+  expect mined.suggested_correction() == bare.suggested_correction()
 }
 
 test "most of the random charts have 16 notes that are clear, and 16 that aren't" {

@@ -77,3 +77,11 @@ test "a stray that bounces counts once" {
 test "a bit past the chart's lanes is no stray" {
   expect played(Judge(chart_of([tap(0, 2)])), [press(4, 1s)]).strays() == 0
 }
+
+test "two scans on one tick count in turn, and the second can't see a note that the first hit" {
+  var judge = Judge(chart_of([tap(1, 2)]), stakes: Stakes { stray_cost: 50 })
+  (first, life) = each((u32(0b010), 52), (u32(0b100), 0), (u32(0b110), 2))
+  judge.scan(1s, first)
+  judge.scan(1s, 0b110)
+  expect judge.life() == life
+}

@@ -1,10 +1,13 @@
-// Compares the judge with a plain one that looks at every note on every tick.
+// Compares the judge with a plain one that looks at every note and mine on every tick.
 //
 // The songs are tiny, with notes a few ticks apart, so that ties and the edges of windows are
 // common.
 
 import random { Rng }
-import rhythm { Arrow, ArrowState, Chart, Delays, Grade, Judge, Judgment, Note, Rules, View }
+import rhythm {
+  Arrow, ArrowState, Chart, Delays, Grade, Judge, Judgment, Mine, MineMarker, Note, Rules, Stakes,
+  View,
+}
 import ./track { beat_of, random_track }
 
 const lane_count = 3
@@ -14,8 +17,19 @@ const longest_hold = 19
 // A note's two ends, in twelfths of a beat and in ticks.
 type Span { lane: Int, head: Int, tail: Int, start: Int, end: Int }
 
+// Where a mine is, in twelfths of a beat and in ticks.
+type Spot { lane: Int, twelfth: Int, tick: Int }
+
 // `contacts` has a scan for each tick of the music as it's heard.
-type Song { chart: Chart, spans: List<Span>, rules: Rules, delays: Delays, contacts: List<u32> }
+type Song {
+  chart: Chart,
+  spans: List<Span>,
+  spots: List<Spot>,
+  rules: Rules,
+  stakes: Stakes,
+  delays: Delays,
+  contacts: List<u32>,
+}
 
 fn random_song(edit rng: Rng) -> Song {
   timing = random_track(edit rng, song_twelfths + longest_hold)
@@ -54,7 +68,38 @@ fn random_song(edit rng: Rng) -> Song {
   bounce = rng.below(4) * 1us
   rules = Rules { perfect, great, good, bounce, hold_grace: bounce + rng.below(6) * 1us }
   delays = random_delays(edit rng)
-  Song { chart: Chart { ..timing.chart, lane_count, notes }, spans, rules, delays, contacts }
+  spots = random_spots(edit rng, spans, timing.ticks)
+  mines = spots.map(spot => Mine { lane: spot.lane, beat: beat_of(spot.twelfth) })
+  chart = Chart { ..timing.chart, lane_count, notes, mines }
+  Song { chart, spans, spots, rules, stakes: random_stakes(edit rng), delays, contacts }
+}
+
+// A fifth of the songs have no mines.
+fn random_spots(edit rng: Rng, spans: [Span], ticks: [Int]) -> List<Spot> {
+  density = if rng.chance(0.2) { 0.0 } else { rng.float() * 0.6 }
+  var spots = List<Spot>()
+  for lane in 0..lane_count {
+    for twelfth, tick in ticks {
+      is_taken = spans.any(span => span.lane == lane and span.head <= twelfth <= span.tail)
+      if not is_taken and rng.chance(density) { spots.push(Spot { lane, twelfth, tick }) }
+    }
+  }
+
+  rng.shuffle(edit spots)
+  spots
+}
+
+fn random_stakes(edit rng: Rng) -> Stakes {
+  Stakes {
+    perfect_gain: rng.below(40),
+    great_gain: rng.below(30),
+    good_gain: rng.below(20),
+    drop_cost: rng.below(8),
+    miss_cost: rng.below(6),
+    mine_cost: rng.below(6),
+    stray_cost: rng.below(8),
+    reach: rng.below(7) * 1us,
+  }
 }
 
 fn random_delays(edit rng: Rng) -> Delays {
@@ -131,9 +176,161 @@ fn Song.final_grade(self, span: Span, press_error: Duration?, tick: Int) -> Grad
   if @was_open_for(span.lane, tick, @rules.hold_grace) { :dropped } else { none }
 }
 
+// Something that counts on a tick. As for a Verdict, `known_at` is the first scan to reveal it.
+type Event { cause: Cause, tick: Int, known_at: Int }
+type Cause = grade(Grade) | mine(Size, Trigger) | stray
+type Trigger = pressed | stood_on | bounced
+
+type Fate { is_passed: Bool, known_at: Int }
+
+// A song's events in order, and what became of each mine.
+type Run { events: List<Event> = [], fates: Map<Size, Fate> = Map() }
+
+fn Run.set_off(edit self, mine: Size, trigger: Trigger, tick: Int) {
+  known_at = if trigger is :stood_on { tick + 1 } else { tick }
+  @events.push(Event { cause: :mine(mine, trigger), tick, known_at })
+  @fates[mine] = Fate { is_passed: false, known_at }
+}
+
+// Returns a lane's mines that have neither gone off nor been passed, by beat.
+fn Run.remaining(self, song: Song, lane: Int) -> List<Size> {
+  var mines = List<Size>()
+  for mine, spot in song.spots {
+    if spot.lane == lane and not @fates.has(mine) { mines.push(mine) }
+  }
+
+  mines.sorted_by(mine => song.spots[mine].twelfth)
+}
+
+// A note, with the ticks on which it was pressed and on which its grade counts.
+type Played { span: Span, verdict: Verdict, pressed: Int?, graded: Int }
+
+fn Song.played(self, verdict: Verdict) -> Played {
+  span = @spans[verdict.judgment.note]
+  pressed = verdict.judgment.error.map(error => span.start + error.micros())
+  graded = if pressed == verdict.known_at { verdict.known_at } else { verdict.known_at - 1 }
+  Played { span, verdict, pressed, graded }
+}
+
+fn Run.add_grades(edit self, notes: [Played], lane: Int, tick: Int, known_at: Int) {
+  for note in notes {
+    if note.span.lane == lane and note.graded == tick and note.verdict.known_at == known_at {
+      @events.push(Event { cause: :grade(note.verdict.judgment.grade), tick, known_at })
+    }
+  }
+}
+
+fn plain_run(song: Song) -> Run {
+  notes = plain_verdicts(song).map(verdict => song.played(verdict))
+  ticks = notes.map(note => note.graded) + song.spots.map(spot => spot.tick)
+  linger = max(song.stakes.reach, song.rules.bounce).micros()
+  var run = Run {}
+  for tick in min(ticks.min() else 0, 0)..=(ticks.max() else 0) + linger {
+    for lane in 0..lane_count {
+      run.add_grades(notes, lane, tick, tick)
+      if song.is_closed(lane, tick) and not song.is_closed(lane, tick - 1) {
+        run.close(song, notes, lane, tick)
+      }
+    }
+
+    for lane in 0..lane_count {
+      run.add_grades(notes, lane, tick, tick + 1)
+      for mine in run.remaining(song, lane) {
+        if song.spots[mine].tick == tick and song.is_closed(lane, tick) {
+          run.set_off(mine, :stood_on, tick)
+        } else if song.spots[mine].tick + linger == tick {
+          run.fates[mine] = Fate { is_passed: true, known_at: tick + 1 }
+        }
+      }
+    }
+  }
+
+  run
+}
+
+fn Run.close(edit self, song: Song, notes: [Played], lane: Int, tick: Int) {
+  if not song.was_open_for(lane, tick - 1, song.rules.bounce) {
+    for mine in @remaining(song, lane) {
+      since_mine = (tick - 1 - song.spots[mine].tick) * 1us
+      if since_mine >= 0s and song.was_open_for(lane, tick - 1, since_mine) {
+        @set_off(mine, :bounced, tick)
+      }
+    }
+
+    return
+  }
+
+  // The press isn't idle if it hits a note, or a hold is being held.
+  for note in notes {
+    if note.span.lane == lane and note.pressed is some(start) and start <= tick <= note.graded {
+      return
+    }
+  }
+
+  nearest = @remaining(song, lane).min_by(mine => (song.spots[mine].tick - tick).abs())
+  if nearest is some(mine) and (song.spots[mine].tick - tick).abs() * 1us <= song.stakes.reach {
+    @set_off(mine, :pressed, tick)
+    return
+  }
+
+  is_stray = notes.any(note => {
+    is_near = (note.span.start - tick).abs() * 1us <= song.rules.good
+    note.span.lane != lane and is_near and (note.pressed else tick) >= tick
+  })
+
+  if is_stray { @events.push(Event { cause: :stray, tick, known_at: tick }) }
+}
+
+// All that a game can read about life and mines.
+type Reading {
+  life: Int = 50,
+  combo: Int = 0,
+  best_combo: Int = 0,
+  strays: Int = 0,
+  failed_at: Duration? = none,
+  exploded: List<Size> = [],
+}
+
+fn plain_reading(song: Song, events: [Event]) -> Reading {
+  stakes = song.stakes
+  var reading = Reading {}
+  for event in events {
+    (change, combo) = match event.cause {
+      :grade(:perfect) => (Int(stakes.perfect_gain), reading.combo + 1)
+      :grade(:great) => (Int(stakes.great_gain), reading.combo + 1)
+      :grade(:good) => (Int(stakes.good_gain), 0)
+      :grade(:dropped) => (-stakes.drop_cost, 0)
+      :grade(:miss) => (-stakes.miss_cost, 0)
+      :mine(_, _) => (-stakes.mine_cost, 0)
+      :stray => (-stakes.stray_cost, reading.combo)
+    }
+
+    reading.combo = combo
+    reading.best_combo = max(reading.best_combo, combo)
+    if event.cause is :stray { reading.strays += 1 }
+    if event.cause is :mine(mine, _) { reading.exploded.push(mine) }
+    if reading.life == 0 { continue }
+    reading.life = min(max(reading.life + change, 0), 100)
+    if reading.life == 0 { reading.failed_at = event.tick * 1us + song.delays.sound }
+  }
+
+  reading
+}
+
+fn reading_of(judge: Judge) -> Reading {
+  Reading {
+    life: judge.life(),
+    combo: judge.combo(),
+    best_combo: judge.best_combo(),
+    strays: judge.strays(),
+    failed_at: judge.failed_at(),
+    exploded: judge.exploded_mines(),
+  }
+}
+
 // Passes on each change of the contacts. Each frame also scans the pads, and draws the arrows.
 fn real_judge(song: Song, frame_ticks: Int) -> Judge {
-  var judge = Judge(song.chart, song.delays, song.rules), previous: u32 = 0
+  var judge = Judge(song.chart, song.delays, song.rules, song.stakes), previous: u32 = 0
   for tick, contacts in song.contacts {
     time = tick * 1us + song.delays.sound
     if contacts != previous { judge.scan(time, contacts) }
@@ -205,12 +402,13 @@ test "each frame has the plain judge's new grades, score and arrows" (seed: u64)
   song = random_song(edit rng)
   view = View { ahead: F64(rng.below(12)) / 4.0, behind: F64(rng.below(6)) / 4.0 }
   verdicts = plain_verdicts(song)
+  fates = plain_run(song).fates
   in_drawing_order = verdicts.sorted_by(verdict => {
     span = song.spans[verdict.judgment.note]
     (span.lane, span.head)
   })
 
-  var judge = Judge(song.chart, song.delays, song.rules), shown = List<Judgment>()
+  var judge = Judge(song.chart, song.delays, song.rules, song.stakes), shown = List<Judgment>()
   for tick, contacts in song.contacts {
     time = tick * 1us + song.delays.sound
     judge.scan(time, contacts)
@@ -220,13 +418,56 @@ test "each frame has the plain judge's new grades, score and arrows" (seed: u64)
     known = verdicts.filter(verdict => verdict.known_at <= tick)
     expect shown == known.map(verdict => verdict.judgment)
     expect judge.score() == shown.sum(judgment => judgment.grade.points)
-    expect judge.is_finished() == (shown.size == song.spans.size)
+    are_mines_over = fates.all((_, fate) => fate.known_at <= tick)
+    expect judge.is_finished() == (shown.size == song.spans.size and are_mines_over)
 
     beat = judge.timeline.beat_at(tick * 1us + song.delays.screen)
     var drawn = List<Arrow>()
     judge.each_arrow(time, view, arrow => drawn.push(arrow))
     arrows = in_drawing_order.filter_map(verdict => song.arrow(verdict, tick, beat))
     expect drawn == arrows.filter(arrow => is_visible(arrow, view))
+  }
+}
+
+test "the same steps give the plain judge's mines, life and combos at any display rate" (
+  seed: u64,
+) {
+  var rng = random.new(seed)
+  song = random_song(edit rng)
+  expected = plain_reading(song, plain_run(song).events)
+  for frame_ticks in [1, 2, 7, 33, 1000] {
+    expect reading_of(real_judge(song, frame_ticks)) == expected
+  }
+}
+
+test "each frame has the plain judge's life, combos and mines" (seed: u64) {
+  var rng = random.new(seed)
+  song = random_song(edit rng)
+  view = View { ahead: F64(rng.below(12)) / 4.0, behind: F64(rng.below(6)) / 4.0 }
+  run = plain_run(song)
+  var judge = Judge(song.chart, song.delays, song.rules, song.stakes), told = List<Size>()
+  for tick, contacts in song.contacts {
+    time = tick * 1us + song.delays.sound
+    judge.scan(time, contacts)
+    if rng.chance(0.5) { continue }
+
+    while judge.next_exploded_mine() is some(mine) { told.push(mine) }
+    expected = plain_reading(song, run.events.filter(event => event.known_at <= tick))
+    expect reading_of(judge) == expected and told == expected.exploded
+
+    beat = judge.timeline.beat_at(tick * 1us + song.delays.screen)
+    var visible = List<MineMarker>(), drawn = List<MineMarker>()
+    for mine, fate in run.fates {
+      spot = song.spots[mine]
+      position = F64(spot.twelfth) / 12.0 - beat
+      is_over = fate.known_at <= tick
+      if -view.behind <= position <= view.ahead and (fate.is_passed or not is_over) {
+        visible.push(MineMarker { mine, lane: spot.lane, position, is_passed: is_over })
+      }
+    }
+
+    judge.each_mine(time, view, marker => drawn.push(marker))
+    expect drawn == visible.sorted_by(marker => (marker.position, marker.lane))
   }
 }
 
@@ -249,4 +490,21 @@ test "the random songs earn every grade" {
   }
 
   expect seen.size == Grade.all.size
+}
+
+test "the random songs have strays, set off mines in every way, and only sometimes fail" {
+  var rng = random.new(1), triggers = Set<Trigger>(), strays = 0, failures = 0
+  for _ in 0..20 {
+    song = random_song(edit rng)
+    events = plain_run(song).events
+    for event in events {
+      if event.cause is :mine(_, trigger) { triggers.add(trigger) }
+    }
+
+    reading = plain_reading(song, events)
+    strays += reading.strays
+    failures += Int(reading.life == 0)
+  }
+
+  expect triggers.size == Trigger.all.size and strays > 0 and 5 <= failures <= 15
 }
