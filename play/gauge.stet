@@ -18,11 +18,17 @@ pub type Gauge {
   pub readonly strays: Int = 0,
   pub readonly failed_at: Duration? = none,
 }
+  claim (@life == 0) == (@failed_at is not none)
+  claim 0 <= @combo <= @best_combo
 
 pub fn Gauge.new(stakes: Stakes) -> Gauge { Gauge { stakes } }
 
 // Life has limits and a combo can be broken, so events have to be counted in order.
 pub fn Gauge.count(edit self, event: Event, time: Duration) {
+  proved require @combo < Int.max_value()
+
+  claim never panics
+
   match event {
     :grade(:perfect | :great) => @combo += 1
     :grade(:good | :dropped | :miss) | :mine => @combo = 0

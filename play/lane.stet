@@ -93,6 +93,9 @@ pub fn Lane.close(edit self, now: Duration, rules: Rules) -> Judgment? {
   claim if before.is_quiet_until(now, rules) { is_scanned(before, self, now, true, rules) }
   claim identical(@notes, before.notes) and reports_change(before, self, result)
   claim @ungraded_count() == before.ungraded_count() - Int(result is not none)
+  claim if before.pad is not :down {
+    result?.grade == if before.landing(now, rules) is :graded(grade) { some(grade) } else { none }
+  }
 
   // A note changes exactly when it's the nearest open one to a press.
   claim every index in 0..@notes.size {

@@ -24,6 +24,13 @@ pub type Minefield {
   first_armed: Size = 0,
   reached: Size = 0,
 }
+  claim @states.size == @slots.size == @mines.size
+  claim @first_armed <= @mines.size and @reached <= @mines.size
+  claim @exploded_count == @states.count(state => state is :exploded)
+
+  // The window never leaves out a mine that's still armed.
+  claim every index in 0..@first_armed { @states[index] is not :armed }
+  claim @first_armed == @states.size or @states[@first_armed] is :armed
 
 pub fn Minefield.new(take mines: List<TimedMine>, reach: Duration, bounce: Duration) -> Minefield {
   states = List.filled(mines.size, MineState.armed)
@@ -36,7 +43,11 @@ pub fn Minefield.new(take mines: List<TimedMine>, reach: Duration, bounce: Durat
 // Returns the ids of the mines that have gone off, oldest first.
 pub fn Minefield.exploded(self) -> [Size] { @slots[..@exploded_count] }
 
-pub fn Minefield.is_over(self) -> Bool { @first_armed == @mines.size }
+pub fn Minefield.is_over(self) -> Bool {
+  claim result == not @states.has(:armed)
+
+  @first_armed == @mines.size
+}
 
 // Takes an idle press, and returns true if it sets off a mine.
 pub fn Minefield.press(edit self, lane: Size, now: Duration) -> Bool {
@@ -67,6 +78,12 @@ pub fn Minefield.next_due(self) -> Due? {
 
 // Lets the next deadline pass, and returns true if a mine was stood on.
 pub fn Minefield.expire(edit self, contacts: u32) -> Bool {
+  proved require not @is_over()
+
+  claim never panics
+  claim terminates
+  claim 0 <= @turns_left() < (old self).turns_left()
+
   mine = @next_to_reach() else {
     @settle(@first_armed, :passed)
     return false
@@ -80,6 +97,8 @@ pub fn Minefield.expire(edit self, contacts: u32) -> Bool {
 
 // Returns the mine whose tick is next, unless another is passed before then.
 fn Minefield.next_to_reach(self) -> TimedMine? {
+  proved require not @is_over()
+
   next = try @mines.get(@reached)
   if next.time <= @mines[@first_armed].time + @linger { next } else { none }
 }
@@ -103,6 +122,13 @@ fn distance(mine: TimedMine, now: Duration) -> Int { (now.micros() - mine.time.m
 
 // Moves a mine on from being armed.
 fn Minefield.settle(edit self, index: Size, state: MineState) {
+  proved require @states.get(index) == :armed and state is not :armed
+
+  claim never panics
+  claim terminates
+  claim @states == (old @states).with_item_at(index, state)
+  claim @first_armed >= old @first_armed
+
   @states[index] = state
   if state is :exploded {
     @slots[@exploded_count] = @mines[index].id
@@ -111,3 +137,8 @@ fn Minefield.settle(edit self, index: Size, state: MineState) {
 
   while @first_armed < @states.size and @states[@first_armed] is not :armed { @first_armed += 1 }
 }
+
+// The claims above are written in these terms.
+
+// Each mine has at most two deadlines: its tick, and the last on which it's armed.
+pub spec fn Minefield.turns_left(self) -> Int { 2 * @mines.size - @reached - @first_armed }

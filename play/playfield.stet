@@ -68,6 +68,7 @@ pub fn Playfield.change_contacts(edit self, now: Duration, contacts: u32) {
   claim never panics
   claim terminates
   claim @is_scan_of(old self, now, contacts)
+  claim @scoreboard.size == old @scoreboard.size + (old self).graded_by(now, contacts, @lanes.size)
 
   changed = contacts ^ @contacts
   for index in 0..@lanes.size {
@@ -76,6 +77,8 @@ pub fn Playfield.change_contacts(edit self, now: Duration, contacts: u32) {
     invariant every done in 0..index {
       is_scanned((old @lanes)[done], @lanes[done], now, is_closed(contacts, done), @rules)
     }
+
+    invariant @scoreboard.size == old @scoreboard.size + (old self).graded_by(now, contacts, index)
 
     proof changed_bit(contacts, @contacts, index)
     if not has_bit(changed, index) { continue }
@@ -159,6 +162,21 @@ pub spec fn Playfield.is_running_out_from(self, before: Playfield) -> Bool {
 
 pub spec fn Playfield.is_quiet_until(self, now: Duration) -> Bool {
   every lane in @lanes { lane.is_quiet_until(now, @rules) }
+}
+
+pub spec fn Playfield.is_closing(self, contacts: u32, lane: Int) -> Bool {
+  is_closed(contacts, lane) and not is_closed(@contacts, lane)
+}
+
+// How many grades a scan's presses give at once, in the first `count` lanes.
+pub spec fn Playfield.graded_by(self, now: Duration, contacts: u32, count: Int) -> Int {
+  decreases count
+
+  claim 0 <= result <= max(count, 0)
+
+  lane = @lanes.get(count - 1) else return 0
+  is_graded = @is_closing(contacts, count - 1) and lane.landing(now, @rules) is :graded(_)
+  @graded_by(now, contacts, count - 1) + Int(is_graded)
 }
 
 spec fn is_earliest(next_due: Due?, lanes: [Lane], rules: Rules) -> Bool {

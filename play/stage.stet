@@ -18,6 +18,7 @@ pub type Stage {
   pub readonly minefield: Minefield,
   pub readonly gauge: Gauge,
 }
+  claim @gauge.combo <= @field.scoreboard.size
   claim every method { @field.continues(old @field) }
 
 // The deadline that's to pass next.
@@ -56,6 +57,7 @@ pub fn Stage.finish(edit self) {
 
   while @next_turn() is some(turn) {
     invariant @field.is_running_out_from(old @field)
+    decreases @turns_left()
 
     @expire(turn)
   }
@@ -69,6 +71,7 @@ fn Stage.advance(edit self, now: Duration) {
     // Wherever the loop has got to, the rest of the way leads to the same place.
     invariant identical(@advanced(now), (old self).advanced(now))
     invariant @field.is_catching_up_from(old @field, now)
+    decreases @turns_left()
 
     @expire(turn)
   }
@@ -82,9 +85,10 @@ fn Stage.change_contacts(edit self, now: Duration, contacts: u32) {
   claim @field.is_scan_of(old @field, now, contacts)
 
   // The lanes hear of the scan last, so a note that it hits is still open for all of its presses.
-  closing = contacts & ~@field.contacts
   for index, lane in @field.lanes {
-    if not has_bit(closing, index) { continue }
+    invariant @gauge.combo <= @field.scoreboard.size + @field.graded_by(now, contacts, index)
+
+    if not has_bit(contacts, index) or lane.pad is :down { continue }
     match lane.landing(now, @field.rules) {
       :graded(grade) => @gauge.count(:grade(grade), now)
       :holding => {}
@@ -117,6 +121,7 @@ fn Stage.expire(edit self, turn: Turn) {
 
   claim never panics
   claim terminates
+  claim 0 <= @turns_left() < (old self).turns_left()
 
   if not turn.is_mine {
     @gauge.count(:grade(@field.expire(turn.due)), turn.due.time)
@@ -127,9 +132,11 @@ fn Stage.expire(edit self, turn: Turn) {
 
 // The claims above are written in these terms.
 
+spec fn Stage.turns_left(self) -> Int { @field.scoreboard.room() + @minefield.turns_left() }
+
 // The stage once every deadline before `now` has passed.
 pub spec fn Stage.advanced(self, now: Duration) -> Stage {
-  decreases @field.scoreboard.room()
+  decreases @turns_left()
 
   claim result.field.is_quiet_until(now)
 
@@ -145,7 +152,7 @@ pub spec fn Stage.advanced(self, now: Duration) -> Stage {
 fn Stage.expired(self, turn: Turn) -> Stage {
   proved require @next_turn() == turn
 
-  claim result.field.scoreboard.room() == @field.scoreboard.room() - 1
+  claim 0 <= result.turns_left() < @turns_left()
 
   var next = self
   next.expire(turn)

@@ -10,7 +10,7 @@ pub data TimedMine {
   lane: Size,
   time: Duration,
   beat: Fraction,
-}
+} where lane < 32
 
 // Returns the mines by tick, then by lane, and then by beat, which is the order in which they
 // count.

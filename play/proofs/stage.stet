@@ -4,7 +4,7 @@ part of stage
 
 // Stopping on the way to a time changes neither what happens nor its order.
 pub proof fn a_pause_changes_nothing(stage: Stage, pause: Duration) {
-  decreases stage.field.scoreboard.room()
+  decreases stage.turns_left()
 
   claim every now: Duration {
     if pause <= now {
