@@ -6,7 +6,7 @@ import ./play/lags {
 }
 import ./play/pad { Pad }
 import ./play/playfield { is_closed }
-import ./rhythm { Chart, Delays, Judge, Judgment, Rules, Timeline, View }
+import ./rhythm { Chart, Delays, Judge, Judgment, Rules, Stakes, Timeline, View }
 
 // A function that takes a closure is only checked where it's called, so this runs a whole frame. It
 // returns how many things there are to draw.
@@ -23,13 +23,14 @@ pub fn run_frame(edit judge: Judge, time: Duration, contacts: u32, view: View) -
 }
 
 // The calls that can change a Judge during a song. Drawing only reads it.
-pub type Call = scan(Duration, u32) | next_judgment
+pub type Call = scan(Duration, u32) | next_judgment | next_exploded_mine
 
 // Plays any chart with any calls, stale scans included, and returns all that `next_judgment` gave.
 pub fn play_song(
   chart: Chart,
   delays: Delays,
   rules: Rules,
+  stakes: Stakes,
   calls: [Call],
   end: Duration,
 ) -> List<Judgment> {
@@ -39,7 +40,7 @@ pub fn play_song(
       and every note in 0..chart.notes.size { result.count(judgment => judgment.note == note) == 1 }
   }
 
-  var judge = Judge(chart, delays, rules), shown = List<Judgment>()
+  var judge = Judge(chart, delays, rules, stakes), shown = List<Judgment>()
   for call in calls {
     // What has been shown is the start of the scoreboard, which has no note twice.
     invariant judge.has_reported(shown) and judge.note_count() == chart.notes.size
@@ -47,6 +48,7 @@ pub fn play_song(
     match call {
       :scan(time, contacts) => judge.scan(time, contacts) catch _ {}
       :next_judgment => if judge.next_judgment() is some(judgment) { shown.push(judgment) }
+      :next_exploded_mine => _ = judge.next_exploded_mine()
     }
   }
 
@@ -63,17 +65,18 @@ pub fn play_song(
 
 // Plays a song twice. One judge gets every call, and the other only the steps, which are the scans
 // in which a contact changed. So two games that pass on the same steps agree with each other,
-// however often either scans in between or asks for grades.
+// however often either scans in between or asks for grades and mines.
 pub fn only_the_steps_matter(
   chart: Chart,
   delays: Delays,
   rules: Rules,
+  stakes: Stakes,
   calls: [Call],
   end: Duration,
 ) -> Bool {
   claim if succeeds { result }
 
-  var game = Judge(chart, delays, rules), steps_only = copy game, previous: u32 = 0
+  var game = Judge(chart, delays, rules, stakes), steps_only = copy game, previous: u32 = 0
   for call in calls {
     invariant game.is_ahead_of(steps_only) and game.contacts() == previous
 
@@ -87,12 +90,20 @@ pub fn only_the_steps_matter(
         previous = contacts
       }
       :next_judgment => _ = game.next_judgment()
+      :next_exploded_mine => _ = game.next_exploded_mine()
     }
   }
 
   game.finish(end)
   steps_only.finish(end) catch _ { return false }
-  game.judgments() == steps_only.judgments() and game.score() == steps_only.score()
+  game.judgments() == steps_only.judgments()
+    and game.score() == steps_only.score()
+    and game.exploded_mines() == steps_only.exploded_mines()
+    and game.life() == steps_only.life()
+    and game.combo() == steps_only.combo()
+    and game.best_combo() == steps_only.best_combo()
+    and game.strays() == steps_only.strays()
+    and game.failed_at() == steps_only.failed_at()
 }
 
 pub data Scan { time: Duration, contacts: u32 }
@@ -102,6 +113,7 @@ pub fn correction_after(
   chart: Chart,
   delays: Delays,
   rules: Rules,
+  stakes: Stakes,
   scans: [Scan],
   end: Duration?,
   lags: Lags,
@@ -114,7 +126,7 @@ pub fn correction_after(
     }
   }
 
-  var judge = Judge(chart, delays, rules)
+  var judge = Judge(chart, delays, rules, stakes)
   spec timeline = judge.timeline
   spec keeps_to_lags = is_played_with(lags, scans, chart, timeline, delays, rules)
   for index, scan in scans {

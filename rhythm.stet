@@ -67,6 +67,7 @@ pub type Judge {
       and @delays == old @delays
       and @stage.field.continues(old @stage.field)
   }
+  claim every method { @stage.gauge.continues(old @stage.gauge) }
   claim every method { @is_clear == old @is_clear }
   claim every method except [next_judgment] { @reported == old @reported }
 
@@ -83,6 +84,7 @@ pub fn Judge.new(
 
   claim if succeeds { identical(result.timeline, Timeline(chart)) }
   claim if succeeds { result.judgments().is_empty() and result.latest_scan is none }
+  claim if succeeds { result.stage.gauge.stakes == stakes and result.life() == 50 }
 
   // Each of the chart's notes is waiting in its own lane, and has a place on the scoreboard.
   claim if succeeds {
@@ -199,6 +201,9 @@ pub fn Judge.judgments(self) -> [Judgment] {
 // chart's list. A frame calls it until it returns none.
 pub fn Judge.next_exploded_mine(edit self) -> Size? {
   claim never allocates
+  claim result == @exploded_mines().get(old @reported_mines)
+  claim @reported_mines == old @reported_mines + Int(result is not none)
+  claim identical(@stage, old @stage) and @latest_scan == old @latest_scan
 
   mine = try @exploded_mines().get(@reported_mines)
   @reported_mines += 1
@@ -222,6 +227,7 @@ pub fn Judge.score(self) -> Int {
 // Returns the player's life, from 0 to 100. Once it's 0, it stays there.
 pub fn Judge.life(self) -> Int {
   claim never allocates
+  claim 0 <= result <= 100 and (result == 0) == (@failed_at() is not none)
 
   @stage.gauge.life
 }
@@ -237,6 +243,7 @@ pub fn Judge.failed_at(self) -> Duration? {
 // Returns how many perfects and greats there have been since the combo was last broken.
 pub fn Judge.combo(self) -> Int {
   claim never allocates
+  claim 0 <= result <= @best_combo()
 
   @stage.gauge.combo
 }

@@ -11,7 +11,7 @@ type Life = Int where 0 <= it <= full_life
 pub type Event = grade(Grade) | mine | stray
 
 pub type Gauge {
-  stakes: Stakes,
+  pub readonly stakes: Stakes,
   pub readonly life: Life = 50,
   pub readonly combo: Int = 0,
   pub readonly best_combo: Int = 0,
@@ -20,6 +20,7 @@ pub type Gauge {
 }
   claim (@life == 0) == (@failed_at is not none)
   claim 0 <= @combo <= @best_combo
+  claim every method { @continues(old self) }
 
 pub fn Gauge.new(stakes: Stakes) -> Gauge { Gauge { stakes } }
 
@@ -28,6 +29,25 @@ pub fn Gauge.count(edit self, event: Event, time: Duration) {
   proved require @combo < Int.max_value()
 
   claim never panics
+  claim if old @life > 0 {
+    @life == min(max(old @life + life_change(event, @stakes), 0), 100)
+      and (@life > 0 or @failed_at == time)
+  }
+
+  claim @combo == match event {
+    :grade(grade) => if grade is :perfect | :great { old @combo + 1 } else { 0 }
+    :mine => 0
+    :stray => old @combo
+  }
+
+  claim @best_combo == max(old @best_combo, @combo)
+
+  // Whatever the stakes, a hit never costs life and a mistake never earns it.
+  claim if event is :grade(grade) and grade.points > 0 {
+    @life >= old @life
+  } else {
+    @life <= old @life
+  }
 
   match event {
     :grade(:perfect | :great) => @combo += 1
@@ -53,4 +73,11 @@ fn life_change(event: Event, stakes: Stakes) -> Int {
     :mine => -stakes.mine_cost
     :stray => -stakes.stray_cost
   }
+}
+
+// It has the same stakes, and neither a failure nor a best combo has been taken back.
+pub spec fn Gauge.continues(self, before: Gauge) -> Bool {
+  @stakes == before.stakes
+    and @best_combo >= before.best_combo
+    and (before.failed_at is none or @failed_at == before.failed_at)
 }

@@ -19,7 +19,9 @@ pub type Stage {
   pub readonly gauge: Gauge,
 }
   claim @gauge.combo <= @field.scoreboard.size
-  claim every method { @field.continues(old @field) }
+  claim every method {
+    @field.continues(old @field) and @gauge.continues(old @gauge)
+  }
 
 // The deadline that's to pass next.
 type Turn { due: Due, is_mine: Bool }
