@@ -96,6 +96,9 @@ pub fn only_the_steps_matter(
 
   game.finish(end)
   steps_only.finish(end) catch _ { return false }
+
+  // All that's compared below is read from the stage.
+  prove identical(game.current_stage(), steps_only.current_stage())
   game.judgments() == steps_only.judgments()
     and game.score() == steps_only.score()
     and game.exploded_mines() == steps_only.exploded_mines()
@@ -107,6 +110,38 @@ pub fn only_the_steps_matter(
 }
 
 pub data Scan { time: Duration, contacts: u32 }
+
+// Plays a song twice, to its end or partway. The second time, it has no mines and any other stakes,
+// such as those where nothing costs life.
+pub fn mines_and_life_change_no_grade(
+  chart: Chart,
+  delays: Delays,
+  rules: Rules,
+  stakes: Stakes,
+  other_stakes: Stakes,
+  scans: [Scan],
+  end: Duration?,
+) -> Bool {
+  claim if succeeds { result }
+
+  var mined = Judge(chart, delays, rules, stakes)
+  var bare = Judge(Chart { ..chart, mines: [] }, delays, rules, other_stakes)
+  for scan in scans {
+    invariant mined.has_the_same_notes_as(bare)
+
+    mined.scan(scan.time, scan.contacts)
+    bare.scan(scan.time, scan.contacts) catch _ { return false }
+  }
+
+  if end is some(time) {
+    mined.finish(time)
+    bare.finish(time) catch _ { return false }
+  }
+
+  mined.judgments() == bare.judgments()
+    and mined.score() == bare.score()
+    and mined.suggested_correction() == bare.suggested_correction()
+}
 
 // Plays any chart, to its end or partway, and returns the correction.
 pub fn correction_after(

@@ -149,6 +149,11 @@ pub fn Judge.scan(edit self, time: Duration, contacts: u32) fails StaleScan {
   claim if succeeds { identical(@stage, (old self).stage_after(time, contacts)) }
   claim if succeeds and contacts == old @stage.field.contacts { @is_ahead_of(old self) }
 
+  // The mines and life have no say in what becomes of the notes.
+  claim if succeeds {
+    identical(@stage.field, (old self).field_after(time, contacts))
+  }
+
   if @latest_scan is some(latest) and time < latest { fail StaleScan { time, latest } }
   @latest_scan = time
   @stage.scan(heard_at(time, @delays), contacts)
@@ -168,6 +173,7 @@ pub fn Judge.finish(edit self, time: Duration) fails StaleScan {
     stepped_off.field.is_scan_of(old @stage.field, time - @delays.sound, 0)
       and @stage.field.is_running_out_from(stepped_off.field)
       and identical(@stage, stepped_off.finished())
+      and identical(@stage.field, (old self).field_after(time, 0).finished())
   }
 
   claim if succeeds {
@@ -335,11 +341,28 @@ internal spec fn Judge.stage_after(self, time: Duration, contacts: u32) -> Stage
   @stage.advanced(now).with_contacts(now, contacts)
 }
 
+internal spec fn Judge.field_after(self, time: Duration, contacts: u32) -> Playfield {
+  opaque
+
+  now = time - @delays.sound
+  @stage.field.advanced(now).with_contacts(now, contacts)
+}
+
+// The two are at the same point in the same notes, though their mines, stakes and life may differ.
+internal spec fn Judge.has_the_same_notes_as(self, other: Judge) -> Bool {
+  identical(@stage.field, other.stage.field)
+    and @is_clear == other.is_clear
+    and @delays == other.delays
+    and @latest_scan == other.latest_scan
+}
+
 spec fn Judge.accepts(self, time: Duration) -> Bool {
   if @latest_scan is some(latest) { latest <= time } else { true }
 }
 
 internal spec fn Judge.contacts(self) -> u32 { @stage.field.contacts }
+
+internal spec fn Judge.current_stage(self) -> Stage { @stage }
 
 internal spec fn Judge.playfield(self) -> Playfield { @stage.field }
 

@@ -206,3 +206,40 @@ pub spec fn share_no_note(lanes: [Lane]) -> Bool {
     }
   }
 }
+
+// What a playfield does by itself, with no mines or life beside it.
+
+// The playfield once every deadline before `now` has passed.
+pub spec fn Playfield.advanced(self, now: Duration) -> Playfield {
+  decreases @scoreboard.room()
+
+  claim result.is_quiet_until(now)
+
+  if @next_due is some(due) and due.time < now { @expired(due).advanced(now) } else { self }
+}
+
+pub spec fn Playfield.finished(self) -> Playfield {
+  decreases @scoreboard.room()
+
+  if @next_due is some(due) { @expired(due).finished() } else { self }
+}
+
+// A claim can't make a call that edits, so these two make it on a copy. No code calls them.
+
+pub fn Playfield.expired(self, due: Due) -> Playfield {
+  proved require @next_due == due
+
+  claim result.scoreboard.room() == @scoreboard.room() - 1
+
+  var next = self
+  _ = next.expire(due)
+  next
+}
+
+pub fn Playfield.with_contacts(self, now: Duration, contacts: u32) -> Playfield {
+  proved require @is_quiet_until(now)
+
+  var next = self
+  if contacts != @contacts { next.change_contacts(now, contacts) }
+  next
+}

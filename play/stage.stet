@@ -34,6 +34,7 @@ pub fn Stage.new(take field: Playfield, take mines: List<TimedMine>, stakes: Sta
 pub fn Stage.scan(edit self, now: Duration, contacts: u32) {
   claim @field.is_scan_of(old @field, now, contacts)
   claim identical(self, (old self).advanced(now).with_contacts(now, contacts))
+  claim identical(@field, (old @field).advanced(now).with_contacts(now, contacts))
 
   @advance(now)
   spec caught_up = @field
@@ -56,9 +57,11 @@ pub fn Stage.scan(edit self, now: Duration, contacts: u32) {
 pub fn Stage.finish(edit self) {
   claim @field.scoreboard.is_full() and every lane in @field.lanes { lane.is_all_graded() }
   claim @field.is_running_out_from(old @field)
+  claim identical(@field, (old @field).finished())
 
   while @next_turn() is some(turn) {
     invariant @field.is_running_out_from(old @field)
+    invariant identical(@field.finished(), (old @field).finished())
     decreases @turns_left()
 
     @expire(turn)
@@ -67,11 +70,13 @@ pub fn Stage.finish(edit self) {
 
 fn Stage.advance(edit self, now: Duration) {
   claim identical(self, (old self).advanced(now))
+  claim identical(@field, (old @field).advanced(now))
   claim @field.is_catching_up_from(old @field, now) and @field.is_quiet_until(now)
 
   while @next_turn() is some(turn) and turn.due.time < now {
     // Wherever the loop has got to, the rest of the way leads to the same place.
     invariant identical(@advanced(now), (old self).advanced(now))
+    invariant identical(@field.advanced(now), (old @field).advanced(now))
     invariant @field.is_catching_up_from(old @field, now)
     decreases @turns_left()
 
@@ -80,10 +85,11 @@ fn Stage.advance(edit self, now: Duration) {
 }
 
 fn Stage.change_contacts(edit self, now: Duration, contacts: u32) {
-  proved require @field.is_quiet_until(now)
+  proved require @field.is_quiet_until(now) and contacts != @field.contacts
 
   claim never panics
   claim terminates
+  claim identical(@field, (old @field).with_contacts(now, contacts))
   claim @field.is_scan_of(old @field, now, contacts)
 
   // The lanes hear of the scan last, so a note that it hits is still open for all of its presses.
@@ -124,6 +130,7 @@ fn Stage.expire(edit self, turn: Turn) {
   claim never panics
   claim terminates
   claim 0 <= @turns_left() < (old self).turns_left()
+  claim identical(@field, if turn.is_mine { old @field } else { (old @field).expired(turn.due) })
 
   if not turn.is_mine {
     @gauge.count(:grade(@field.expire(turn.due)), turn.due.time)
