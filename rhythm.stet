@@ -9,6 +9,7 @@ import ./play/arrows
 import ./play/correction { clear_in_a_lane_is_clear_in_the_chart }
 import ./play/delays { heard_at, shown_at, when_heard }
 import ./play/lane { is_fair }
+import ./play/minefield { lists_the_exploded }
 import ./play/playfield { Playfield }
 import ./play/rules
 import ./play/scoreboard { a_full_board_has_each_note_once }
@@ -58,6 +59,7 @@ pub type Judge {
   latest_scan: Duration? = none,
 }
   claim @reported <= @stage.field.scoreboard.size
+  claim @reported_mines <= @stage.minefield.exploded().size
   claim @is_clear.size == @stage.field.scoreboard.note_count()
   claim every lane in @stage.field.lanes { correction.marks_clear_notes(@is_clear, lane.notes) }
 
@@ -67,9 +69,11 @@ pub type Judge {
       and @delays == old @delays
       and @stage.field.continues(old @stage.field)
   }
+  claim every method { @stage.minefield.continues(old @stage.minefield) }
   claim every method { @stage.gauge.continues(old @stage.gauge) }
   claim every method { @is_clear == old @is_clear }
   claim every method except [next_judgment] { @reported == old @reported }
+  claim every method except [next_exploded_mine] { @reported_mines == old @reported_mines }
 
 // Checks the chart, and allocates all the memory that the song will need.
 pub fn Judge.new(
@@ -100,6 +104,12 @@ pub fn Judge.new(
   // A tie goes to the note that's first in its lane, so that has to be on the earlier beat.
   claim if succeeds {
     every lane in result.stage.field.lanes { schedule.is_in_beat_order(lane.notes, chart) }
+  }
+
+  // Each of the chart's mines is armed, in its own lane and on its own tick.
+  claim if succeeds {
+    mines.are_mines_of(result.stage.minefield.mines, chart, result.timeline)
+      and result.stage.minefield.is_new(stakes.reach, rules.bounce)
   }
 
   // Which notes are clear depends on the chart alone.
@@ -219,6 +229,8 @@ pub fn Judge.next_exploded_mine(edit self) -> Size? {
 // Returns every mine that has gone off so far, oldest first.
 pub fn Judge.exploded_mines(self) -> [Size] {
   claim never allocates
+  claim lists_the_exploded(result, @stage.minefield.mines, @stage.minefield.states)
+  claim result.size == @stage.minefield.states.count(state => state is :exploded)
 
   @stage.minefield.exploded()
 }

@@ -1,7 +1,7 @@
 // All the mines, and which of them have gone off. Its times are positions in the music as it's
 // heard.
 
-import ../song/mines { TimedMine }
+import ../song/mines { TimedMine, are_in_order }
 import ./playfield { Due, has_bit }
 
 pub type MineState = armed | exploded | passed
@@ -26,13 +26,21 @@ pub type Minefield {
 }
   claim @states.size == @slots.size == @mines.size
   claim @first_armed <= @mines.size and @reached <= @mines.size
+  claim are_in_order(@mines) and @mines.all_distinct(mine => mine.id)
   claim @exploded_count == @states.count(state => state is :exploded)
+  claim lists_the_exploded(@slots[..@exploded_count], @mines, @states)
 
   // The window never leaves out a mine that's still armed.
   claim every index in 0..@first_armed { @states[index] is not :armed }
   claim @first_armed == @states.size or @states[@first_armed] is :armed
 
+  claim every method { @continues(old self) }
+
 pub fn Minefield.new(take mines: List<TimedMine>, reach: Duration, bounce: Duration) -> Minefield {
+  proved require are_in_order(mines) and mines.all_distinct(mine => mine.id)
+
+  claim identical(result.mines, mines) and result.is_new(reach, bounce)
+
   states = List.filled(mines.size, MineState.armed)
   slots = List.filled(mines.size, Size(0))
   var by_beat = List.filled_by(mines.size, index => Size(index))
@@ -142,3 +150,27 @@ fn Minefield.settle(edit self, index: Size, state: MineState) {
 
 // Each mine has at most two deadlines: its tick, and the last on which it's armed.
 pub spec fn Minefield.turns_left(self) -> Int { 2 * @mines.size - @reached - @first_armed }
+
+pub spec fn Minefield.is_new(self, reach: Duration, bounce: Duration) -> Bool {
+  @reach == reach
+    and @linger == max(reach, bounce)
+    and @reached == 0
+    and @exploded_count == 0
+    and every state in @states { state is :armed }
+}
+
+// Each mine that has gone off is listed once, and no other mine is.
+pub spec fn lists_the_exploded(ids: [Size], mines: [TimedMine], states: [MineState]) -> Bool {
+  opaque
+
+  every index, mine in mines { ids.count_of(mine.id) == Int(states.get(index) == :exploded) }
+}
+
+// It has the same mines and limits, and only mines that were armed have changed.
+pub spec fn Minefield.continues(self, before: Minefield) -> Bool {
+  identical(@mines, before.mines)
+    and @reach == before.reach
+    and @linger == before.linger
+    and before.exploded().is_prefix_of(@exploded())
+    and every index, state in before.states { state is :armed or @states[index] == state }
+}

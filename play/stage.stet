@@ -6,7 +6,7 @@
 
 part proofs/stage
 
-import ../song/mines { TimedMine }
+import ../song/mines { TimedMine, are_in_order }
 import ./gauge { Gauge }
 import ./lane { catching_up_is_part_of_a_scan, is_scanned }
 import ./minefield { Minefield }
@@ -20,13 +20,17 @@ pub type Stage {
 }
   claim @gauge.combo <= @field.scoreboard.size
   claim every method {
-    @field.continues(old @field) and @gauge.continues(old @gauge)
+    @field.continues(old @field)
+      and @minefield.continues(old @minefield)
+      and @gauge.continues(old @gauge)
   }
 
 // The deadline that's to pass next.
 type Turn { due: Due, is_mine: Bool }
 
 pub fn Stage.new(take field: Playfield, take mines: List<TimedMine>, stakes: Stakes) -> Stage {
+  proved require are_in_order(mines) and mines.all_distinct(mine => mine.id)
+
   minefield = Minefield(mines, stakes.reach, field.rules.bounce)
   Stage { field, minefield, gauge: Gauge(stakes) }
 }

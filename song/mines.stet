@@ -1,6 +1,6 @@
 // Checks a chart's mines against its notes, and works out when each is due.
 
-import ./chart { Chart, ChartError }
+import ./chart { Chart, ChartError, Mine }
 import ./fraction { Fraction }
 import ./schedule { TimedNote, end_beat }
 import ./timeline { Timeline }
@@ -19,8 +19,16 @@ pub fn in_order(
   notes_by_lane: [List<TimedNote>],
   timeline: Timeline,
 ) -> List<TimedMine> fails ChartError {
+  claim if succeeds {
+    are_mines_of(result, chart, timeline) and are_in_order(result)
+  }
+
   var mines = List<TimedMine>()
   for id, mine in chart.mines {
+    invariant mines.size == id and every done, timed in mines {
+      timed.id == done and is_timing_of(timed, chart.mines[done], timeline)
+    }
+
     notes = notes_by_lane.get(mine.lane) else fail :no_lane_for_mine(mine.beat)
     if is_on_a_note(mine.beat, notes, chart) { fail :overlapping_mine(mine.beat) }
     time = timeline.time_of(mine.beat)
@@ -48,4 +56,34 @@ fn is_on_a_note(beat: Fraction, notes: [TimedNote], chart: Chart) -> Bool {
 fn counts_before(a: TimedMine, b: TimedMine) -> Bool {
   if a.time != b.time { return a.time < b.time }
   if a.lane != b.lane { a.lane < b.lane } else { a.beat.is_less_than(b.beat) }
+}
+
+// Each of the chart's mines is there just once, with its own lane and time, and nothing else is.
+pub spec fn are_mines_of(mines: [TimedMine], chart: Chart, timeline: Timeline) -> Bool {
+  mines.size == chart.mines.size and mines.all_distinct(mine => mine.id) and every mine in mines {
+    chart.mines.get(mine.id) is some(written) and is_timing_of(mine, written, timeline)
+  }
+}
+
+spec fn is_timing_of(mine: TimedMine, written: Mine, timeline: Timeline) -> Bool {
+  opaque
+
+  mine.lane == written.lane
+    and mine.beat == written.beat
+    and mine.time.micros() == timeline.tick_of(written.beat)
+}
+
+// They go by tick, and those of a lane that share a tick go by beat.
+pub spec fn are_in_order(mines: [TimedMine]) -> Bool {
+  opaque
+
+  every index, later in mines {
+    every before in 0..index {
+      earlier = mines[before]
+      earlier.time <= later.time
+        and if earlier.time == later.time and earlier.lane == later.lane {
+          not later.beat.is_less_than(earlier.beat)
+        }
+    }
+  }
 }
