@@ -9,8 +9,8 @@ import ./play/arrows
 import ./play/correction { clear_in_a_lane_is_clear_in_the_chart }
 import ./play/delays { heard_at, shown_at, when_heard }
 import ./play/lane { is_fair }
-import ./play/minefield { lists_the_exploded }
-import ./play/playfield { Playfield }
+import ./play/minefield { catching_up_is_waiting, lists_the_exploded }
+import ./play/playfield { Playfield, is_closed }
 import ./play/rules
 import ./play/scoreboard { a_full_board_has_each_note_once }
 import ./play/stage { Stage, a_pause_changes_nothing }
@@ -62,6 +62,18 @@ pub type Judge {
   claim @reported_mines <= @stage.minefield.exploded().size
   claim @is_clear.size == @stage.field.scoreboard.note_count()
   claim every lane in @stage.field.lanes { correction.marks_clear_notes(@is_clear, lane.notes) }
+
+  // The mines have got exactly as far as the latest scan.
+  claim if @latest_scan is some(time) {
+    @stage.minefield.is_quiet_until(time - @delays.sound)
+  } else {
+    @stage.field.contacts == 0
+  }
+  claim every time: Duration {
+    if (@latest_scan else time) <= time {
+      @stage.minefield.is_no_further_than(time - @delays.sound)
+    }
+  }
 
   // The song stays the same, and no grade is changed or taken back.
   claim every method {
@@ -138,6 +150,10 @@ pub fn Judge.new(
 // Bit n of `contacts` is set if lane n's contact is closed, and bits past the last lane are
 // ignored. `time` is when the pads were read, and not when the frame began.
 pub fn Judge.scan(edit self, time: Duration, contacts: u32) fails StaleScan {
+  spec now = time - old @delays.sound
+  spec since = (old @latest_scan else time) - old @delays.sound
+  spec caught_up = (old @stage).advanced(now)
+
   claim never allocates
   claim never panics
   claim terminates
@@ -145,13 +161,11 @@ pub fn Judge.scan(edit self, time: Duration, contacts: u32) fails StaleScan {
   claim if fails { identical(self, old self) } else { @latest_scan == time }
 
   // Each bit reaches its own lane, at the moment of the music that the player was hearing.
-  claim if succeeds {
-    @stage.field.is_scan_of(old @stage.field, time - @delays.sound, contacts)
-  }
+  claim if succeeds { @stage.field.is_scan_of(old @stage.field, now, contacts) }
 
   claim if succeeds {
     every index, before in old @stage.field.lanes {
-      is_fair(before, @stage.field.lanes[index], time - @delays.sound, @stage.field.rules)
+      is_fair(before, @stage.field.lanes[index], now, @stage.field.rules)
     }
   }
 
@@ -159,15 +173,37 @@ pub fn Judge.scan(edit self, time: Duration, contacts: u32) fails StaleScan {
   claim if succeeds { identical(@stage, (old self).stage_after(time, contacts)) }
   claim if succeeds and contacts == old @stage.field.contacts { @is_ahead_of(old self) }
 
+  // The pads were as they had been until now, and then this scan's contacts closed.
+  claim if succeeds {
+    caught_up.minefield.is_after_waiting(old @stage.minefield, since, now, old @contacts())
+      and @stage.has_the_mines_after(caught_up, now, contacts)
+  }
+
+  // However mines are matched, none goes off unless its own pad is down on its tick or near it.
+  claim every index, mine in @stage.minefield.mines {
+    if @stage.minefield.states[index] is :exploded {
+      (old @stage.minefield.states)[index] is :exploded
+        or (is_closed(old @contacts(), mine.lane) and since <= mine.time < now)
+        or (is_closed(contacts, mine.lane) and (now - mine.time).abs() <= @stage.minefield.linger)
+    }
+  }
+
   // The mines and life have no say in what becomes of the notes.
   claim if succeeds {
-    identical(@stage.field, (old self).field_after(time, contacts))
+    identical(@stage.field, (old @stage.field).advanced(now).with_contacts(now, contacts))
   }
 
   if @latest_scan is some(latest) and time < latest { fail StaleScan { time, latest } }
   @latest_scan = time
   @stage.scan(heard_at(time, @delays), contacts)
-  proof a_pause_changes_nothing(old @stage, time - @delays.sound)
+  proof a_pause_changes_nothing(old @stage, now)
+  proof catching_up_is_waiting(
+    old @stage.minefield,
+    caught_up.minefield,
+    since,
+    now,
+    old @contacts(),
+  )
 }
 
 // Ends the song, as if the player stepped off the pads for good at `time`. Every note then has a
@@ -183,11 +219,20 @@ pub fn Judge.finish(edit self, time: Duration) fails StaleScan {
     stepped_off.field.is_scan_of(old @stage.field, time - @delays.sound, 0)
       and @stage.field.is_running_out_from(stepped_off.field)
       and identical(@stage, stepped_off.finished())
-      and identical(@stage.field, (old self).field_after(time, 0).finished())
+  }
+
+  claim if succeeds {
+    now = time - @delays.sound
+    identical(@stage.field, (old @stage.field).advanced(now).with_contacts(now, 0).finished())
   }
 
   claim if succeeds {
     @is_finished() and every lane in @stage.field.lanes { lane.is_all_graded() }
+  }
+
+  // No mine goes off once the player has stepped off.
+  claim if succeeds {
+    @exploded_mines() == (old self).stage_after(time, 0).minefield.exploded()
   }
 
   @scan(time, 0)
@@ -351,13 +396,6 @@ internal spec fn Judge.is_ahead_of(self, other: Judge) -> Bool {
 internal spec fn Judge.stage_after(self, time: Duration, contacts: u32) -> Stage {
   now = time - @delays.sound
   @stage.advanced(now).with_contacts(now, contacts)
-}
-
-internal spec fn Judge.field_after(self, time: Duration, contacts: u32) -> Playfield {
-  opaque
-
-  now = time - @delays.sound
-  @stage.field.advanced(now).with_contacts(now, contacts)
 }
 
 // The two are at the same point in the same notes, though their mines, stakes and life may differ.

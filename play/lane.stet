@@ -73,6 +73,20 @@ pub fn Lane.new(take notes: List<TimedNote>) -> Lane {
 
 // Returns what closing the pad's open contact would mean.
 pub fn Lane.landing(self, now: Duration, rules: Rules) -> Landing {
+  spec is_press = @pad.is_at_rest(now, rules.bounce)
+
+  claim if result is :bounce(opened) {
+    @pad == :up(opened) and not is_press
+  } else {
+    is_press or @pad is :down
+  }
+
+  claim if is_press {
+    (result is :idle) == every index, status in @statuses {
+      status is not :held(_) and not @is_open(index, now, rules.good)
+    }
+  }
+
   if @pad is :up(since) and is_bounce(since, now, rules.bounce) { return :bounce(since) }
   index = @nearest_open(now, rules.good) else {
     return if @first_held is none { :idle } else { :holding }
@@ -135,6 +149,10 @@ pub fn Lane.open(edit self, now: Duration) {
 
 // Every deadline before `now` has to have passed first.
 pub fn Lane.has_open_note(self, now: Duration, rules: Rules) -> Bool {
+  claim if @is_quiet_until(now, rules) {
+    result == any index in 0..@notes.size { @is_open(index, now, rules.good) }
+  }
+
   @notes.get(@first_waiting) is some(note) and distance(note, now) <= rules.good.micros()
 }
 

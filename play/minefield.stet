@@ -1,8 +1,11 @@
 // All the mines, and which of them have gone off. Its times are positions in the music as it's
 // heard.
 
+part proofs/minefield
+
 import ../song/mines { TimedMine, are_in_order }
-import ./playfield { Due, has_bit }
+import ./lane { Landing }
+import ./playfield { Due, has_bit, is_closed }
 
 pub type MineState = armed | exploded | passed
 
@@ -14,7 +17,7 @@ pub type Minefield {
   pub readonly by_beat: List<Size>,
 
   reach: Duration,
-  linger: Duration,  // How long a mine stays armed after its tick.
+  pub readonly linger: Duration,  // How long a mine stays armed after its tick.
 
   // The ids of the mines that have gone off, in room that's set aside before the song.
   slots: List<Size>,
@@ -26,6 +29,7 @@ pub type Minefield {
 }
   claim @states.size == @slots.size == @mines.size
   claim @first_armed <= @mines.size and @reached <= @mines.size
+  claim 0s <= @reach <= @linger
   claim are_in_order(@mines) and @mines.all_distinct(mine => mine.id)
   claim @exploded_count == @states.count(state => state is :exploded)
   claim lists_the_exploded(@slots[..@exploded_count], @mines, @states)
@@ -37,7 +41,7 @@ pub type Minefield {
   claim every method { @continues(old self) }
 
 pub fn Minefield.new(take mines: List<TimedMine>, reach: Duration, bounce: Duration) -> Minefield {
-  proved require are_in_order(mines) and mines.all_distinct(mine => mine.id)
+  proved require are_in_order(mines) and mines.all_distinct(mine => mine.id) and reach >= 0s
 
   claim identical(result.mines, mines) and result.is_new(reach, bounce)
 
@@ -59,6 +63,11 @@ pub fn Minefield.is_over(self) -> Bool {
 
 // Takes an idle press, and returns true if it sets off a mine.
 pub fn Minefield.press(edit self, lane: Size, now: Duration) -> Bool {
+  claim never panics
+  claim terminates
+  claim @is_after_landing(old self, lane, :idle, now)
+  claim @exploded_count == old @exploded_count + Int(result)
+
   index = @nearest_in_reach(lane, now) else return false
   @settle(index, :exploded)
   true
@@ -66,10 +75,24 @@ pub fn Minefield.press(edit self, lane: Size, now: Duration) -> Bool {
 
 // Sets off the mines whose ticks went by while a contact was bouncing, and returns how many.
 pub fn Minefield.end_bounce(edit self, lane: Size, opened: Duration, now: Duration) -> Int {
+  claim never panics
+  claim terminates
+  claim @is_after_landing(old self, lane, :bounce(opened), now)
+
   before = @exploded_count
-  for index in @first_armed..@reached {
+  for index in @first_armed..@mines.size {
+    invariant every each, state in @states {
+      state
+        == if each < index and @mines[each].lane == lane {
+          (old self).state_after(each, :bounce(opened), now)
+        } else {
+          (old @states)[each]
+        }
+    }
+
     mine = @mines[index]
-    if mine.lane == lane and opened <= mine.time < now and @states[index] is :armed {
+    if mine.time >= now { break }
+    if mine.lane == lane and opened <= mine.time and @states[index] is :armed {
       @settle(index, :exploded)
     }
   }
@@ -79,6 +102,9 @@ pub fn Minefield.end_bounce(edit self, lane: Size, opened: Duration, now: Durati
 
 // Returns the next mine's tick, or the last tick on which one is armed if that's sooner.
 pub fn Minefield.next_due(self) -> Due? {
+  claim (result is none) == @is_over()
+  claim if result is some(due) { @is_quiet_until(due.time) }
+
   oldest = try @mines.get(@first_armed)
   next = @next_to_reach() else return Due { time: oldest.time + @linger, lane: oldest.lane }
   Due { time: next.time, lane: next.lane }
@@ -91,6 +117,12 @@ pub fn Minefield.expire(edit self, contacts: u32) -> Bool {
   claim never panics
   claim terminates
   claim 0 <= @turns_left() < (old self).turns_left()
+  claim if contacts == 0 { @exploded() == (old self).exploded() }
+  claim every now: Duration {
+    if (old self).next_due() is some(due) and due.time < now {
+      @is_catching_up_from(old self, now, contacts)
+    }
+  }
 
   mine = @next_to_reach() else {
     @settle(@first_armed, :passed)
@@ -112,8 +144,22 @@ fn Minefield.next_to_reach(self) -> TimedMine? {
 }
 
 fn Minefield.nearest_in_reach(self, lane: Size, now: Duration) -> Size? {
+  claim if result is some(index) {
+    index < @mines.size and @is_nearest(index, lane, now)
+  } else {
+    every index in 0..@mines.size { not @is_in_reach(index, lane, now) }
+  }
+
   var nearest: Size? = none
   for index in @first_armed..@mines.size {
+    invariant if nearest is some(best) {
+      best < index and @is_in_reach(best, lane, now) and every other in 0..index {
+        if @is_in_reach(other, lane, now) { @wins(best, other, now) }
+      }
+    } else {
+      every other in 0..index { not @is_in_reach(other, lane, now) }
+    }
+
     mine = @mines[index]
     gap = distance(mine, now)
 
@@ -157,6 +203,82 @@ pub spec fn Minefield.is_new(self, reach: Duration, bounce: Duration) -> Bool {
     and @reached == 0
     and @exploded_count == 0
     and every state in @states { state is :armed }
+}
+
+// What becomes of a mine when its lane's contact closes.
+pub spec fn Minefield.state_after(self, index: Int, landing: Landing, now: Duration) -> MineState {
+  mine = @mines[index]
+  goes_off = match landing {
+    :idle => @is_nearest(index, mine.lane, now)
+    :bounce(opened) => @states[index] is :armed and opened <= mine.time < now
+    :graded(_) | :holding => false
+  }
+
+  if goes_off { :exploded } else { @states[index] }
+}
+
+pub spec fn Minefield.is_after_landing(
+  self,
+  before: Minefield,
+  lane: Int,
+  landing: Landing,
+  now: Duration,
+) -> Bool {
+  identical(@mines, before.mines) and @reached == before.reached and every index, mine in @mines {
+    @states[index]
+      == if mine.lane == lane {
+        before.state_after(index, landing, now)
+      } else {
+        before.states[index]
+      }
+  }
+}
+
+spec fn Minefield.ticks_from(self, index: Int, now: Duration) -> Int {
+  due = @mines[index].time.micros()
+  max(now.micros() - due, due - now.micros())
+}
+
+spec fn Minefield.is_in_reach(self, index: Int, lane: Int, now: Duration) -> Bool {
+  @mines[index].lane == lane
+    and @states[index] is :armed
+    and @ticks_from(index, now) <= @reach.micros()
+}
+
+// A mine wins a press from another if it's nearer, or if it's as near and no later.
+spec fn Minefield.wins(self, index: Int, other: Int, now: Duration) -> Bool {
+  @ticks_from(index, now) < @ticks_from(other, now)
+    or (@ticks_from(index, now) == @ticks_from(other, now) and index <= other)
+}
+
+spec fn Minefield.is_nearest(self, index: Int, lane: Int, now: Duration) -> Bool {
+  @is_in_reach(index, lane, now) and every other in 0..@mines.size {
+    if @is_in_reach(other, lane, now) { @wins(index, other, now) }
+  }
+}
+
+// All that becomes of the mines while the pads stay as they are, from one scan until the next.
+pub spec fn Minefield.is_after_waiting(
+  self,
+  before: Minefield,
+  from: Duration,
+  now: Duration,
+  contacts: u32,
+) -> Bool {
+  opaque
+
+  identical(@mines, before.mines) and every index, mine in @mines {
+    @states[index]
+      == if before.states[index] is not :armed {
+        before.states[index]
+      } else if is_closed(contacts, mine.lane) and from <= mine.time < now {
+        :exploded
+      } else if mine.time + @linger < now {
+        :passed
+      } else {
+        :armed
+      }
+  }
 }
 
 // Each mine that has gone off is listed once, and no other mine is.

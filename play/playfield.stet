@@ -229,6 +229,8 @@ pub spec fn Playfield.finished(self) -> Playfield {
 pub fn Playfield.expired(self, due: Due) -> Playfield {
   proved require @next_due == due
 
+  claim never panics
+  claim terminates
   claim result.scoreboard.room() == @scoreboard.room() - 1
 
   var next = self
@@ -238,6 +240,9 @@ pub fn Playfield.expired(self, due: Due) -> Playfield {
 
 pub fn Playfield.with_contacts(self, now: Duration, contacts: u32) -> Playfield {
   proved require @is_quiet_until(now)
+
+  claim never panics
+  claim terminates
 
   var next = self
   if contacts != @contacts { next.change_contacts(now, contacts) }

@@ -9,8 +9,8 @@ part proofs/stage
 import ../song/mines { TimedMine, are_in_order }
 import ./gauge { Gauge }
 import ./lane { catching_up_is_part_of_a_scan, is_scanned }
-import ./minefield { Minefield }
-import ./playfield { Due, Playfield, has_bit, is_closed }
+import ./minefield { Minefield, MineState, other_lanes_make_no_difference }
+import ./playfield { Due, Playfield, has_bit, is_closed, with_nothing_due_all_is_graded }
 import ./stakes { Stakes }
 
 pub type Stage {
@@ -18,6 +18,7 @@ pub type Stage {
   pub readonly minefield: Minefield,
   pub readonly gauge: Gauge,
 }
+  claim @field.rules.bounce <= @minefield.linger
   claim @gauge.combo <= @field.scoreboard.size
   claim every method {
     @field.continues(old @field)
@@ -39,6 +40,9 @@ pub fn Stage.scan(edit self, now: Duration, contacts: u32) {
   claim @field.is_scan_of(old @field, now, contacts)
   claim identical(self, (old self).advanced(now).with_contacts(now, contacts))
   claim identical(@field, (old @field).advanced(now).with_contacts(now, contacts))
+  claim @has_the_mines_after((old self).advanced(now), now, contacts)
+  claim @minefield.is_quiet_until(now)
+  claim if (old @minefield).is_no_further_than(now) { @minefield.is_no_further_than(now) }
 
   @advance(now)
   spec caught_up = @field
@@ -62,14 +66,22 @@ pub fn Stage.finish(edit self) {
   claim @field.scoreboard.is_full() and every lane in @field.lanes { lane.is_all_graded() }
   claim @field.is_running_out_from(old @field)
   claim identical(@field, (old @field).finished())
+  claim @minefield.is_over()
+  claim if old @field.contacts == 0 { @minefield.exploded() == (old @minefield).exploded() }
 
   while @next_turn() is some(turn) {
     invariant @field.is_running_out_from(old @field)
     invariant identical(@field.finished(), (old @field).finished())
+    invariant if old @field.contacts == 0 {
+      @field.contacts == 0 and @minefield.exploded() == (old @minefield).exploded()
+    }
+
     decreases @turns_left()
 
     @expire(turn)
   }
+
+  proof with_nothing_due_all_is_graded(@field)
 }
 
 fn Stage.advance(edit self, now: Duration) {
@@ -94,14 +106,26 @@ fn Stage.change_contacts(edit self, now: Duration, contacts: u32) {
   claim never panics
   claim terminates
   claim identical(@field, (old @field).with_contacts(now, contacts))
+  claim @has_the_mines_after(old self, now, contacts)
   claim @field.is_scan_of(old @field, now, contacts)
 
   // The lanes hear of the scan last, so a note that it hits is still open for all of its presses.
   for index, lane in @field.lanes {
     invariant @gauge.combo <= @field.scoreboard.size + @field.graded_by(now, contacts, index)
+    invariant @minefield.continues(old @minefield)
+    invariant every each, mine in @minefield.mines {
+      @minefield.states[each]
+        == if mine.lane < index {
+          (old self).mine_after(each, now, contacts)
+        } else {
+          (old @minefield.states)[each]
+        }
+    }
 
     if not has_bit(contacts, index) or lane.pad is :down { continue }
-    match lane.landing(now, @field.rules) {
+    landing = lane.landing(now, @field.rules)
+    proof other_lanes_make_no_difference(old @minefield, @minefield, index, landing, now)
+    match landing {
       :graded(grade) => @gauge.count(:grade(grade), now)
       :holding => {}
       :idle => if @minefield.press(index, now) {
@@ -147,11 +171,29 @@ fn Stage.expire(edit self, turn: Turn) {
 
 spec fn Stage.turns_left(self) -> Int { @field.scoreboard.room() + @minefield.turns_left() }
 
+// What becomes of a mine as a scan's contacts close.
+spec fn Stage.mine_after(self, index: Int, now: Duration, contacts: u32) -> MineState {
+  number = @minefield.mines[index].lane
+  if @field.lanes.get(number) is some(lane) and @field.is_closing(contacts, number) {
+    @minefield.state_after(index, lane.landing(now, @field.rules), now)
+  } else {
+    @minefield.states[index]
+  }
+}
+
+pub spec fn Stage.has_the_mines_after(self, before: Stage, now: Duration, contacts: u32) -> Bool {
+  opaque
+
+  identical(@minefield.mines, before.minefield.mines)
+    and every index, state in @minefield.states { state == before.mine_after(index, now, contacts) }
+}
+
 // The stage once every deadline before `now` has passed.
 pub spec fn Stage.advanced(self, now: Duration) -> Stage {
   decreases @turns_left()
 
-  claim result.field.is_quiet_until(now)
+  claim result.field.is_quiet_until(now) and result.minefield.is_quiet_until(now)
+  claim result.minefield.is_catching_up_from(@minefield, now, @field.contacts)
 
   if @next_turn() is some(turn) and turn.due.time < now {
     @expired(turn).advanced(now)

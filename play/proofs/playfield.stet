@@ -33,3 +33,9 @@ proof fn other_lanes_still_agree(
 
   claim share_no_note(lanes) and every lane in lanes { board.agrees_with(lane) }
 }
+
+pub proof fn with_nothing_due_all_is_graded(field: Playfield) {
+  require field.next_due is none
+
+  claim field.scoreboard.is_full() and every lane in field.lanes { lane.is_all_graded() }
+}
