@@ -1,7 +1,7 @@
 // The claims about loading only cover a chart that's accepted, so these test which charts are.
 
 import rhythm {
-  Chart, ChartError, Delays, Fraction, Judge, Mine, Note, Rules, Stop, TempoChange, View,
+  Chart, ChartError, Delays, Fraction, Judge, Mine, Note, Rules, Stakes, Stop, TempoChange, View,
 }
 
 // Few enough that notes and tempo changes often meet.
@@ -123,6 +123,7 @@ test "a playable chart loads and is drawn, however extreme its numbers" (
   marks: List<(Fraction, Tempo?, u32?, Bool)>,
   delays: Delays,
   rules: Rules,
+  stakes: Stakes,
   time: Duration,
 ) {
   var in_order = copy marks
@@ -134,15 +135,20 @@ test "a playable chart loads and is drawn, however extreme its numbers" (
     if tempo is some(new) { chart.tempo_changes.push(TempoChange { beat, bpm: new }) }
     if stop is some(ticks) { chart.stops.push(Stop { beat, length: Int(ticks) * 1us }) }
     chart.notes.push(Note { lane: 0, beat, hold_until: if is_hold { next } else { none } })
+    chart.mines.push(Mine { lane: 1, beat })
   }
 
-  var judge = Judge(chart, delays, rules) catch :too_late(_) { return }
+  var judge = Judge(chart, delays, rules, stakes) catch :too_late(_) { return }
   var drawn = 0
   everything = View { ahead: F64.infinity(), behind: F64.infinity() }
   judge.each_arrow(time, everything, arrow => {
     expect arrow.note == drawn and arrow.head <= arrow.tail
     drawn += 1
   })
+
+  var drawn_mines = 0
+  judge.each_mine(time, everything, _ => { drawn_mines += 1 })
+  expect drawn_mines == chart.mines.size
 
   judge.finish(time)
   expect drawn == chart.notes.size and judge.judgments().size == chart.notes.size
