@@ -36,7 +36,8 @@ pub fn Stage.new(take field: Playfield, take mines: List<TimedMine>, stakes: Sta
   Stage { field, minefield, gauge: Gauge(stakes) }
 }
 
-pub fn Stage.scan(edit self, now: Duration, contacts: u32) {
+// Most scans have no news, so a call would be much of their cost.
+pub inline fn Stage.scan(edit self, now: Duration, contacts: u32) {
   claim @field.is_scan_of(old @field, now, contacts)
   claim identical(self, (old self).advanced(now).with_contacts(now, contacts))
   claim identical(@field, (old @field).advanced(now).with_contacts(now, contacts))
