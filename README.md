@@ -2,13 +2,13 @@
 
 The judge for a dance cabinet, as a Stet package. Give it a step chart with tempo changes and stops,
 raw scans of the floor pads, and the sound and screen delays. It gives back arrow positions, a grade
-for each note and a suggested delay correction. It reads no clock or device, and allocates nothing
-once the chart is loaded.
+for each note, the mines that go off, the player's life and combo, and a suggested delay correction.
+It reads no clock or device, and allocates nothing once the chart is loaded.
 
 Add it to your game with `stet add PATH/TO/THIS/FOLDER cabinet/rhythm`, and then:
 
 ```stet
-import cabinet/rhythm { Chart, Delays, Fraction, Judge, Note, Stop, TempoChange, View }
+import cabinet/rhythm { Chart, Delays, Fraction, Judge, Mine, Note, Stop, TempoChange, View }
 
 fn main() {
   chart = Chart {
@@ -19,6 +19,7 @@ fn main() {
       Note { lane: 0, beat: Fraction(1) },
       Note { lane: 3, beat: Fraction(7, 3), hold_until: Fraction(4) },
     ],
+    mines: [Mine { lane: 0, beat: Fraction(2) }],
   }
 
   var judge = Judge(chart, Delays { sound: 40ms, screen: 16ms })
@@ -37,15 +38,25 @@ fn main() {
     Console.print("lane {arrow.lane}: {arrow.head.to_fixed(2)} beats from the target")
   })
 
+  judge.each_mine(550ms, View { ahead: 4.0 }, mine => {
+    Console.print("lane {mine.lane}: a mine in {mine.position.to_fixed(2)} beats")
+  })
+
+  // The player stays on the pad for too long.
+  judge.scan(1100ms, 0b0001)
+  while judge.next_exploded_mine() is some(mine) { Console.print("mine {mine} went off") }
+
   judge.finish(5s)
-  Console.print("score: {judge.score()}")
+  Console.print("score: {judge.score()}, life: {judge.life()}, best combo: {judge.best_combo()}")
 }
 ```
 
 ```text
 note 0: perfect
 lane 3: 1.28 beats from the target
-score: 3
+lane 0: a mine in 0.95 beats
+mine 0 went off
+score: 3, life: 34, best combo: 1
 ```
 
 [demo/main.stet](demo/main.stet) is a whole game loop to start from. To see it play, run
@@ -58,7 +69,7 @@ to the speakers at that moment. It may be negative during a lead-in. A tick is o
 - **Stamp each scan with when the pads were read,** and read them at their own rate. If you only read
   them once a frame, the steps are rounded to frames before the judge sees them.
 - **Keep scanning while nothing changes,** at least once a frame. Only a scan moves the judge on, so
-  that's what reveals a miss or the end of a hold.
+  that's what reveals a miss, the end of a hold or a mine that's stood on.
 - **Scan from the lead-in until `is_finished()`.** A pad that's down in the first scan counts as a
   press. And the player is still hearing the music after you've sent its end, so calling `finish`
   then can cost them the last notes.
@@ -71,13 +82,18 @@ is worked out exactly, and rounded once to the nearest tick.
 ## Calls
 | Call | What it does |
 |-|-|
-| `Judge(chart, delays, rules)` | Starts one player's song. It fails with a `ChartError` that names the beat of a mistake. The delays and rules are optional. |
+| `Judge(chart, delays, rules, stakes)` | Starts one player's song. It fails with a `ChartError` that names the beat of a mistake. The delays, rules and stakes are optional. |
 | `scan(time, contacts)` | Takes a raw reading of the pads. Bit n is lane n, for up to 32 lanes. |
 | `next_judgment()` | Returns the next new grade, with its note's position in `chart.notes` and how late the press was. |
+| `next_exploded_mine()` | Returns the next mine that has gone off, as its position in `chart.mines`. |
 | `each_arrow(time, view, visit)` | Visits the arrows in view. Each has a `head` and a `tail` in beats from the target, and is `waiting`, `held` or `lost`. Multiply by your pixels per beat. |
+| `each_mine(time, view, visit)` | Visits the mines in view, earliest first. Each has a `position` in beats from the target. One that went off vanishes, and one that `is_passed` scrolls on. |
 | `beat_on_screen(time)`, `timeline.time_of(beat)` | Convert between beats and times, for bar lines and effects. |
-| `finish(time)` | Ends the song, as if the player stepped off then, and grades every note that's left. |
-| `score()`, `judgments()`, `is_finished()` | Give the results so far. |
+| `finish(time)` | Ends the song, as if the player stepped off then. It grades every note that's left, and passes the mines. |
+| `score()`, `judgments()`, `exploded_mines()` | Give the results so far. |
+| `life()`, `combo()`, `best_combo()`, `strays()` | Say how the player stands now. |
+| `failed_at()` | Returns the moment on the song clock at which life reached 0, or none. |
+| `is_finished()` | Is true once every note has its grade, and every mine has gone off or been passed. |
 | `suggested_correction()` | Returns the median error on [clear notes](#calibrating), or none until 16 of them have been pressed and graded. |
 
 ## Grades
@@ -94,6 +110,57 @@ are the defaults of [`Rules`](play/rules.stet).
 
 A hold that isn't dropped gets its press's grade when it ends. A press counts from its first edge,
 and a contact that closes again within 10ms of opening has only bounced.
+
+## Mines
+A mine has a lane and a beat, and is timed like a note, but gets no grade. A chart is refused if a
+mine's lane doesn't exist, or if in its lane it's on the beat of a note, another mine or any part of
+a hold, ends included.
+
+A press is **idle** if it hits no note, and no hold is being held in its lane. A mine goes off at
+most once, in one of three ways:
+
+- **An idle press** sets off the nearest remaining mine of its lane within the **reach**, which is
+  70ms either way, edges included. A tie goes to the earlier beat.
+- **Its pad is down on its tick,** whatever that step hit. Lifting on that very tick is in time.
+- **Its contact was only bouncing on its tick.** It then goes off as the contact closes again.
+
+Otherwise it's passed, once the longer of the reach and the bounce limit has gone by.
+
+## Life, the combo and strays
+An idle press that sets off no mine as it lands is a **stray** if another lane has an open note,
+counting any that the same scan hits. Other idle presses are free.
+
+| What happens | Life | In `Stakes` | Combo |
+|-|-|-|-|
+| `perfect` | +2 | `perfect_gain` | +1 |
+| `great` | +1 | `great_gain` | +1 |
+| `good` | 0 | `good_gain` | Back to 0 |
+| `dropped` | -8 | `drop_cost` | Back to 0 |
+| `miss` | -8 | `miss_cost` | Back to 0 |
+| A mine goes off | -10 | `mine_cost` | Back to 0 |
+| A stray | -2 | `stray_cost` | Unchanged |
+
+To change those or the reach, write `Judge(chart, stakes: Stakes { mine_cost: 25, reach: 50ms })`.
+None of them can be negative.
+
+Life starts at 50, and is kept within 0 to 100 after each change. **When it reaches 0 the song is
+failed,** and it stays 0. Everything else goes on, so watch `failed_at()` if your game stops there.
+
+Things count in the order in which they happened, whichever scan reveals them:
+
+| What | When it counts |
+|-|-|
+| A press, or a contact closing again | At its scan |
+| A miss | On its window's last tick |
+| A dropped hold | On its grace's last tick |
+| A kept hold | Once, at its end |
+| A mine that's stood on | On its tick |
+
+On one tick, what closing contacts cause comes first, scan by scan, and then the rest. Within each,
+lower lanes go first, then notes before mines, then earlier beats.
+
+The grades that `finish` gives count in the same way. So quitting can fail a song, at a moment later
+than the one at which the player quit.
 
 ## Calibrating
 Have the player step to the music without looking, and add the correction to `Delays.sound`. Then
@@ -122,11 +189,13 @@ raise it, so on that calibration song it's 550ms.
 [bench/main.stet](bench/main.stet) measured about 4ns for an average scan, and at most 0.5µs for a
 frame of 36 arrows. Loading took 0.3ms for 2,000 notes, and 0.6s for a million notes with 10,000
 different tempos. That grows with the square of the number of unrelated tempos: 32,000 of them, each
-with six decimal places, took 8s.
+with six decimal places, took 8s. [test/minefield.stet](test/minefield.stet) loads, plays and draws a
+million mines in 0.4s.
 
 ## What's proved
-These hold for every chart that loads, and for any delays, rules and scans. The claims are on the
-calls in [rhythm.stet](rhythm.stet), and those about a whole song are in [proved.stet](proved.stet).
+These hold for every chart that loads, and for any delays, rules, stakes and scans. The claims are
+on the calls in [rhythm.stet](rhythm.stet), and those about a whole song are in
+[proved.stet](proved.stet).
 
 - **Each note gets exactly one grade.** Each of the chart's notes is in its own lane once. If you
   call `finish` and read `next_judgment` until it's empty, each has come out exactly once over the
@@ -138,6 +207,17 @@ calls in [rhythm.stet](rhythm.stet), and those about a whole song are in [proved
 - **The same steps earn the same grades, in the same order, and the same score at any display
   rate.** Scans in which no contact changed make no difference to how a song ends, and nor does when
   you ask for grades. Stamping each step with the time when it was read is up to you.
+- **The same steps also set off the same mines,** in the same order, and end with the same life,
+  combos, strays and moment of failure, at any display rate.
+- **Mines, strays and failing never change a grade,** the order of grades, the score or the
+  correction. Those are the same, at the end or partway, with no mines and with any other stakes.
+- **A scan sets off and passes exactly the mines that the [rules above](#mines) say,** where a tie
+  goes to the earlier tick, and on one tick to the earlier beat. None goes off unless its own pad is
+  down on its tick, or within the longer of the reach and the bounce limit of it.
+- **A mine goes off at most once,** and `next_exploded_mine` returns each that did once, and no
+  other. `finish` leaves none armed, and sets off none after the player has stepped off.
+- **Life is from 0 to 100, and is 0 exactly when the song has failed.** The moment of failure never
+  changes. The best combo never falls, and is never less than the combo.
 - **The notes never drift.** A beat, and so each note's start and end, gets the tick that's nearest
   to its [exact time](song/exact_time.stet), through any tempo changes and stops.
 - **A bouncing contact is one step, and never costs a hold.** A scan misses a note exactly when its
@@ -155,8 +235,9 @@ The compiler also checks that no call in the table above allocates in a native b
 `Judge(…)` itself, and that `Fraction(…)` doesn't. Your `visit` closure is up to you.
 
 The proofs rely on the claims of Stet's own sorts and big integers. Sums of times stop at the limits
-of a Duration, which is about 36,000 years, in the claims as in the code. Your game's first
-`stet prove` repeats some of these proofs, which takes about 15 seconds.
+of a Duration, which is about 36,000 years, in the claims as in the code. The count of strays stops
+at the largest Int. Your game's first `stet prove` repeats some of these proofs, which takes about
+45 seconds.
 
 ## What's only tested
 - **Which charts load.** Generated charts are refused just when they have a mistake, whose beat is
@@ -164,19 +245,24 @@ of a Duration, which is about 36,000 years, in the claims as in the code. Your g
 - **The arrows.** Placing one arrow is proved: each end is as far from the target as its beat, and
   a held one never passes it. Choosing the arrows in view, with their lanes and states, is only
   tested, and so are finding the beat that's on screen and turning a beat into a float.
-- **The order of grades** that one scan reveals.
-- **That a long song makes no scan or frame slow,** since each only searches a lane's window.
-- The default windows and the points.
+- **Drawing the mines.**
+- **The order of grades and mines** that one scan reveals.
+- **What life and the combos come to.** Applying one gain, cost or change of combo is proved. Which
+  presses are strays, which amount goes with what, and that each thing counts once, in order and at
+  its own moment, are only tested.
+- **That a long song makes no scan or frame slow,** since each only searches a lane's window, and
+  the mines of any lane that are near its time.
+- The default windows, points and stakes.
 
 Random songs with tempo changes, stops and fractional beats are played at five display rates and
-with uneven frames. Their grades, scores and arrows are compared with those of a plain judge that
-looks at every note on every tick. Others, at real tempos, have their correction compared after each
-scan with a plain one that looks at every pair of notes.
+with uneven frames. Their grades, scores, arrows, mines, strays, life and combos are compared with
+those of a plain judge that looks at every note and mine on every tick. Others, at real tempos, have
+their correction compared after each scan with a plain one that looks at every pair of notes.
 
 ## What's checked at run time
-A zero denominator, a lane count outside 1 to 32, a negative `View`, or `Rules` whose limits are out
-of order panics. For numbers from a file, `Denominator.of(n)` and `LaneCount.of(n)` return none
-instead.
+A zero denominator, a lane count outside 1 to 32, a negative `View` or `Stakes`, or `Rules` whose
+limits are out of order panics. For numbers from a file, `Denominator.of(n)` and `LaneCount.of(n)`
+return none instead.
 
 Every load also checks three things that the proofs build on, and would panic if one were false:
 that a lane's notes start and end in order, that a greatest common divisor divides exactly, and that
