@@ -19,7 +19,8 @@
 9. Asking for the correction changes no grade and allocates nothing.
 10. The same steps set off the same mines, and give the same life, combos and moment of failure, at
     any display rate.
-11. Mines, strays and failing never change a grade, the order of grades, the score or the correction.
+11. Mines, strays and failing never change a grade, the order of grades, the score or the
+    correction.
 12. A mine goes off at most once, and the game is told of it once.
 13. Life is within 0 to 100. Once it's 0 the song is failed, and it stays 0.
 
@@ -44,7 +45,7 @@
 - It's also refused for a mine that has no lane, is too late for a Duration, or is on the beat of a
   note, a mine or any part of a hold in its lane. Sharing only a tick with one is allowed.
 - A pad is down on a tick if the last scan up to and including that tick has it down. So a bounce
-  that closes on a mine's very tick is standing on it, and counts after that tick's closing contacts.
+  that closes on a mine's very tick is standing on it, and counts after that tick's presses.
 - A press sets off at most one mine as it lands, but the same step can go on to stand on others.
 - A miss and a dropped hold each have their own cost. Life always starts at 50.
 - An arrow vanishes once it has earned points. A missed or dropped one scrolls on. Each end of a

@@ -189,8 +189,8 @@ raise it, so on that calibration song it's 550ms.
 [bench/main.stet](bench/main.stet) measured about 4ns for an average scan, and at most 0.5µs for a
 frame of 36 arrows. Loading took 0.3ms for 2,000 notes, and 0.6s for a million notes with 10,000
 different tempos. That grows with the square of the number of unrelated tempos: 32,000 of them, each
-with six decimal places, took 8s. [test/minefield.stet](test/minefield.stet) loads, plays and draws a
-million mines in 0.4s.
+with six decimal places, took 8s. [test/minefield.stet](test/minefield.stet) loads, plays and draws
+a million mines in 0.4s.
 
 ## What's proved
 These hold for every chart that loads, and for any delays, rules, stakes and scans. The claims are

@@ -73,11 +73,14 @@ pub fn Playfield.change_contacts(edit self, now: Duration, contacts: u32) {
   changed = contacts ^ @contacts
   for index in 0..@lanes.size {
     invariant share_no_note(@lanes) and every lane in @lanes { @scoreboard.agrees_with(lane) }
+
+    // The lanes before this one have been scanned, and the rest are as they were.
     invariant every later in index..@lanes.size { identical(@lanes[later], (old @lanes)[later]) }
     invariant every done in 0..index {
       is_scanned((old @lanes)[done], @lanes[done], now, is_closed(contacts, done), @rules)
     }
 
+    // Each grade that a landing foretold has been recorded, which is what bounds the combo.
     invariant @scoreboard.size == old @scoreboard.size + (old self).graded_by(now, contacts, index)
 
     proof changed_bit(contacts, @contacts, index)
