@@ -1,9 +1,13 @@
 # Notes
 
 ## Open questions
-- When ending a song early fails it, which moment is that? The ticket says that those grades "count
-  as usual", so each miss counts on its window's last tick, and the moment of failure can be later
-  than the time given to `finish`. The other reading is that time itself.
+- Should a bounce use up a hold's grace? The ticket adds up all the time that the pad is up, but
+  then a chattering pad would drop a hold, against rule 6. So a bounce uses none. The price is that
+  pats with gaps of 10ms or less still keep a hold, since no scan can tell them from bounces. A game
+  can lower `Rules.bounce`.
+- Is it all right that a hold can count up to 10ms out of turn? If its grace runs out within 10ms of
+  the contact opening, rule 6 makes it wait to see whether that's a bounce. Whatever happens during
+  the wait is graded and counted first. The other way is to hold back every lane's life and combo.
 
 ## Rules that must always hold
 1. Each note gets exactly one grade.
@@ -23,6 +27,9 @@
     correction.
 12. A mine goes off at most once, and the game is told of it once.
 13. Life is within 0 to 100. Once it's 0 the song is failed, and it stays 0.
+14. Lifting my foot several times buys me no more time off a hold than lifting it once. A bounce
+    isn't a lift.
+15. The grace has no say in which notes my steps hit, in their errors or in any tap's grade.
 
 ## Other rules
 - A tick is one microsecond.
@@ -32,7 +39,13 @@
 - A contact that's closed for a single scan is a press. Staying on a pad hits no further note.
 - A pad that's down in the first scan is a press.
 - A pad that was up for longer than a bounce makes a new press when it closes, also during a hold.
-- A hold gets one grade: its press's if it's held to its end, and otherwise `dropped`.
+- A hold gets one grade: `dropped` if its lifts add up to more than the grace, from the press that
+  hit it until its end, and otherwise its press's. Each hold has a grace of its own.
+- A drop's moment is the tick on which that total reaches the grace, during the last lift.
+- A lift that's longer than a bounce counts from its first tick, however little of it comes before
+  the hold's end. One lift uses the grace of every hold that's being held in its lane.
+- When a song is ended early, each miss counts on its window's last tick, even if that's after the
+  player quit.
 - A hold whose start was missed can't be joined. One that's pressed after its end is graded at once.
 - A note on a stop's beat is due as the stop begins, and stops on the same beat add up.
 - Two notes in a lane may fall on the same tick. A press then goes to the one on the earlier beat.
