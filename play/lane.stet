@@ -111,24 +111,30 @@ pub fn Lane.close(edit self, now: Duration, rules: Rules) -> Judgment? {
     result?.grade == if before.landing(now, rules) is :graded(grade) { some(grade) } else { none }
   }
 
-  // A note changes exactly when it's the nearest open one to a press.
+  // A note is hit exactly when it's the nearest open one to a press.
   claim every index in 0..@notes.size {
-    (@statuses[index] != before.statuses[index])
-      == (is_press and before.is_nearest_open(index, now, rules.good))
+    is_hit(before, self, index) == (is_press and before.is_nearest_open(index, now, rules.good))
   }
 
   claim every index, status in @statuses {
-    status == before.statuses[index] or status == after_press(@notes[index], now, rules)
+    status
+      == if is_hit(before, self, index) {
+        after_press(@notes[index], now, rules)
+      } else if is_press {
+        after_lift(before.statuses[index], before.pad, now)
+      } else {
+        before.statuses[index]
+      }
   }
 
   // A press never counts toward two notes.
   claim every a in 0..@notes.size {
-    every b in 0..a {
-      @statuses[a] == before.statuses[a] or @statuses[b] == before.statuses[b]
-    }
+    every b in 0..a { not (is_hit(before, self, a) and is_hit(before, self, b)) }
   }
 
+  was = @pad
   if not @pad.close(now, rules.bounce) { return none }
+  if was is :up(since) { @use_grace(now - since) }
   index = try @nearest_open(now, rules.good)
   note = @notes[index]
   error = now - note.time
@@ -136,7 +142,7 @@ pub fn Lane.close(edit self, now: Duration, rules: Rules) -> Judgment? {
   if is_graded_at_once(note, now) { return @award(index, grade, error) }
 
   // There's some of a hold still to come, so its grade has to wait.
-  @set_status(index, :held(Hit { grade, error }))
+  @set_status(index, :held(Hit { grade, error, grace_left: rules.hold_grace }))
   none
 }
 
@@ -159,7 +165,7 @@ pub fn Lane.has_open_note(self, now: Duration, rules: Rules) -> Bool {
 pub fn Lane.next_deadline(self, rules: Rules) -> Deadline? {
   claim (result is none) == @is_all_graded()
 
-  // It's the earliest of all the notes' deadlines, though only two are looked at.
+  // It's the earliest of all the notes' deadlines, though only the window's are looked at.
   claim if result is some(deadline) {
     deadline.index < @notes.size and deadline == @deadline_of(deadline.index, rules)
   }
@@ -176,7 +182,7 @@ pub fn Lane.next_deadline(self, rules: Rules) -> Deadline? {
     }
   }
 
-  hold = @hold_deadline(rules) else return @miss_deadline(rules)
+  hold = @first_hold_deadline(rules) else return @miss_deadline(rules)
   miss = @miss_deadline(rules) else return hold
   if (miss.time, miss.index) < (hold.time, hold.index) { miss } else { hold }
 }
@@ -202,15 +208,40 @@ fn Lane.miss_deadline(self, rules: Rules) -> Deadline? {
   Deadline { time: note.time + rules.good, index: @first_waiting, grade: :miss, error: none }
 }
 
-fn Lane.hold_deadline(self, rules: Rules) -> Deadline? {
-  index = try @first_held
-  :held(hit) = @statuses[index] else panic("the first held note isn't held")
+// A later hold that was pressed first has less grace left, so any of those that are held can be
+// next.
+fn Lane.first_hold_deadline(self, rules: Rules) -> Deadline? {
+  first = try @first_held
+  var earliest: Deadline? = none
+  for index in first..@held_end {
+    :held(hit) = @statuses[index] else continue
+    deadline = @hold_deadline(index, hit, rules)
+    if earliest is some(other) and other.time <= deadline.time { continue }
+    earliest = deadline
+  }
+
+  earliest
+}
+
+fn Lane.hold_deadline(self, index: Size, hit: Hit, rules: Rules) -> Deadline {
   end = @notes[index].end
-  if @pad is :up(since) and since + rules.hold_grace < end {
-    return Deadline { time: since + rules.hold_grace, index, grade: :dropped, error: hit.error }
+  if @pad is :up(since) and since + hit.grace_left < end {
+    // However little grace is left, the drop waits until this can't be a bounce.
+    time = since + max(hit.grace_left, rules.bounce)
+    return Deadline { time, index, grade: :dropped, error: hit.error }
   }
 
   Deadline { time: end, index, grade: hit.grade, error: hit.error }
+}
+
+// Takes a lift that has just ended from the grace of each hold that's being held.
+fn Lane.use_grace(edit self, lift: Duration) {
+  first = @first_held else return
+  for index in first..@held_end {
+    if @statuses[index] is :held(hit) {
+      @statuses[index] = :held(Hit { ..hit, grace_left: hit.grace_left - lift })
+    }
+  }
 }
 
 fn Lane.nearest_open(self, now: Duration, window: Duration) -> Size? {
@@ -298,8 +329,8 @@ pub spec fn Lane.ungraded_count(self) -> Int {
   @statuses.count(status => status is not :graded(_, _))
 }
 
-// All that a scan does to a lane. A press goes to the nearest open note, and only time passes for
-// the others.
+// All that a scan does to a lane. A press goes to the nearest open note and ends a lift, and
+// otherwise only time passes.
 pub spec fn is_scanned(
   before: Lane,
   after: Lane,
@@ -314,6 +345,8 @@ pub spec fn is_scanned(
       after.statuses[index]
         == if is_press and before.is_nearest_open(index, now, rules.good) {
           after_press(note, now, rules)
+        } else if is_press {
+          after_lift(before.status_at(index, now, rules), before.pad, now)
         } else {
           before.status_at(index, now, rules)
         }
@@ -328,6 +361,11 @@ pub spec fn is_fair(before: Lane, after: Lane, now: Duration, rules: Rules) -> B
       (:graded(_, _), _) | (_, :waiting) => false
       (:waiting, :graded(:miss, _)) => now > before.notes[index].time + rules.good
       (:held(_), :graded(:dropped, _)) => before.pad is :up(since) and now > since + rules.bounce
+      (:held(hit), :held(kept)) => kept.grade == hit.grade
+        and kept.error == hit.error
+        and before.pad is :up(since)
+        and now > since + rules.bounce
+        and 0s <= kept.grace_left < hit.grace_left
       (:held(hit), _) => status == :graded(hit.grade, hit.error)
       (:waiting, _) => before.pad is not :down
         and after.pad is :down
@@ -345,8 +383,9 @@ pub spec fn Lane.deadline_of(self, index: Size, rules: Rules) -> Deadline? {
   note = @notes[index]
   match @statuses[index] {
     :waiting => Deadline { time: note.time + rules.good, index, grade: :miss, error: none }
-    :held(hit) => if @pad is :up(since) and since + rules.hold_grace < note.end {
-      Deadline { time: since + rules.hold_grace, index, grade: :dropped, error: hit.error }
+    :held(hit) => if @pad is :up(since) and since + hit.grace_left < note.end {
+      time = max(since + hit.grace_left, since + rules.bounce)
+      Deadline { time, index, grade: :dropped, error: hit.error }
     } else {
       Deadline { time: note.end, index, grade: hit.grade, error: hit.error }
     }
@@ -380,10 +419,23 @@ pub spec fn after_press(note: TimedNote, now: Duration, rules: Rules) -> Status 
   error = now - note.time
   grade = rules.grade(error)
   if note.time < note.end and now < note.end {
-    :held(Hit { grade, error })
+    :held(Hit { grade, error, grace_left: rules.hold_grace })
   } else {
     :graded(grade, error)
   }
+}
+
+// What becomes of any other note, if the pad was like this until the press.
+pub spec fn after_lift(status: Status, pad: Pad, now: Duration) -> Status {
+  if status is :held(hit) and pad is :up(since) {
+    :held(Hit { ..hit, grace_left: hit.grace_left - (now - since) })
+  } else {
+    status
+  }
+}
+
+spec fn is_hit(before: Lane, after: Lane, index: Int) -> Bool {
+  before.statuses[index] is :waiting and after.statuses[index] is not :waiting
 }
 
 spec fn Lane.ticks_from(self, index: Int, now: Duration) -> Int {

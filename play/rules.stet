@@ -18,12 +18,16 @@ pub data Rules {
   // A contact that's open for no longer than this has only bounced.
   bounce: Duration = 10ms,
 
-  // How long a pad may be up during a hold. It's at least `bounce`, so a bounce never drops one.
+  // How long a pad may be up during one hold, in all. A bounce uses none of it.
   hold_grace: Duration = 120ms,
 } where 0s <= perfect <= great <= good and 0s <= bounce <= hold_grace
 
-// A press that counted toward a note. Its error is positive if it was late.
-pub data Hit { grade: Grade, error: Duration }
+// A press that began a hold.
+pub data Hit {
+  grade: Grade,
+  error: Duration,       // It's positive if the press was late.
+  grace_left: Duration,  // The grace, less each lift that has come back down since the press.
+}
 
 pub fn Rules.grade(self, error: Duration) -> Grade {
   claim (result is :perfect) == (-@perfect <= error <= @perfect)

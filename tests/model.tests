@@ -124,8 +124,8 @@ fn Song.timing_grade(self, error: Duration) -> Grade {
   if error.abs() > @rules.perfect { :great } else { :perfect }
 }
 
-// A judgment, and the tick of the first scan that can reveal it.
-type Verdict { judgment: Judgment, known_at: Int }
+// A judgment, the tick whose turn it takes, and the tick of the first scan that can reveal it.
+type Verdict { judgment: Judgment, turn: Int, known_at: Int }
 
 fn plain_judgments(song: Song) -> List<Judgment> {
   plain_verdicts(song).map(verdict => verdict.judgment)
@@ -150,15 +150,17 @@ fn plain_verdicts(song: Song) -> List<Verdict> {
       errors[note] = error
       if spans[note].end == spans[note].start or spans[note].end <= tick {
         judgment = Judgment { note, grade: song.timing_grade(error), error }
-        verdicts.push(Verdict { judgment, known_at: tick })
+        verdicts.push(Verdict { judgment, turn: tick, known_at: tick })
         ungraded.retain(other => other != note)
       }
     }
 
-    for note in copy ungraded {
+    // The holds that were waiting for a bounce to close go first, as they ended on earlier ticks.
+    for note in ungraded.sorted_by(note => song.turn(spans[note], errors[note], tick)) {
       grade = song.final_grade(spans[note], errors[note], tick) else continue
       judgment = Judgment { note, grade, error: errors[note] }
-      verdicts.push(Verdict { judgment, known_at: tick + 1 })
+      turn = song.turn(spans[note], errors[note], tick)
+      verdicts.push(Verdict { judgment, turn, known_at: tick + 1 })
       ungraded.retain(other => other != note)
     }
   }
@@ -172,8 +174,35 @@ fn Song.final_grade(self, span: Span, press_error: Duration?, tick: Int) -> Grad
     return if tick == span.start + @rules.good.micros() { :miss } else { none }
   }
 
-  if tick == span.end { return @timing_grade(error) }
-  if @was_open_for(span.lane, tick, @rules.hold_grace) { :dropped } else { none }
+  if @ticks_off(span, error, tick).size > @rules.hold_grace.micros() {
+    // Until it has been open for longer than this, the contact may only be bouncing.
+    return if @was_open_for(span.lane, tick, @rules.bounce) { :dropped } else { none }
+  }
+
+  if tick >= span.end { @timing_grade(error) } else { none }
+}
+
+// Returns the ticks so far on which a hold's pad was up, from its press until its end, apart from
+// those that have turned out to be a bounce.
+fn Song.ticks_off(self, span: Span, press_error: Duration, tick: Int) -> List<Int> {
+  var off = List<Int>(), open = List<Int>()
+  for each in span.start + press_error.micros()..=tick {
+    if not @is_closed(span.lane, each) {
+      open.push(each)
+      continue
+    }
+
+    if open.size > @rules.bounce.micros() { off.extend(open) }
+    open.clear()
+  }
+
+  (off + open).filter(each => each < span.end)
+}
+
+// Returns the tick whose turn a note takes, if it's graded as this one ends.
+fn Song.turn(self, span: Span, press_error: Duration?, tick: Int) -> Int {
+  is_overdue = press_error is not none and span.end < tick and @is_closed(span.lane, tick)
+  if is_overdue { span.end } else { tick }
 }
 
 // Something that counts on a tick. As for a Verdict, `known_at` is the first scan to reveal it.
@@ -212,10 +241,15 @@ fn Song.played(self, verdict: Verdict) -> Played {
   Played { span, verdict, pressed, graded }
 }
 
+fn Run.add_grade(edit self, verdict: Verdict) {
+  Verdict { judgment, turn, known_at } = verdict
+  @events.push(Event { cause: :grade(judgment.grade), tick: turn, known_at })
+}
+
 fn Run.add_grades(edit self, notes: [Played], lane: Int, tick: Int, known_at: Int) {
   for note in notes {
-    if note.span.lane == lane and note.graded == tick and note.verdict.known_at == known_at {
-      @events.push(Event { cause: :grade(note.verdict.judgment.grade), tick, known_at })
+    if note.span.lane == lane and note.verdict.turn == tick and note.verdict.known_at == known_at {
+      @add_grade(note.verdict)
     }
   }
 }
@@ -231,6 +265,10 @@ fn plain_run(song: Song) -> Run {
       if song.is_closed(lane, tick) and not song.is_closed(lane, tick - 1) {
         run.close(song, notes, lane, tick)
       }
+    }
+
+    for note in notes {
+      if note.verdict.turn < note.graded == tick { run.add_grade(note.verdict) }
     }
 
     for lane in 0..lane_count {

@@ -1,0 +1,102 @@
+// A hold's one grace in all, as a game sees it.
+
+import rhythm { Chart, Delays, Fraction, Grade, Judge, Judgment, Note, Rules, Stakes }
+import ./steps { Step, chart_of, grades, hold, played, press, stand, tap }
+
+// It lasts from 500ms to 2,500ms.
+fn one_hold() -> Chart { chart_of([hold(0, 1, 5)]) }
+
+// Lane 0 is down from the first of each pair of milliseconds until the second.
+fn down(spans: [(Int, Int)]) -> List<Step> {
+  spans.map(((from, to)) => stand(0, from * 1ms, to * 1ms))
+}
+
+fn pats(start: Duration, length: Duration, period: Duration) -> List<Step> {
+  List.filled_by(2100ms / period + 1, index => {
+    stand(0, start + index * period, start + index * period + length)
+  })
+}
+
+test "a hold's lifts may add up to exactly the grace" {
+  (back, grade, score, life) = each((1560, Grade.perfect, 3, 52), (1561, Grade.dropped, 0, 42))
+  judge = played(Judge(one_hold()), down([(500, 1000), (1060, 1500), (back, 2600)]))
+  expect grades(judge) == [grade] and judge.score() == score and judge.life() == life
+}
+
+test "patting a hold drops it, on the tick when the total reaches the grace" {
+  sound = each(0s, 40ms)
+  new = Judge(one_hold(), Delays { sound }, stakes: Stakes { drop_cost: 50 })
+  judge = played(new, pats(500ms + sound, 30ms, 130ms))
+  expect grades(judge) == [:dropped] and judge.failed_at() == 680ms + sound
+}
+
+test "a pat of 1ms every 120ms doesn't keep a hold" {
+  expect grades(played(Judge(one_hold()), pats(500ms, 1ms, 120ms))) == [:dropped]
+}
+
+test "the last lift counts only until the hold's end" {
+  (lift, grade) = each((2460, Grade.perfect), (2459, Grade.dropped))
+  expect grades(played(Judge(one_hold()), down([(500, 1000), (1080, lift)]))) == [grade]
+}
+
+test "the total runs from an early press" {
+  (back, grade, life) = each((1080, Grade.great, 51), (1081, Grade.dropped, 42))
+  judge = played(Judge(one_hold()), down([(440, 460), (500, 1000), (back, 2600)]))
+  expect judge.judgments() == [Judgment { note: 0, grade, error: -60ms }] and judge.life() == life
+}
+
+test "each hold has a grace of its own" {
+  steps = down([(500, 1000), (1100, 1500), (2000, 2500), (2600, 3000)])
+  judge = played(Judge(chart_of([hold(0, 1, 3), hold(0, 4, 6)])), steps)
+  expect grades(judge) == [:perfect, :perfect] and judge.life() == 54 and judge.combo() == 2
+}
+
+test "the game sets the grace" {
+  (back, grade) = each((2100, Grade.perfect), (2101, Grade.dropped))
+  steps = down([(500, 1000), (1100, 1500), (1600, 2000), (back, 2600)])
+  expect grades(played(Judge(one_hold(), rules: Rules { hold_grace: 300ms }), steps)) == [grade]
+}
+
+test "a step back onto a hold that has run out of grace is a stray" {
+  steps = down([(500, 600), (700, 800), (900, 2600)]) + [press(1, 1s)]
+  judge = played(Judge(chart_of([hold(0, 1, 5), tap(1, 2)])), steps)
+  expect grades(judge) == [:dropped, :perfect] and judge.strays() == 1
+  expect judge.score() == 3 and judge.life() == 42 and judge.combo() == 1
+}
+
+test "of two holds that are held at once, the one that was pressed first is dropped first" {
+  notes: List<Note> = [hold(0, 1000, 1100), hold(0, 1100, 2000)]
+  new = Judge(Chart { bpm: Fraction(60_000), notes }, rules: Rules { hold_grace: 30ms })
+  expect played(new, down([(1051, 1052), (1072, 1073), (1090, 2000)])).judgments() == [
+    Judgment { note: 1, grade: :dropped, error: -49ms },
+    Judgment { note: 0, grade: :good, error: 72ms },
+  ]
+}
+
+test "a chattering contact uses no grace, but all of a slightly longer gap counts" {
+  expect grades(played(Judge(one_hold()), pats(500ms, 20ms, 30ms))) == [:perfect]
+
+  (back, grade) = each((1_609_999us, Grade.perfect), (1610ms, Grade.dropped))
+  steps = [stand(0, 500ms, 1s), stand(0, 1_010_001us, 1500ms), stand(0, back, 2600ms)]
+  expect grades(played(Judge(one_hold()), steps)) == [grade]
+}
+
+test "with no grace left, a bounce still keeps a hold, even across its end, and a lift drops it" {
+  opened = each(2000ms, 2490ms, 2495ms, 2_499_999us)
+  (gap, grade) = each((10ms, Grade.perfect), (10_001us, Grade.dropped))
+  steps = [stand(0, 500ms, 1s), stand(0, 1120ms, opened), stand(0, opened + gap, 2600ms)]
+  expect grades(played(Judge(one_hold()), steps)) == [grade]
+}
+
+test "a hold that ends during what may be a bounce waits only if its grade depends on that" {
+  (back, at_its_end) = each((1115ms, 1), (1116ms, 0))
+  var judge = Judge(one_hold())
+  for (time, contacts) in [(500ms, 1), (1s, 0), (back, 1), (2495ms, 0), (2501ms, 0)] {
+    judge.scan(time, u32(contacts))
+  }
+
+  expect judge.judgments().size == at_its_end
+  judge.scan(2503ms, 1)
+  judge.scan(2504ms, 1)
+  expect grades(judge) == [:perfect] and judge.is_finished()
+}
