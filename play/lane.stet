@@ -17,7 +17,13 @@ pub data Judgment {
 }
 
 // The grade that a note will get once this time has passed, unless the pad changes by then.
-pub data Deadline { time: Duration, index: Size, grade: Grade, error: Duration? }
+pub data Deadline {
+  time: Duration,
+  counts_at: Duration,  // It's before `time` only for a drop that has to wait out a bounce.
+  index: Size,
+  grade: Grade,
+  error: Duration?,
+}
 
 // What it means when a contact closes.
 pub type Landing =
@@ -205,7 +211,8 @@ pub fn Lane.expire(edit self, rules: Rules) -> Judgment? {
 
 fn Lane.miss_deadline(self, rules: Rules) -> Deadline? {
   note = try @notes.get(@first_waiting)
-  Deadline { time: note.time + rules.good, index: @first_waiting, grade: :miss, error: none }
+  time = note.time + rules.good
+  Deadline { time, counts_at: time, index: @first_waiting, grade: :miss, error: none }
 }
 
 // A later hold that was pressed first has less grace left, so any of those that are held can be
@@ -227,11 +234,12 @@ fn Lane.hold_deadline(self, index: Size, hit: Hit, rules: Rules) -> Deadline {
   end = @notes[index].end
   if @pad is :up(since) and since + hit.grace_left < end {
     // However little grace is left, the drop waits until this can't be a bounce.
-    time = since + max(hit.grace_left, rules.bounce)
-    return Deadline { time, index, grade: :dropped, error: hit.error }
+    counts_at = since + hit.grace_left
+    time = max(counts_at, since + rules.bounce)
+    return Deadline { time, counts_at, index, grade: :dropped, error: hit.error }
   }
 
-  Deadline { time: end, index, grade: hit.grade, error: hit.error }
+  Deadline { time: end, counts_at: end, index, grade: hit.grade, error: hit.error }
 }
 
 // Takes a lift that has just ended from the grace of each hold that's being held.
@@ -382,12 +390,15 @@ pub spec fn is_fair(before: Lane, after: Lane, now: Duration, rules: Rules) -> B
 pub spec fn Lane.deadline_of(self, index: Size, rules: Rules) -> Deadline? {
   note = @notes[index]
   match @statuses[index] {
-    :waiting => Deadline { time: note.time + rules.good, index, grade: :miss, error: none }
+    :waiting => {
+      time = note.time + rules.good
+      Deadline { time, counts_at: time, index, grade: :miss, error: none }
+    }
     :held(hit) => if @pad is :up(since) and since + hit.grace_left < note.end {
-      time = max(since + hit.grace_left, since + rules.bounce)
-      Deadline { time, index, grade: :dropped, error: hit.error }
+      time = since + max(hit.grace_left, rules.bounce)
+      Deadline { time, counts_at: since + hit.grace_left, index, grade: :dropped, error: hit.error }
     } else {
-      Deadline { time: note.end, index, grade: hit.grade, error: hit.error }
+      Deadline { time: note.end, counts_at: note.end, index, grade: hit.grade, error: hit.error }
     }
     :graded(_, _) => none
   }

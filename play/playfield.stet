@@ -7,8 +7,8 @@
 part proofs/playfield
 
 import ../song/schedule { TimedNote, has_unique_ids }
-import ./lane { Lane, is_catching_up, is_running_out, is_scanned }
-import ./rules { Grade, Rules }
+import ./lane { Deadline, Lane, is_catching_up, is_running_out, is_scanned }
+import ./rules { Rules }
 import ./scoreboard { Scoreboard }
 
 pub type Playfield {
@@ -102,18 +102,19 @@ pub fn Playfield.change_contacts(edit self, now: Duration, contacts: u32) {
 
 // Deadlines pass one at a time, earliest first. If each lane caught up in turn, the order of the
 // grades, and so the combo, would depend on how far apart the scans were.
-pub fn Playfield.expire(edit self, due: Due) -> Grade {
+pub fn Playfield.expire(edit self, due: Due) -> Deadline {
   proved require @next_due == due
 
   claim never panics
   claim terminates
   claim @scoreboard.room() == (old @scoreboard).room() - 1
 
-  judgment = @lanes[due.lane].expire(@rules) else panic("a lane that was due has no deadline")
+  passed = @lanes[due.lane].next_deadline(@rules) else panic("a lane that was due has no deadline")
+  judgment = @lanes[due.lane].expire(@rules) else panic("a deadline passed without a judgment")
   @scoreboard.record(judgment)
   proof other_lanes_still_agree(old @lanes, old @scoreboard, due.lane, @lanes, @scoreboard)
   @next_due = earliest_due(@lanes, @rules)
-  judgment.grade
+  passed
 }
 
 pub fn Playfield.has_open_note(self, now: Duration) -> Bool {

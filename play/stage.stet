@@ -162,7 +162,8 @@ fn Stage.expire(edit self, turn: Turn) {
   claim identical(@field, if turn.is_mine { old @field } else { (old @field).expired(turn.due) })
 
   if not turn.is_mine {
-    @gauge.count(:grade(@field.expire(turn.due)), turn.due.time)
+    passed = @field.expire(turn.due)
+    @gauge.count(:grade(passed.grade), passed.counts_at)
   } else if @minefield.expire(@field.contacts) {
     @gauge.count(:mine, turn.due.time)
   }

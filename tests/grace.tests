@@ -100,3 +100,15 @@ test "a hold that ends during what may be a bounce waits only if its grade depen
   judge.scan(2504ms, 1)
   expect grades(judge) == [:perfect] and judge.is_finished()
 }
+
+test "a drop that had to wait out a bounce still fails the song on its grace's last tick" {
+  (back, lift, failed_at) = each((1120, 2000, 2000ms), (1115, 2000, 2005ms), (1118, 2495, 2497ms))
+  new = Judge(one_hold(), stakes: Stakes { drop_cost: 50 })
+  expect played(new, down([(500, 1000), (back, lift)])).failed_at() == failed_at
+}
+
+test "a press during that wait is graded and counted before the drop" {
+  (time, combo) = each((2010ms, 0), (2_010_001us, 1))
+  steps = down([(500, 1000), (1120, 2000)]) + [press(1, time)]
+  expect played(Judge(chart_of([hold(0, 1, 5), tap(1, 4)])), steps).combo() == combo
+}

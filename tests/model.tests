@@ -231,25 +231,31 @@ fn Run.remaining(self, song: Song, lane: Int) -> List<Size> {
   mines.sorted_by(mine => song.spots[mine].twelfth)
 }
 
-// A note, with the ticks on which it was pressed and on which its grade counts.
-type Played { span: Span, verdict: Verdict, pressed: Int?, graded: Int }
+// A note, with the ticks on which it was pressed, on which it was graded and at which that counts.
+type Played { span: Span, verdict: Verdict, pressed: Int?, graded: Int, counts_at: Int }
 
 fn Song.played(self, verdict: Verdict) -> Played {
   span = @spans[verdict.judgment.note]
   pressed = verdict.judgment.error.map(error => span.start + error.micros())
   graded = if pressed == verdict.known_at { verdict.known_at } else { verdict.known_at - 1 }
-  Played { span, verdict, pressed, graded }
+  counts_at = if verdict.judgment is Judgment { grade: :dropped, error: some(error), .. } {
+    @ticks_off(span, error, graded)[@rules.hold_grace.micros()]
+  } else {
+    verdict.turn
+  }
+
+  Played { span, verdict, pressed, graded, counts_at }
 }
 
-fn Run.add_grade(edit self, verdict: Verdict) {
-  Verdict { judgment, turn, known_at } = verdict
-  @events.push(Event { cause: :grade(judgment.grade), tick: turn, known_at })
+fn Run.add_grade(edit self, note: Played) {
+  cause = Cause.grade(note.verdict.judgment.grade)
+  @events.push(Event { cause, tick: note.counts_at, known_at: note.verdict.known_at })
 }
 
 fn Run.add_grades(edit self, notes: [Played], lane: Int, tick: Int, known_at: Int) {
   for note in notes {
     if note.span.lane == lane and note.verdict.turn == tick and note.verdict.known_at == known_at {
-      @add_grade(note.verdict)
+      @add_grade(note)
     }
   }
 }
@@ -268,7 +274,7 @@ fn plain_run(song: Song) -> Run {
     }
 
     for note in notes {
-      if note.verdict.turn < note.graded == tick { run.add_grade(note.verdict) }
+      if note.verdict.turn < note.graded == tick { run.add_grade(note) }
     }
 
     for lane in 0..lane_count {
