@@ -74,6 +74,22 @@ fn random_song(edit rng: Rng) -> Song {
   Song { chart, spans, spots, rules, stakes: random_stakes(edit rng), delays, contacts }
 }
 
+// Each gap is a bounce or uses nearly all of the grace, so holds often have to wait to see which.
+fn chattering_song(edit rng: Rng) -> Song {
+  var song = random_song(edit rng)
+  song.rules = Rules { ..song.rules, bounce: 4us, hold_grace: 6us }
+  song.contacts = song.contacts.map(_ => u32(0))
+  for lane in 0..lane_count {
+    var tick = 0
+    while tick < song.contacts.size {
+      song.contacts[tick] |= u32(1) << lane
+      tick += if rng.chance(0.3) { 1 } else { 4 + rng.below(4) }
+    }
+  }
+
+  song
+}
+
 // A fifth of the songs have no mines.
 fn random_spots(edit rng: Rng, spans: [Span], ticks: [Int]) -> List<Spot> {
   density = if rng.chance(0.2) { 0.0 } else { rng.float() * 0.6 }
@@ -418,6 +434,21 @@ test "each note gets exactly one grade, and each hit has a press of its own" (se
   }
 }
 
+test "the grace changes no note's error, and no grade except by dropping a hold" (seed: u64) {
+  var rng = random.new(seed)
+  song = random_song(edit rng)
+  endless = real_judge(Song { ..song, rules: Rules { ..song.rules, hold_grace: 1h } }, 16)
+  by_note = endless.judgments().sorted_by(judgment => judgment.note)
+  for judgment in real_judge(song, 16).judgments() {
+    span = song.spans[judgment.note]
+    if judgment.grade is :dropped {
+      expect span.start < span.end and judgment.error == by_note[judgment.note].error
+    } else {
+      expect judgment == by_note[judgment.note]
+    }
+  }
+}
+
 // Returns a note's arrow just after a tick's scan, if it has one, however far off it is.
 fn Song.arrow(self, verdict: Verdict, tick: Int, beat: F64) -> Arrow? {
   Judgment { note, grade, error } = verdict.judgment
@@ -515,6 +546,19 @@ test "each frame has the plain judge's life, combos and mines" (seed: u64) {
   }
 }
 
+test "chattering pads give the plain judge's grades, life and combos at any display rate" (
+  seed: u64,
+) {
+  var rng = random.new(seed)
+  song = chattering_song(edit rng)
+  judgments = plain_judgments(song)
+  reading = plain_reading(song, plain_run(song).events)
+  for frame_ticks in [1, 2, 7, 33, 1000] {
+    judge = real_judge(song, frame_ticks)
+    expect judge.judgments() == judgments and reading_of(judge) == reading
+  }
+}
+
 test "each beat is seen at the targets within a tick of when it's heard" (seed: u64) {
   var rng = random.new(seed)
   timing = random_track(edit rng, song_twelfths)
@@ -534,6 +578,18 @@ test "the random songs earn every grade" {
   }
 
   expect seen.size == Grade.all.size
+}
+
+test "the chattering songs have holds that wait out a bounce, and are then kept or dropped" {
+  var rng = random.new(1), were_dropped = List<Bool>()
+  for _ in 0..20 {
+    song = chattering_song(edit rng)
+    for note in plain_verdicts(song).map(verdict => song.played(verdict)) {
+      if note.counts_at < note.graded { were_dropped.push(note.verdict.judgment.grade is :dropped) }
+    }
+  }
+
+  expect were_dropped.count(was => was) >= 5 and were_dropped.count(was => not was) >= 5
 }
 
 test "the random songs have strays, set off mines in every way, and only sometimes fail" {
