@@ -218,9 +218,13 @@ fn Lane.miss_deadline(self, rules: Rules) -> Deadline? {
 // A later hold that was pressed first has less grace left, so any of those that are held can be
 // next.
 fn Lane.first_hold_deadline(self, rules: Rules) -> Deadline? {
+  claim @is_first_hold_deadline(result, @notes.size, rules)
+
   first = try @first_held
   var earliest: Deadline? = none
   for index in first..@held_end {
+    invariant @is_first_hold_deadline(earliest, index, rules)
+
     :held(hit) = @statuses[index] else continue
     deadline = @hold_deadline(index, hit, rules)
     if earliest is some(other) and other.time <= deadline.time { continue }
@@ -246,9 +250,7 @@ fn Lane.hold_deadline(self, index: Size, hit: Hit, rules: Rules) -> Deadline {
 fn Lane.use_grace(edit self, lift: Duration) {
   first = @first_held else return
   for index in first..@held_end {
-    if @statuses[index] is :held(hit) {
-      @statuses[index] = :held(Hit { ..hit, grace_left: hit.grace_left - lift })
-    }
+    if edit @statuses[index] is :held(hit) { hit.grace_left -= lift }
   }
 }
 
@@ -402,6 +404,19 @@ pub spec fn Lane.deadline_of(self, index: Size, rules: Rules) -> Deadline? {
     }
     :graded(_, _) => none
   }
+}
+
+// It's the earliest deadline of those of the first `count` notes that are held, if any are.
+spec fn Lane.is_first_hold_deadline(self, found: Deadline?, count: Int, rules: Rules) -> Bool {
+  first = found else return every index in 0..count { @statuses[index] is not :held(_) }
+  first.index < count
+    and @statuses[first.index] is :held(_)
+    and first == @deadline_of(first.index, rules)
+    and every index in 0..count {
+      if @statuses[index] is :held(_) and @deadline_of(index, rules) is some(other) {
+        first.time <= other.time
+      }
+    }
 }
 
 pub spec fn Lane.is_quiet_until(self, time: Duration, rules: Rules) -> Bool {
