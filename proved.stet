@@ -4,6 +4,10 @@ import ./play/lags {
   Lags, a_scan_keeps_to_the_lags, has_the_notes_of, running_out_keeps_to_the_lags,
   the_median_is_one_of_the_lags,
 }
+import ./play/lifts {
+  Lift, a_scan_keeps_the_account, accounts_for, for_good, is_graded_by,
+  running_out_closes_the_account, with_lift,
+}
 import ./play/pad { Pad }
 import ./play/playfield { is_closed }
 import ./rhythm { Chart, Delays, Judge, Judgment, Rules, Stakes, Timeline, View }
@@ -143,6 +147,78 @@ pub fn mines_and_life_change_no_grade(
     and mined.suggested_correction() == bare.suggested_correction()
 }
 
+// Plays any chart to its end, and returns the judge.
+pub fn one_grace_in_all(
+  chart: Chart,
+  delays: Delays,
+  rules: Rules,
+  stakes: Stakes,
+  scans: [Scan],
+  end: Duration,
+  lane: Size,
+) -> Judge {
+  require lane < chart.lane_count
+
+  spec lifts = lifts_in(scans, lane, delays, rules)
+  spec last_pad = pad_after(scans, lane, delays).after_scan(end - delays.sound, false)
+
+  claim if succeeds { has_the_notes_of(result.playfield(), chart, result.timeline) }
+
+  // Only the total matters, so several lifts buy no more time than one, and a bounce costs nothing.
+  claim if succeeds {
+    all_lifts = with_lift(lifts, last_pad, for_good(), rules)
+    is_graded_by(all_lifts, result.playfield().lanes[lane], rules)
+  }
+
+  var judge = Judge(chart, delays, rules, stakes)
+  for index, scan in scans {
+    invariant judge.is_set_to(delays, rules)
+      and has_the_notes_of(judge.playfield(), chart, judge.timeline)
+    invariant judge.playfield().lanes[lane].pad == pad_after(scans[..index], lane, delays)
+    invariant accounts_for(
+      lifts_in(scans[..index], lane, delays, rules),
+      judge.playfield().lanes[lane],
+      judge.latest_tick(),
+      rules,
+    )
+
+    spec before = judge
+    judge.scan(scan.time, scan.contacts)
+    proof a_scan_keeps_the_account(
+      lifts_in(scans[..index], lane, delays, rules),
+      before.playfield().lanes[lane],
+      judge.playfield().lanes[lane],
+      before.latest_tick(),
+      scan.time - delays.sound,
+      is_closed(scan.contacts, lane),
+      rules,
+    )
+  }
+
+  spec before = judge
+  spec stepped_off = judge.stage_after(end, 0).field
+  spec now = end - delays.sound
+  judge.finish(end)
+  proof a_scan_keeps_the_account(
+    lifts,
+    before.playfield().lanes[lane],
+    stepped_off.lanes[lane],
+    before.latest_tick(),
+    now,
+    false,
+    rules,
+  )
+  proof running_out_closes_the_account(
+    lifts,
+    stepped_off.lanes[lane],
+    judge.playfield().lanes[lane],
+    now.micros(),
+    rules,
+  )
+
+  judge
+}
+
 // Plays any chart, to its end or partway, and returns the correction.
 pub fn correction_after(
   chart: Chart,
@@ -237,4 +313,13 @@ spec fn pad_after(scans: [Scan], lane: Int, delays: Delays) -> Pad {
   last = scans.last() else return :untouched
   before = pad_after(scans[..scans.size - 1], lane, delays)
   before.after_scan(last.time - delays.sound, is_closed(last.contacts, lane))
+}
+
+// The lifts of a lane's pad that have come back down.
+spec fn lifts_in(scans: [Scan], lane: Int, delays: Delays, rules: Rules) -> [Lift] {
+  last = scans.last() else return []
+  earlier = scans[..scans.size - 1]
+  lifts = lifts_in(earlier, lane, delays, rules)
+  if not is_closed(last.contacts, lane) { return lifts }
+  with_lift(lifts, pad_after(earlier, lane, delays), (last.time - delays.sound).micros(), rules)
 }

@@ -410,6 +410,11 @@ spec fn Judge.accepts(self, time: Duration) -> Bool {
   if @latest_scan is some(latest) { latest <= time } else { true }
 }
 
+// The tick of the music that the latest scan was judged at, or else the earliest that there is.
+internal spec fn Judge.latest_tick(self) -> Int {
+  if @latest_scan is some(time) { (time - @delays.sound).micros() } else { -(1 << 60) }
+}
+
 internal spec fn Judge.contacts(self) -> u32 { @stage.field.contacts }
 
 internal spec fn Judge.current_stage(self) -> Stage { @stage }
