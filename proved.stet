@@ -172,8 +172,6 @@ pub fn one_grace_in_all(
 
   var judge = Judge(chart, delays, rules, stakes)
   for index, scan in scans {
-    invariant judge.is_set_to(delays, rules)
-      and has_the_notes_of(judge.playfield(), chart, judge.timeline)
     invariant judge.playfield().lanes[lane].pad == pad_after(scans[..index], lane, delays)
     invariant accounts_for(
       lifts_in(scans[..index], lane, delays, rules),

@@ -74,8 +74,10 @@ pub fn Playfield.change_contacts(edit self, now: Duration, contacts: u32) {
   for index in 0..@lanes.size {
     invariant share_no_note(@lanes) and every lane in @lanes { @scoreboard.agrees_with(lane) }
 
-    // The lanes before this one have been scanned, and the rest are as they were.
+    // The lanes from this one on are as they were.
     invariant every later in index..@lanes.size { identical(@lanes[later], (old @lanes)[later]) }
+
+    // Those before it have been scanned.
     invariant every done in 0..index {
       is_scanned((old @lanes)[done], @lanes[done], now, is_closed(contacts, done), @rules)
     }
