@@ -105,11 +105,21 @@ are the defaults of [`Rules`](play/rules.stet).
 | `perfect` | Pressed within 30ms | 3 |
 | `great` | Within 70ms | 2 |
 | `good` | Within 135ms, which is as long as a note is open | 1 |
-| `dropped` | A hold was pressed, but its pad was then up for over 120ms at a stretch before its end | 0 |
+| `dropped` | A hold was pressed, but its pad was then up for over 120ms in all before its end | 0 |
 | `miss` | Never pressed | 0 |
 
 A hold that isn't dropped gets its press's grade when it ends. A press counts from its first edge,
 and a contact that closes again within 10ms of opening has only bounced.
+
+### Holds
+Each hold has one **grace** of 120ms, which `Rules.hold_grace` sets. The time that its pad is up is
+added up, from the press that hit it until its end, and it's dropped when that total goes over the
+grace. Exactly the grace is allowed. So two lifts of 60ms cost the same as one of 120ms.
+
+**A bounce isn't a lift,** and uses none of the grace. A longer gap counts from its first tick. So
+if the grace runs out within 10ms of the contact opening, the hold waits, even past its end, until
+the contact closes again or has been open for too long to be bouncing. The next scan then goes on
+with it, or grades it.
 
 ## Mines
 A mine has a lane and a beat, and is timed like a note, but gets no grade. A chart is refused if a
@@ -152,12 +162,15 @@ Things count in the order in which they happened, whichever scan reveals them:
 |-|-|
 | A press, or a contact closing again | At its scan |
 | A miss | On its window's last tick |
-| A dropped hold | On its grace's last tick |
+| A dropped hold | On its grace's last tick, when the total reaches the grace during the last lift |
 | A kept hold | Once, at its end |
 | A mine that's stood on | On its tick |
 
 On one tick, what closing contacts cause comes first, scan by scan, and then the rest. Within each,
 lower lanes go first, then notes before mines, then earlier beats.
+
+The one exception is a hold that [waits out a bounce](#holds). It takes its turn when that wait is
+over, at most 10ms late. If its drop fails the song, `failed_at()` is still the grace's last tick.
 
 The grades that `finish` gives count in the same way. So quitting can fail a song, at a moment later
 than the one at which the player quit.
@@ -192,6 +205,9 @@ different tempos. That grows with the square of the number of unrelated tempos: 
 with six decimal places, took 8s. [test/minefield.stet](test/minefield.stet) loads, plays and draws
 a million mines in 0.4s.
 
+A scan with news looks at each hold that's being held, which is usually at most one in a lane. With
+32 lanes of 4ms holds, pressed early every 2ms, a scan took about 20µs.
+
 ## What's proved
 These hold for every chart that loads, and for any delays, rules, stakes and scans. The claims are
 on the calls in [rhythm.stet](rhythm.stet), and those about a whole song are in
@@ -221,8 +237,11 @@ on the calls in [rhythm.stet](rhythm.stet), and those about a whole song are in
 - **The notes never drift.** A beat, and so each note's start and end, gets the tick that's nearest
   to its [exact time](song/exact_time.stet), through any tempo changes and stops.
 - **A bouncing contact is one step, and never costs a hold.** A scan misses a note exactly when its
-  window has passed, and drops a hold exactly when its pad has been up for longer than the grace
-  before its end.
+  window has passed.
+- **Several lifts buy no more time off a hold than one.** In a finished song, a hold that was
+  pressed is dropped exactly when its lifts, from that press until its end, add up to more than the
+  grace. A lift is any time that the contact is open for longer than a bounce. No tap is ever
+  dropped, and a hold that's kept gets its press's grade.
 - `scan` and `finish` always end, and never panic. Each is refused exactly when its time is before
   the last scan's, and then changes nothing.
 - **A player who is always late is never told that they're early,** or the other way round, while
@@ -252,12 +271,14 @@ at the largest Int. Your game's first `stet prove` repeats some of these proofs,
   its own moment, are only tested.
 - **That a long song makes no scan or frame slow,** since each only searches a lane's window, and
   the mines of any lane that are near its time.
-- The default windows, points and stakes.
+- **That the grace changes no note's error,** and no grade except by dropping a hold.
+- The default windows, grace, points and stakes.
 
 Random songs with tempo changes, stops and fractional beats are played at five display rates and
 with uneven frames. Their grades, scores, arrows, mines, strays, life and combos are compared with
-those of a plain judge that looks at every note and mine on every tick. Others, at real tempos, have
-their correction compared after each scan with a plain one that looks at every pair of notes.
+those of a plain judge that looks at every note and mine on every tick. Some are played on pads that
+chatter, so that holds often wait out a bounce. Others, at real tempos, have their correction
+compared after each scan with a plain one that looks at every pair of notes.
 
 ## What's checked at run time
 A zero denominator, a lane count outside 1 to 32, a negative `View` or `Stakes`, or `Rules` whose
