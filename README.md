@@ -213,6 +213,11 @@ These hold for every chart that loads, and for any delays, rules, stakes and sca
 on the calls in [rhythm.stet](rhythm.stet), and those about a whole song are in
 [proved.stet](proved.stet).
 
+They're about the steps as your scans show them, so stamping each scan correctly is up to you. A
+**bounce** is a gap of at most `Rules.bounce`, 10ms by default, from the scan that finds a contact
+open to the one that finds it closed again. Any longer gap is a **lift**. So if your scans are
+further apart than that limit, every bounce that they catch counts as a lift and a new press.
+
 - **Each note gets exactly one grade.** Each of the chart's notes is in its own lane once. If you
   call `finish` and read `next_judgment` until it's empty, each has come out exactly once over the
   song. A grade is never changed, and the score is the sum of the grades' points.
@@ -220,33 +225,36 @@ on the calls in [rhythm.stet](rhythm.stet), and those about a whole song are in
   earlier note, even of two that share a tick. It's judged at its scan's time less the sound delay,
   and its error and the `Rules` decide its grade. A hold that has begun only needs its pad down, so
   the same press can also keep one going.
+- **A note that no press hits is missed** by the first scan after its window, and by no earlier scan.
 - **The same steps earn the same grades, in the same order, and the same score at any display
-  rate.** Scans in which no contact changed make no difference to how a song ends, and nor does when
-  you ask for grades. Stamping each step with the time when it was read is up to you.
+  rate.** The results depend only on the scans in which a contact changed, and on the time that you
+  pass to `finish`. Other scans make no difference, and nor does when you ask for grades.
 - **The same steps also set off the same mines,** in the same order, and end with the same life,
   combos, strays and moment of failure, at any display rate.
 - **Mines, strays and failing never change a grade,** the order of grades, the score or the
   correction. Those are the same, at the end or partway, with no mines and with any other stakes.
-- **A scan sets off and passes exactly the mines that the [rules above](#mines) say,** where a tie
-  goes to the earlier tick, and on one tick to the earlier beat. None goes off unless its own pad is
-  down on its tick, or within the longer of the reach and the bounce limit of it.
+- **A scan sets off and passes exactly the mines that the [rules above](#mines) say.** A tie goes to
+  the earlier tick, and on one tick to the earlier beat. No mine goes off unless its own pad is down
+  on or near its tick. Near means within the reach, or the bounce limit if that's longer.
 - **A mine goes off at most once,** and `next_exploded_mine` returns each that did once, and no
   other. `finish` leaves none armed, and sets off none after the player has stepped off.
 - **Life is from 0 to 100, and is 0 exactly when the song has failed.** The moment of failure never
   changes. The best combo never falls, and is never less than the combo.
 - **The notes never drift.** A beat, and so each note's start and end, gets the tick that's nearest
   to its [exact time](song/exact_time.stet), through any tempo changes and stops.
-- **A bouncing contact is one step, and never costs a hold.** A scan misses a note exactly when its
-  window has passed.
+- **A bouncing contact is one step, and never costs a hold.** What's proved is that a bounce hits no
+  note and uses no grace. That it's never a stray is only tested. It can still change life and the
+  combo, by making a hold [count out of turn](#life-the-combo-and-strays).
 - **Several lifts buy no more time off a hold than one.** In a finished song, a hold that was
   pressed is dropped exactly when its lifts, from that press until its end, add up to more than the
-  grace. A lift is any time that the contact is open for longer than a bounce. No tap is ever
-  dropped, and a hold that's kept gets its press's grade.
+  grace. Bounces add nothing, however many there are. No tap is ever dropped, and a hold that's kept
+  gets its press's grade.
 - `scan` and `finish` always end, and never panic. Each is refused exactly when its time is before
   the last scan's, and then changes nothing.
-- **A player who is always late is never told that they're early,** or the other way round, while
-  their lag is under 500ms less the `good` window. If each press is that near a note of its lane,
-  the correction is between the least and the most that they were out by.
+- **A player who is always late is never told that they're early,** or the other way round. The
+  correction is between the least and the most that they were out by. This covers only songs where
+  every press, even a stray, is less than 365ms from the note of its lane that it was meant for.
+  With other rules, that limit is 500ms less the `good` window.
 - The correction is the median error of the graded presses on clear notes, and there's one exactly
   when there are at least 16 of them. Asking for it only reads the judge, so it changes no grade.
 
