@@ -1,15 +1,10 @@
 // A hold's one grace in all, as a game sees it.
 
 import rhythm { Chart, Delays, Fraction, Grade, Judge, Judgment, Note, Rules, Stakes }
-import ./steps { Step, chart_of, grades, hold, played, press, stand, tap }
+import ./steps { Step, chart_of, down, grades, hold, played, press, stand, tap }
 
 // It lasts from 500ms to 2,500ms.
 fn one_hold() -> Chart { chart_of([hold(0, 1, 5)]) }
-
-// Lane 0 is down from the first of each pair of milliseconds until the second.
-fn down(spans: [(Int, Int)]) -> List<Step> {
-  spans.map(((from, to)) => stand(0, from * 1ms, to * 1ms))
-}
 
 fn pats(start: Duration, length: Duration, period: Duration) -> List<Step> {
   List.filled_by(2100ms / period + 1, index => {

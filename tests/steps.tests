@@ -8,6 +8,11 @@ pub fn stand(lane: Int, down: Duration, up: Duration) -> Step { Step { lane, dow
 
 pub fn press(lane: Int, time: Duration) -> Step { stand(lane, time, time + 50ms) }
 
+// The pad is down from the first of each pair of milliseconds until the second.
+pub fn down(spans: [(Int, Int)], lane: Int = 0) -> List<Step> {
+  spans.map(((from, to)) => stand(lane, from * 1ms, to * 1ms))
+}
+
 pub fn tap(lane: Int, beat: u32) -> Note { Note { lane, beat: Fraction(beat) } }
 
 pub fn hold(lane: Int, beat: u32, until: u32) -> Note {
@@ -27,10 +32,11 @@ pub fn presses(lane: Int, count: Size) -> List<Step> {
 // Beat 2 is at one second.
 pub fn chart_of(notes: List<Note>) -> Chart { Chart { bpm: Fraction(120), notes } }
 
-// Scans only when a contact changes, and once more when the song is long over.
-pub fn played(new: Judge, steps: [Step]) -> Judge {
+// Scans only when a contact changes, and once more at `end`.
+pub fn played_until(new: Judge, steps: [Step], end: Duration) -> Judge {
   var judge = new
-  for time in (steps.map(step => step.down) + steps.map(step => step.up)).sorted() {
+  changes = steps.map(step => step.down) + steps.map(step => step.up)
+  for time in changes.filter(time => time < end).sorted() + [end] {
     var contacts: u32 = 0
     for step in steps {
       if step.down <= time < step.up { contacts |= u32(1) << step.lane }
@@ -39,7 +45,12 @@ pub fn played(new: Judge, steps: [Step]) -> Judge {
     judge.scan(time, contacts)
   }
 
-  judge.scan(1h, 0)
+  judge
+}
+
+// Plays until the song is long over.
+pub fn played(new: Judge, steps: [Step]) -> Judge {
+  judge = played_until(new, steps, 1h)
   expect judge.is_finished()
   judge
 }

@@ -1,0 +1,102 @@
+// The order in which things count while a hold waits out a bounce, as a game sees it.
+
+import rhythm { Chart, Fraction, Judge, Mine, Note, Stakes }
+import ./steps { Step, chart_of, down, grades, hold, played, played_until, press, tap }
+
+// Lane 0 has a hold from 500ms to 2,500ms.
+fn hold_and(notes: List<Note>) -> Chart { chart_of(notes + [hold(0, 1, 5)]) }
+
+// The hold's grace runs out at 1,505ms, and until 1,510ms that may only be a bounce.
+fn letting_go() -> List<Step> { down([(500, 1000), (1115, 1500)]) }
+
+test "a hold that's kept by a bounce across its end counts before a miss during that bounce" {
+  new = Judge(hold_and([Note { lane: 1, beat: Fraction(71, 15) }]), stakes: Stakes {
+    miss_cost: 50,
+  })
+
+  judge = played(new, down([(500, 1000), (1118, 2496), (2504, 2600)]))
+  expect grades(judge) == [:miss, :perfect]
+  expect judge.life() == 2 and judge.combo() == 0 and judge.failed_at() is none
+}
+
+test "that hold counts as its contact closes, and not again when the next scan grades it" {
+  new = Judge(hold_and([Note { lane: 1, beat: Fraction(71, 15) }]))
+  var judge = played_until(new, down([(500, 1000), (1118, 2496)]), 2503ms)
+  expect grades(judge) == [:miss] and judge.life() == 50
+  judge.scan(2504ms, 1)
+  expect grades(judge) == [:miss] and judge.life() == 44 and judge.best_combo() == 1
+  judge.scan(each(2504ms, 3s), each(0, 1))
+  expect grades(judge) == [:miss, :perfect] and judge.life() == 44 and judge.combo() == 0
+}
+
+test "a drop counts before a later tap, and after one on its own tick" {
+  new = Judge(hold_and([tap(1, 3)]), stakes: Stakes { drop_cost: 50 })
+  later = played(new, letting_go() + [press(1, 1508ms)])
+  expect later.failed_at() == 1505ms and later.combo() == 1
+
+  tied = played(new, letting_go() + [press(1, 1505ms)])
+  expect tied.life() == 2 and tied.combo() == 0
+}
+
+test "a tap during the wait is reported at once, and counted by the scan that ends the wait" {
+  var judge = played_until(Judge(hold_and([tap(1, 3)])), letting_go(), 1500ms)
+  judge.scan(1508ms, 0b10)
+  expect grades(judge) == [:perfect] and judge.score() == 3
+  expect judge.life() == 50 and judge.combo() == 0 and judge.best_combo() == 0
+
+  var bounced = copy judge
+  bounced.scan(1509ms, 0b11)
+  expect bounced.life() == 52 and bounced.combo() == 1
+
+  judge.scan(1510ms, 0b10)
+  expect grades(judge) == [:perfect] and judge.life() == 50 and judge.combo() == 0
+  judge.scan(1511ms, 0b10)
+  expect judge.life() == 44 and judge.combo() == 1
+}
+
+test "finishing during the wait leaves nothing uncounted" {
+  var judge = played_until(Judge(hold_and([tap(1, 3)])), letting_go() + [press(1, 1508ms)], 1508ms)
+  judge.finish(1508ms)
+  expect judge.life() == 44 and judge.combo() == 1
+}
+
+test "two drops count in their own order, and not that in which their waits end" {
+  (drop_cost, failed_at) = each((50, 1503ms), (25, 1505ms))
+  new = Judge(hold_and([hold(1, 1, 5)]), stakes: Stakes { drop_cost })
+  steps = letting_go() + down([(500, 1000), (1119, 1502)], lane: 1)
+  judge = played(new, steps)
+  expect grades(judge) == [:dropped, :dropped] and judge.failed_at() == failed_at
+
+  // Lane 1's hold is still waiting, and holds back lane 0's drop.
+  partway = played_until(new, steps, 1511ms)
+  expect grades(partway) == [:dropped] and partway.life() == 50
+}
+
+test "a mine during the wait goes off at once, and counts after the drop" {
+  chart = Chart { ..hold_and([]), mines: [Mine { lane: 2, beat: Fraction(3) }] }
+  new = Judge(chart, stakes: Stakes { drop_cost: 40 })
+  steps = letting_go() + [press(2, 1507ms)]
+  expect played(new, steps).failed_at() == 1507ms
+
+  partway = played_until(new, steps, 1507ms)
+  expect partway.exploded_mines() == [0] and partway.life() == 50
+}
+
+test "a stray during the wait is reported at once, and counts after the drop" {
+  new = Judge(hold_and([tap(1, 3)]), stakes: Stakes { drop_cost: 48 })
+  steps = letting_go() + [press(2, 1507ms)]
+  expect played(new, steps).failed_at() == 1507ms
+
+  partway = played_until(new, steps, 1507ms)
+  expect partway.strays() == 1 and partway.life() == 50
+}
+
+test "two scans on one tick of the wait count in turn, whatever their lanes" {
+  (first, life) = each((u32(0b0010), 0), (u32(0b0100), 2))
+  new = Judge(hold_and([tap(2, 3), tap(3, 3)]), stakes: Stakes { drop_cost: 48 })
+  var judge = played_until(new, letting_go(), 1500ms)
+  judge.scan(1507ms, first)
+  judge.scan(1507ms, 0b0110)
+  judge.scan(1511ms, 0b0110)
+  expect judge.life() == life
+}
