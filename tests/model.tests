@@ -140,8 +140,8 @@ fn Song.timing_grade(self, error: Duration) -> Grade {
   if error.abs() > @rules.perfect { :great } else { :perfect }
 }
 
-// A judgment, the tick whose turn it takes, and the tick of the first scan that can reveal it.
-type Verdict { judgment: Judgment, turn: Int, known_at: Int }
+// A judgment, and the tick of the first scan that can reveal it.
+type Verdict { judgment: Judgment, known_at: Int }
 
 fn plain_judgments(song: Song) -> List<Judgment> {
   plain_verdicts(song).map(verdict => verdict.judgment)
@@ -166,7 +166,7 @@ fn plain_verdicts(song: Song) -> List<Verdict> {
       errors[note] = error
       if spans[note].end == spans[note].start or spans[note].end <= tick {
         judgment = Judgment { note, grade: song.timing_grade(error), error }
-        verdicts.push(Verdict { judgment, turn: tick, known_at: tick })
+        verdicts.push(Verdict { judgment, known_at: tick })
         ungraded.retain(other => other != note)
       }
     }
@@ -175,8 +175,7 @@ fn plain_verdicts(song: Song) -> List<Verdict> {
     for note in ungraded.sorted_by(note => song.turn(spans[note], errors[note], tick)) {
       grade = song.final_grade(spans[note], errors[note], tick) else continue
       judgment = Judgment { note, grade, error: errors[note] }
-      turn = song.turn(spans[note], errors[note], tick)
-      verdicts.push(Verdict { judgment, turn, known_at: tick + 1 })
+      verdicts.push(Verdict { judgment, known_at: tick + 1 })
       ungraded.retain(other => other != note)
     }
   }
@@ -215,15 +214,17 @@ fn Song.ticks_off(self, span: Span, press_error: Duration, tick: Int) -> List<In
   (off + open).filter(each => each < span.end)
 }
 
-// Returns the tick whose turn a note takes, if it's graded as this one ends.
+// Returns the tick whose turn a note takes among the grades, if it's graded as this one ends.
 fn Song.turn(self, span: Span, press_error: Duration?, tick: Int) -> Int {
   is_overdue = press_error is not none and span.end < tick and @is_closed(span.lane, tick)
   if is_overdue { span.end } else { tick }
 }
 
-// Something that counts on a tick. As for a Verdict, `known_at` is the first scan to reveal it.
+// Something that counts on a tick, and the first scan to find it over. A hold's wait changes
+// nothing itself, but stands where its drop would, and so holds back all that follows until it's
+// over.
 type Event { cause: Cause, tick: Int, known_at: Int }
-type Cause = grade(Grade) | mine(Size, Trigger) | stray
+type Cause = grade(Grade) | mine(Size, Trigger) | stray | wait
 type Trigger = pressed | stood_on | bounced
 
 type Fate { is_passed: Bool, known_at: Int }
@@ -254,47 +255,64 @@ fn Song.played(self, verdict: Verdict) -> Played {
   span = @spans[verdict.judgment.note]
   pressed = verdict.judgment.error.map(error => span.start + error.micros())
   graded = if pressed == verdict.known_at { verdict.known_at } else { verdict.known_at - 1 }
-  counts_at = if verdict.judgment is Judgment { grade: :dropped, error: some(error), .. } {
-    @ticks_off(span, error, graded)[@rules.hold_grace.micros()]
-  } else {
-    verdict.turn
+  counts_at = match verdict.judgment {
+    Judgment { grade: :dropped, error: some(error), .. } => {
+      @ticks_off(span, error, graded)[@rules.hold_grace.micros()]
+    }
+    Judgment { grade: :miss, .. } => span.start + @rules.good.micros()
+    else => if pressed == verdict.known_at { verdict.known_at } else { span.end }
   }
 
   Played { span, verdict, pressed, graded, counts_at }
 }
 
-fn Run.add_grade(edit self, note: Played) {
-  cause = Cause.grade(note.verdict.judgment.grade)
-  @events.push(Event { cause, tick: note.counts_at, known_at: note.verdict.known_at })
+// If this is the last tick of a hold's grace, returns the first scan to show whether it's dropped.
+fn Song.end_of_wait(self, note: Played, tick: Int) -> Int? {
+  if tick > note.graded { return none }
+  off = @ticks_off(note.span, try note.verdict.judgment.error, tick)
+  if off.get(@rules.hold_grace.micros()) != tick { return none }
+
+  lane = note.span.lane
+  var scan = tick + 1
+  while not @is_closed(lane, scan) and not @was_open_for(lane, scan - 1, @rules.bounce) {
+    scan += 1
+  }
+
+  scan
 }
 
-fn Run.add_grades(edit self, notes: [Played], lane: Int, tick: Int, known_at: Int) {
-  for note in notes {
-    if note.span.lane == lane and note.verdict.turn == tick and note.verdict.known_at == known_at {
-      @add_grade(note)
-    }
-  }
+fn Run.add_grade(edit self, note: Played, known_at: Int) {
+  @events.push(Event { cause: :grade(note.verdict.judgment.grade), tick: note.counts_at, known_at })
 }
 
 fn plain_run(song: Song) -> Run {
   notes = plain_verdicts(song).map(verdict => song.played(verdict))
   ticks = notes.map(note => note.graded) + song.spots.map(spot => spot.tick)
   linger = max(song.stakes.reach, song.rules.bounce).micros()
+  by_beat = notes.sorted_by(note => note.span.head)
+  at_once = by_beat.filter(note => note.pressed == note.verdict.known_at)
+  in_time = by_beat.filter(note => note.pressed != note.verdict.known_at)
   var run = Run {}
   for tick in min(ticks.min() else 0, 0)..=(ticks.max() else 0) + linger {
     for lane in 0..lane_count {
-      run.add_grades(notes, lane, tick, tick)
-      if song.is_closed(lane, tick) and not song.is_closed(lane, tick - 1) {
-        run.close(song, notes, lane, tick)
+      if not song.is_closed(lane, tick) or song.is_closed(lane, tick - 1) { continue }
+      for note in at_once {
+        if note.span.lane == lane and note.counts_at == tick { run.add_grade(note, tick) }
       }
-    }
 
-    for note in notes {
-      if note.verdict.turn < note.graded == tick { run.add_grade(note) }
+      run.close(song, notes, lane, tick)
     }
 
     for lane in 0..lane_count {
-      run.add_grades(notes, lane, tick, tick + 1)
+      for note in in_time {
+        if note.span.lane != lane { continue }
+        if song.end_of_wait(note, tick) is some(known_at) {
+          run.events.push(Event { cause: :wait, tick, known_at })
+        }
+
+        if note.counts_at == tick { run.add_grade(note, tick + 1) }
+      }
+
       for mine in run.remaining(song, lane) {
         if song.spots[mine].tick == tick and song.is_closed(lane, tick) {
           run.set_off(mine, :stood_on, tick)
@@ -351,10 +369,17 @@ type Reading {
   exploded: List<Size> = [],
 }
 
-fn plain_reading(song: Song, events: [Event]) -> Reading {
+// Returns the reading just after a tick's scan, or else at the end.
+fn plain_reading(song: Song, events: [Event], tick: Int = Int.max_value()) -> Reading {
   stakes = song.stakes
   var reading = Reading {}
+  for event in events.filter(event => event.known_at <= tick) {
+    if event.cause is :stray { reading.strays += 1 }
+    if event.cause is :mine(mine, _) { reading.exploded.push(mine) }
+  }
+
   for event in events {
+    if event.known_at > tick { break }
     (change, combo) = match event.cause {
       :grade(:perfect) => (Int(stakes.perfect_gain), reading.combo + 1)
       :grade(:great) => (Int(stakes.great_gain), reading.combo + 1)
@@ -363,12 +388,11 @@ fn plain_reading(song: Song, events: [Event]) -> Reading {
       :grade(:miss) => (-stakes.miss_cost, 0)
       :mine(_, _) => (-stakes.mine_cost, 0)
       :stray => (-stakes.stray_cost, reading.combo)
+      :wait => continue
     }
 
     reading.combo = combo
     reading.best_combo = max(reading.best_combo, combo)
-    if event.cause is :stray { reading.strays += 1 }
-    if event.cause is :mine(mine, _) { reading.exploded.push(mine) }
     if reading.life == 0 { continue }
     reading.life = min(max(reading.life + change, 0), 100)
     if reading.life == 0 { reading.failed_at = event.tick * 1us + song.delays.sound }
@@ -527,7 +551,7 @@ test "each frame has the plain judge's life, combos and mines" (seed: u64) {
     if rng.chance(0.5) { continue }
 
     while judge.next_exploded_mine() is some(mine) { told.push(mine) }
-    expected = plain_reading(song, run.events.filter(event => event.known_at <= tick))
+    expected = plain_reading(song, run.events, tick)
     expect reading_of(judge) == expected and told == expected.exploded
 
     beat = judge.timeline.beat_at(tick * 1us + song.delays.screen)
@@ -556,6 +580,22 @@ test "chattering pads give the plain judge's grades, life and combos at any disp
   for frame_ticks in [1, 2, 7, 33, 1000] {
     judge = real_judge(song, frame_ticks)
     expect judge.judgments() == judgments and reading_of(judge) == reading
+  }
+}
+
+test "each scan of chattering pads reports and counts just what the plain judge does" (seed: u64) {
+  var rng = random.new(seed)
+  song = chattering_song(edit rng)
+  verdicts = plain_verdicts(song)
+  events = plain_run(song).events
+  var judge = Judge(song.chart, song.delays, song.rules, song.stakes), previous: u32 = 0
+  for tick, contacts in song.contacts {
+    if contacts == previous and rng.chance(0.5) { continue }
+    previous = contacts
+    judge.scan(tick * 1us + song.delays.sound, contacts)
+    known = verdicts.filter(verdict => verdict.known_at <= tick)
+    expect judge.judgments() == known.map(verdict => verdict.judgment)
+    expect reading_of(judge) == plain_reading(song, events, tick)
   }
 }
 
@@ -590,6 +630,25 @@ test "the chattering songs have holds that wait out a bounce, and are then kept 
   }
 
   expect were_dropped.count(was => was) >= 5 and were_dropped.count(was => not was) >= 5
+}
+
+test "the chattering songs' waits overlap, and hold back grades, mines and strays" {
+  var rng = random.new(1), held_back = List<Cause>(), overlaps = 0
+  for _ in 0..20 {
+    var waits_end = Int.min_value()
+    for event in plain_run(chattering_song(edit rng)).events {
+      if event.known_at < waits_end { held_back.push(event.cause) }
+      if event.cause is not :wait { continue }
+      overlaps += Int(event.tick + 1 < min(waits_end, event.known_at))
+      waits_end = max(waits_end, event.known_at)
+    }
+  }
+
+  expect Grade.all.all(grade => held_back.has(:grade(grade)))
+  expect Trigger.all.all(
+    trigger => held_back.any(cause => cause is :mine(_, how) and how == trigger)
+  )
+  expect held_back.has(:stray) and overlaps >= 5
 }
 
 test "the random songs have strays, set off mines in every way, and only sometimes fail" {
