@@ -5,9 +5,6 @@
   then a chattering pad would drop a hold, against rule 6. So a bounce uses none. The price is that
   pats with gaps of 10ms or less still keep a hold, since no scan can tell them from bounces. A game
   can lower `Rules.bounce`.
-- Is it all right that a hold can count up to 10ms out of turn? If its grace runs out within 10ms of
-  the contact opening, rule 6 makes it wait to see whether that's a bounce. Whatever happens during
-  the wait is graded and counted first. The other way is to hold back every lane's life and combo.
 
 ## Rules that must always hold
 1. Each note gets exactly one grade.
@@ -17,7 +14,8 @@
 4. A press between two open notes goes to the nearer, with ties going to the earlier.
 5. The notes never drift from the music, however many tempo changes and stops come before them.
 6. A bouncing contact is one step, and never costs me a hold.
-7. Nothing that the game calls during a song allocates memory, however many strays there are.
+7. Nothing that the game calls during a song allocates memory, however many strays there are, and
+   however much happens while holds wait.
 8. With the default rules, if I press once for each note and am always late, by less than 365ms, I'm
    never told that I'm early. The same goes the other way round.
 9. Asking for the correction changes no grade and allocates nothing.
@@ -30,6 +28,8 @@
 14. Lifting my foot several times buys me no more time off a hold than lifting it once. A bounce
     isn't a lift.
 15. The grace has no say in which notes my steps hit, in their errors or in any tap's grade.
+16. Life, the combos and the moment of failure follow the order in which things happened, at any
+    display rate, even when a hold waits out a bounce.
 
 ## Other rules
 - A tick is one microsecond.

@@ -118,8 +118,8 @@ grace. Exactly the grace is allowed. So two lifts of 60ms cost the same as one o
 
 **A bounce isn't a lift,** and uses none of the grace. A longer gap counts from its first tick. So
 if the grace runs out within 10ms of the contact opening, the hold waits, even past its end, until
-the contact closes again or has been open for too long to be bouncing. The next scan then goes on
-with it, or grades it.
+the contact closes again or has been open for too long to be bouncing. If it closes past the hold's
+end, that scan counts the hold toward life and the combo, and the next scan grades it.
 
 ## Mines
 A mine has a lane and a beat, and is timed like a note, but gets no grade. A chart is refused if a
@@ -169,8 +169,10 @@ Things count in the order in which they happened, whichever scan reveals them:
 On one tick, what closing contacts cause comes first, scan by scan, and then the rest. Within each,
 lower lanes go first, then notes before mines, then earlier beats.
 
-The one exception is a hold that [waits out a bounce](#holds). It takes its turn when that wait is
-over, at most 10ms late. If its drop fails the song, `failed_at()` is still the grace's last tick.
+**While a hold [waits out a bounce](#holds),** whatever would count after its drop has no effect yet
+on life, the combos or failure. The scan that ends the wait counts all that, in order, except what
+another waiting hold still holds back, and `finish` leaves nothing uncounted. Grades, the score,
+mines that go off and the number of strays aren't held back, so life can trail them by up to 10ms.
 
 The grades that `finish` gives count in the same way. So quitting can fail a song, at a moment later
 than the one at which the player quit.
@@ -243,8 +245,7 @@ further apart than that limit, every bounce that they catch counts as a lift and
 - **The notes never drift.** A beat, and so each note's start and end, gets the tick that's nearest
   to its [exact time](song/exact_time.stet), through any tempo changes and stops.
 - **A bouncing contact is one step, and never costs a hold.** What's proved is that a bounce hits no
-  note and uses no grace. That it's never a stray is only tested. It can still change life and the
-  combo, by making a hold [count out of turn](#life-the-combo-and-strays).
+  note and uses no grace. That it's never a stray is only tested.
 - **Several lifts buy no more time off a hold than one.** In a finished song, a hold that was
   pressed is dropped exactly when its lifts, from that press until its end, add up to more than the
   grace. Bounces add nothing, however many there are. No tap is ever dropped, and a hold that's kept

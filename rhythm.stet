@@ -82,7 +82,7 @@ pub type Judge {
       and @stage.field.continues(old @stage.field)
   }
   claim every method { @stage.minefield.continues(old @stage.minefield) }
-  claim every method { @stage.gauge.continues(old @stage.gauge) }
+  claim every method { @stage.ledger.gauge.continues(old @stage.ledger.gauge) }
   claim every method { @is_clear == old @is_clear }
   claim every method except [next_judgment] { @reported == old @reported }
   claim every method except [next_exploded_mine] { @reported_mines == old @reported_mines }
@@ -100,7 +100,9 @@ pub fn Judge.new(
 
   claim if succeeds { identical(result.timeline, Timeline(chart)) }
   claim if succeeds { result.judgments().is_empty() and result.latest_scan is none }
-  claim if succeeds { result.stage.gauge.stakes == stakes and result.life() == 50 }
+  claim if succeeds {
+    result.stage.ledger.gauge.stakes == stakes and result.life() == 50
+  }
 
   // Each of the chart's notes is waiting in its own lane, and has a place on the scoreboard.
   claim if succeeds {
@@ -292,7 +294,7 @@ pub fn Judge.life(self) -> Int {
   claim never allocates
   claim 0 <= result <= 100 and (result == 0) == (@failed_at() is not none)
 
-  @stage.gauge.life
+  @stage.ledger.gauge.life
 }
 
 // Returns the moment on the song clock at which life reached 0, if it has. Judging goes on, so it's
@@ -300,7 +302,7 @@ pub fn Judge.life(self) -> Int {
 pub fn Judge.failed_at(self) -> Duration? {
   claim never allocates
 
-  when_heard(try @stage.gauge.failed_at, @delays)
+  when_heard(try @stage.ledger.gauge.failed_at, @delays)
 }
 
 // Returns how many perfects and greats there have been since the combo was last broken.
@@ -308,20 +310,20 @@ pub fn Judge.combo(self) -> Int {
   claim never allocates
   claim 0 <= result <= @best_combo()
 
-  @stage.gauge.combo
+  @stage.ledger.gauge.combo
 }
 
 pub fn Judge.best_combo(self) -> Int {
   claim never allocates
 
-  @stage.gauge.best_combo
+  @stage.ledger.gauge.best_combo
 }
 
 // Returns how many presses have landed on nothing while another lane had an open note.
 pub fn Judge.strays(self) -> Int {
   claim never allocates
 
-  @stage.gauge.strays
+  @stage.ledger.strays
 }
 
 // Returns true once every note has its grade, and every mine has gone off or been passed.

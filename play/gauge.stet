@@ -7,15 +7,14 @@ const full_life = 100
 
 type Life = Int where 0 <= it <= full_life
 
-// Something that counts toward life and the combo.
-pub type Event = grade(Grade) | mine | stray
+// Something that counts toward life and the combo. A stray has its lane.
+pub type Event = grade(Grade) | mine | stray(Size)
 
 pub type Gauge {
   pub readonly stakes: Stakes,
   pub readonly life: Life = 50,
   pub readonly combo: Int = 0,
   pub readonly best_combo: Int = 0,
-  pub readonly strays: Int = 0,
   pub readonly failed_at: Duration? = none,
 }
   claim (@life == 0) == (@failed_at is not none)
@@ -37,7 +36,7 @@ pub fn Gauge.count(edit self, event: Event, time: Duration) {
   claim @combo == match event {
     :grade(grade) => if grade is :perfect | :great { old @combo + 1 } else { 0 }
     :mine => 0
-    :stray => old @combo
+    :stray(_) => old @combo
   }
 
   claim @best_combo == max(old @best_combo, @combo)
@@ -52,9 +51,7 @@ pub fn Gauge.count(edit self, event: Event, time: Duration) {
   match event {
     :grade(:perfect | :great) => @combo += 1
     :grade(:good | :dropped | :miss) | :mine => @combo = 0
-
-    // Nothing in a chart limits this count, and a scan must never panic.
-    :stray => @strays = @strays.saturating_add(1)
+    :stray(_) => {}
   }
 
   @best_combo = max(@best_combo, @combo)
@@ -71,7 +68,7 @@ fn life_change(event: Event, stakes: Stakes) -> Int {
     :grade(:dropped) => -stakes.drop_cost
     :grade(:miss) => -stakes.miss_cost
     :mine => -stakes.mine_cost
-    :stray => -stakes.stray_cost
+    :stray(_) => -stakes.stray_cost
   }
 }
 

@@ -27,10 +27,10 @@ pub data Deadline {
 
 // What it means when a contact closes.
 pub type Landing =
-  | bounce(Duration)  // It's the same step as before, whose contact opened at this time.
-  | graded(Grade)     // A press hits a note, which is graded at once.
-  | holding           // A press begins a hold, or hits no note while one is being held.
-  | idle              // Any other press.
+  | bounce(Duration)     // It's the same step as before, whose contact opened at this time.
+  | graded(Size, Grade)  // A press hits this note of the chart, which is graded at once.
+  | holding              // A press begins a hold, or hits no note while one is being held.
+  | idle                 // Any other press.
 
 pub type Lane {
   pub readonly notes: List<TimedNote>,
@@ -99,7 +99,11 @@ pub fn Lane.landing(self, now: Duration, rules: Rules) -> Landing {
   }
 
   note = @notes[index]
-  if is_graded_at_once(note, now) { :graded(rules.grade(now - note.time)) } else { :holding }
+  if is_graded_at_once(note, now) {
+    :graded(note.id, rules.grade(now - note.time))
+  } else {
+    :holding
+  }
 }
 
 // Closes the pad's contact, and returns the judgment that this leads to at once, if any.
@@ -114,7 +118,8 @@ pub fn Lane.close(edit self, now: Duration, rules: Rules) -> Judgment? {
   claim identical(@notes, before.notes) and reports_change(before, self, result)
   claim @ungraded_count() == before.ungraded_count() - Int(result is not none)
   claim if before.pad is not :down {
-    result?.grade == if before.landing(now, rules) is :graded(grade) { some(grade) } else { none }
+    result?.grade
+      == if before.landing(now, rules) is :graded(_, grade) { some(grade) } else { none }
   }
 
   // A note is hit exactly when it's the nearest open one to a press.
@@ -191,6 +196,22 @@ pub fn Lane.next_deadline(self, rules: Rules) -> Deadline? {
   hold = @first_hold_deadline(rules) else return @miss_deadline(rules)
   miss = @miss_deadline(rules) else return hold
   if (miss.time, miss.index) < (hold.time, hold.index) { miss } else { hold }
+}
+
+// Returns the drop that will count first if the pad stays as it is, which needn't be graded first.
+pub fn Lane.first_drop(self, rules: Rules) -> Deadline? {
+  if @pad is not :up(_) { return none }
+  first = try @first_held
+  var earliest: Deadline? = none
+  for index in first..@held_end {
+    :held(hit) = @statuses[index] else continue
+    deadline = @hold_deadline(index, hit, rules)
+    if deadline.grade is not :dropped { continue }
+    if earliest is some(other) and other.counts_at <= deadline.counts_at { continue }
+    earliest = deadline
+  }
+
+  earliest
 }
 
 // Lets the next deadline pass, if there is one.

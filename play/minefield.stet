@@ -211,7 +211,7 @@ pub spec fn Minefield.state_after(self, index: Int, landing: Landing, now: Durat
   goes_off = match landing {
     :idle => @is_nearest(index, mine.lane, now)
     :bounce(opened) => @states[index] is :armed and opened <= mine.time < now
-    :graded(_) | :holding => false
+    :graded(_, _) | :holding => false
   }
 
   if goes_off { :exploded } else { @states[index] }

@@ -8,6 +8,7 @@ part proofs/playfield
 
 import ../song/schedule { TimedNote, has_unique_ids }
 import ./lane { Deadline, Lane, is_catching_up, is_running_out, is_scanned }
+import ./place { Place }
 import ./rules { Rules }
 import ./scoreboard { Scoreboard }
 
@@ -68,7 +69,6 @@ pub fn Playfield.change_contacts(edit self, now: Duration, contacts: u32) {
   claim never panics
   claim terminates
   claim @is_scan_of(old self, now, contacts)
-  claim @scoreboard.size == old @scoreboard.size + (old self).graded_by(now, contacts, @lanes.size)
 
   changed = contacts ^ @contacts
   for index in 0..@lanes.size {
@@ -81,9 +81,6 @@ pub fn Playfield.change_contacts(edit self, now: Duration, contacts: u32) {
     invariant every done in 0..index {
       is_scanned((old @lanes)[done], @lanes[done], now, is_closed(contacts, done), @rules)
     }
-
-    // Each grade that a landing foretold has been recorded, which is what bounds the combo.
-    invariant @scoreboard.size == old @scoreboard.size + (old self).graded_by(now, contacts, index)
 
     proof changed_bit(contacts, @contacts, index)
     if not has_bit(changed, index) { continue }
@@ -121,6 +118,18 @@ pub fn Playfield.expire(edit self, due: Due) -> Deadline {
 
 pub fn Playfield.has_open_note(self, now: Duration) -> Bool {
   @lanes.any(lane => lane.has_open_note(now, @rules))
+}
+
+// Returns the place of the drop that will count first if the pads stay as they are.
+pub fn Playfield.first_drop(self) -> Place? {
+  var first: Place? = none
+  for number, lane in @lanes {
+    drop = lane.first_drop(@rules) else continue
+    if first is some(other) and other.time <= drop.counts_at { continue }
+    first = Place.of_note(drop.counts_at, number, drop.index)
+  }
+
+  first
 }
 
 fn earliest_due(lanes: [Lane], rules: Rules) -> Due? {
@@ -172,17 +181,6 @@ pub spec fn Playfield.is_quiet_until(self, now: Duration) -> Bool {
 
 pub spec fn Playfield.is_closing(self, contacts: u32, lane: Int) -> Bool {
   is_closed(contacts, lane) and not is_closed(@contacts, lane)
-}
-
-// How many grades a scan's presses give at once, in the first `count` lanes.
-pub spec fn Playfield.graded_by(self, now: Duration, contacts: u32, count: Int) -> Int {
-  decreases count
-
-  claim 0 <= result <= max(count, 0)
-
-  lane = @lanes.get(count - 1) else return 0
-  is_graded = @is_closing(contacts, count - 1) and lane.landing(now, @rules) is :graded(_)
-  @graded_by(now, contacts, count - 1) + Int(is_graded)
 }
 
 spec fn is_earliest(next_due: Due?, lanes: [Lane], rules: Rules) -> Bool {

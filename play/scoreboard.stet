@@ -42,9 +42,9 @@ pub fn Scoreboard.judgments(self) -> [Judgment] { @slots[..@size] }
 
 pub fn Scoreboard.is_full(self) -> Bool { @size == @slots.size }
 
-pub spec fn Scoreboard.room(self) -> Int { @slots.size - @size }
+pub fn Scoreboard.note_count(self) -> Int { @slots.size }
 
-pub spec fn Scoreboard.note_count(self) -> Int { @slots.size }
+pub spec fn Scoreboard.room(self) -> Int { @slots.size - @size }
 
 pub spec fn Scoreboard.judgment_of(self, note: Int) -> Judgment? {
   opaque

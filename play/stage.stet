@@ -7,23 +7,23 @@
 part proofs/stage
 
 import ../song/mines { TimedMine, are_in_order }
-import ./gauge { Gauge }
-import ./lane { catching_up_is_part_of_a_scan, is_scanned }
+import ./lane { Lane, catching_up_is_part_of_a_scan, is_scanned }
+import ./ledger { Ledger }
 import ./minefield { Minefield, MineState, other_lanes_make_no_difference }
+import ./place { Place }
 import ./playfield { Due, Playfield, has_bit, is_closed, with_nothing_due_all_is_graded }
 import ./stakes { Stakes }
 
 pub type Stage {
   pub readonly field: Playfield,
   pub readonly minefield: Minefield,
-  pub readonly gauge: Gauge,
+  pub readonly ledger: Ledger,
 }
   claim @field.rules.bounce <= @minefield.linger
-  claim @gauge.combo <= @field.scoreboard.size
   claim every method {
     @field.continues(old @field)
       and @minefield.continues(old @minefield)
-      and @gauge.continues(old @gauge)
+      and @ledger.gauge.continues(old @ledger.gauge)
   }
 
 // The deadline that's to pass next.
@@ -33,7 +33,8 @@ pub fn Stage.new(take field: Playfield, take mines: List<TimedMine>, stakes: Sta
   proved require are_in_order(mines) and mines.all_distinct(mine => mine.id)
 
   minefield = Minefield(mines, stakes.reach, field.rules.bounce)
-  Stage { field, minefield, gauge: Gauge(stakes) }
+  ledger = Ledger(stakes, field.scoreboard.note_count(), minefield.mines.size)
+  Stage { field, minefield, ledger }
 }
 
 // Most scans have no news, so a call would be much of their cost.
@@ -110,9 +111,10 @@ fn Stage.change_contacts(edit self, now: Duration, contacts: u32) {
   claim @has_the_mines_after(old self, now, contacts)
   claim @field.is_scan_of(old @field, now, contacts)
 
+  place = Place.of_closing(now)
+
   // The lanes hear of the scan last, so a note that it hits is still open for all of its presses.
   for index, lane in @field.lanes {
-    invariant @gauge.combo <= @field.scoreboard.size + @field.graded_by(now, contacts, index)
     invariant @minefield.continues(old @minefield)
     invariant every each, mine in @minefield.mines {
       @minefield.states[each]
@@ -127,20 +129,34 @@ fn Stage.change_contacts(edit self, now: Duration, contacts: u32) {
     landing = lane.landing(now, @field.rules)
     proof other_lanes_make_no_difference(old @minefield, @minefield, index, landing, now)
     match landing {
-      :graded(grade) => @gauge.count(:grade(grade), now)
+      :graded(note, grade) => @ledger.add_grade(note, grade, place)
       :holding => {}
       :idle => if @minefield.press(index, now) {
-        @gauge.count(:mine, now)
+        @ledger.add_mine(place)
       } else if @field.has_open_note(now) {
-        @gauge.count(:stray, now)
+        @ledger.add_stray(index, place)
       }
       :bounce(opened) => {
-        for _ in 0..@minefield.end_bounce(index, opened, now) { @gauge.count(:mine, now) }
+        add_kept_holds(edit @ledger, lane, index, now)
+        for _ in 0..@minefield.end_bounce(index, opened, now) { @ledger.add_mine(place) }
       }
     }
   }
 
   @field.change_contacts(now, contacts)
+  @ledger.hold_back_from(@field.first_drop())
+}
+
+// A hold that waited past its end counts as its bounce closes, though the next scan grades it.
+fn add_kept_holds(edit ledger: Ledger, lane: Lane, number: Size, now: Duration) {
+  first = lane.first_held else return
+  for index in first..lane.held_end {
+    note = lane.notes[index]
+    if note.end >= now { break }
+    if lane.statuses[index] is :held(hit) {
+      ledger.add_grade(note.id, hit.grade, Place.of_note(note.end, number, index))
+    }
+  }
 }
 
 // On one tick, lower lanes go first, and then notes before mines.
@@ -163,9 +179,12 @@ fn Stage.expire(edit self, turn: Turn) {
 
   if not turn.is_mine {
     passed = @field.expire(turn.due)
-    @gauge.count(:grade(passed.grade), passed.counts_at)
+    note = @field.lanes[turn.due.lane].notes[passed.index].id
+    place = Place.of_note(passed.counts_at, turn.due.lane, passed.index)
+    @ledger.add_grade(note, passed.grade, place)
+    @ledger.hold_back_from(@field.first_drop())
   } else if @minefield.expire(@field.contacts) {
-    @gauge.count(:mine, turn.due.time)
+    @ledger.add_mine(Place.of_mine(turn.due.time, turn.due.lane))
   }
 }
 

@@ -102,8 +102,9 @@ test "a drop that had to wait out a bounce still fails the song on its grace's l
   expect played(new, down([(500, 1000), (back, lift)])).failed_at() == failed_at
 }
 
-test "a press during that wait is graded and counted before the drop" {
-  (time, combo) = each((2010ms, 0), (2_010_001us, 1))
+test "a press during that wait is graded before the drop, but counted after it" {
+  (time, first) = each((2010ms, Grade.perfect), (2_010_001us, Grade.dropped))
   steps = down([(500, 1000), (1120, 2000)]) + [press(1, time)]
-  expect played(Judge(chart_of([hold(0, 1, 5), tap(1, 4)])), steps).combo() == combo
+  judge = played(Judge(chart_of([hold(0, 1, 5), tap(1, 4)])), steps)
+  expect grades(judge)[0] == first and judge.combo() == 1
 }
