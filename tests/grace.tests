@@ -108,3 +108,24 @@ test "a press during that wait is graded before the drop, but counted after it" 
   judge = played(Judge(chart_of([hold(0, 1, 5), tap(1, 4)])), steps)
   expect grades(judge)[0] == first and judge.combo() == 1
 }
+
+fn strict(hold_grace: Duration) -> Judge {
+  Judge(one_hold(), rules: Rules { hold_grace }, stakes: Stakes { drop_cost: 50 })
+}
+
+test "with no grace, a bounce keeps a hold, and a lift drops it on its first tick" {
+  new = strict(0s)
+  bounced = played(new, down([(500, 1000), (1010, 2500)]))
+  expect grades(bounced) == [:perfect] and bounced.life() == 52
+
+  lifted = played(new, down([(500, 1000), (1011, 2500)]))
+  expect grades(lifted) == [:dropped] and lifted.failed_at() == 1s
+}
+
+test "a grace that's shorter than a bounce still includes its edge" {
+  new = strict(5ms)
+  expect grades(played(new, down([(500, 2495)]))) == [:perfect]
+
+  early = played(new, down([(500, 2494)]))
+  expect grades(early) == [:dropped] and early.failed_at() == 2499ms
+}
