@@ -129,3 +129,22 @@ test "a grace that's shorter than a bounce still includes its edge" {
   early = played(new, down([(500, 2494)]))
   expect grades(early) == [:dropped] and early.failed_at() == 2499ms
 }
+
+test "with any grace and any bounce limit, a pad that only bounces keeps its hold" (
+  grace: u32,
+  limit: u16,
+  bounces: List<(u16, u16)>,
+) {
+  rules = Rules { bounce: Int(limit) * 1us, hold_grace: Int(grace) * 1us }
+  var judge = Judge(one_hold(), rules: rules), time = each(500ms, 2_499_999us)
+  judge.scan(500ms, 1)
+  for (open_for, closed_for) in bounces {
+    judge.scan(time, 0)
+    time += Int(min(open_for, limit)) * 1us
+    judge.scan(time, 1)
+    time += Int(closed_for) * 1us
+  }
+
+  judge.finish(time + 2s)
+  expect grades(judge) == [:perfect] and judge.life() == 52 and judge.combo() == 1
+}

@@ -66,7 +66,7 @@ fn random_song(edit rng: Rng) -> Song {
   great = perfect + rng.below(4) * 1us
   good = great + rng.below(10) * 1us
   bounce = rng.below(4) * 1us
-  rules = Rules { perfect, great, good, bounce, hold_grace: bounce + rng.below(6) * 1us }
+  rules = Rules { perfect, great, good, bounce, hold_grace: rng.below(9) * 1us }
   delays = random_delays(edit rng)
   spots = random_spots(edit rng, spans, timing.ticks)
   mines = spots.map(spot => Mine { lane: spot.lane, beat: beat_of(spot.twelfth) })
@@ -74,10 +74,13 @@ fn random_song(edit rng: Rng) -> Song {
   Song { chart, spans, spots, rules, stakes: random_stakes(edit rng), delays, contacts }
 }
 
-// Each gap is a bounce or uses nearly all of the grace, so holds often have to wait to see which.
+// Each gap is a bounce or uses at least most of the grace, so holds often have to wait to see
+// which. In half of the songs a hold can outlast one lift, and the rest have a grace of at most a
+// bounce.
 fn chattering_song(edit rng: Rng) -> Song {
   var song = random_song(edit rng)
-  song.rules = Rules { ..song.rules, bounce: 4us, hold_grace: 6us }
+  hold_grace = if rng.chance(0.5) { 6us } else { rng.below(5) * 1us }
+  song.rules = Rules { ..song.rules, bounce: 4us, hold_grace }
   song.contacts = song.contacts.map(_ => u32(0))
   for lane in 0..lane_count {
     var tick = 0
