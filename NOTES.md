@@ -1,10 +1,7 @@
 # Notes
 
 ## Open questions
-- Should a bounce use up a hold's grace? The ticket adds up all the time that the pad is up, but
-  then a chattering pad would drop a hold, against rule 6. So a bounce uses none. The price is that
-  pats with gaps of 10ms or less still keep a hold, since no scan can tell them from bounces. A game
-  can lower `Rules.bounce`.
+None.
 
 ## Rules that must always hold
 1. Each note gets exactly one grade.
@@ -13,7 +10,7 @@
 3. The same steps earn the same score at any display rate.
 4. A press between two open notes goes to the nearer, with ties going to the earlier.
 5. The notes never drift from the music, however many tempo changes and stops come before them.
-6. A bouncing contact is one step, and never costs me a hold.
+6. A bouncing contact is one step, and never costs me a hold, however small the grace.
 7. Nothing that the game calls during a song allocates memory, however many strays there are, and
    however much happens while holds wait.
 8. With the default rules, if I press once for each note and am always late, by less than 365ms, I'm

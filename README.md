@@ -116,10 +116,13 @@ Each hold has one **grace** of 120ms, which `Rules.hold_grace` sets. The time th
 added up, from the press that hit it until its end, and it's dropped when that total goes over the
 grace. Exactly the grace is allowed. So two lifts of 60ms cost the same as one of 120ms.
 
-**A bounce isn't a lift,** and uses none of the grace. A longer gap counts from its first tick. So
-if the grace runs out within 10ms of the contact opening, the hold waits, even past its end, until
-the contact closes again or has been open for too long to be bouncing. If it closes past the hold's
-end, that scan counts the hold toward life and the combo, and the next scan grades it.
+**A bounce isn't a lift,** and uses none of the grace. So even with a grace of 0, a hold is kept
+through gaps of 10ms or less, whether they're bounces or very fast pats.
+
+A longer gap counts from its first tick. So if the grace runs out within 10ms of the contact opening,
+the hold **waits**, even past its end, until the contact closes again or has been open for too long
+to be bouncing. If it closes past the hold's end, that scan counts the hold toward life and the
+combo, and the next scan grades it.
 
 ## Mines
 A mine has a lane and a beat, and is timed like a note, but gets no grade. A chart is refused if a
@@ -290,9 +293,15 @@ chatter, so that holds often wait out a bounce. Others, at real tempos, have the
 compared after each scan with a plain one that looks at every pair of notes.
 
 ## What's checked at run time
-A zero denominator, a lane count outside 1 to 32, a negative `View` or `Stakes`, or `Rules` whose
-limits are out of order panics. For numbers from a file, `Denominator.of(n)` and `LaneCount.of(n)`
-return none instead.
+These settings panic as they're made, and no others do:
+
+- `Rules` with a negative value, with `perfect` over `great`, or with `great` over `good`. The fields
+  that you leave out keep their defaults, so a `good` of 50ms needs a lower `great` too. Any
+  `hold_grace` of 0 or more goes with any `bounce` of 0 or more.
+- `Stakes` with a negative gain, cost or `reach`.
+- A `View` whose `ahead` or `behind` is negative or NaN.
+- A `Fraction` with a zero denominator, or a `Chart` whose `lane_count` is outside 1 to 32. For
+  numbers from a file, `Denominator.of(n)` and `LaneCount.of(n)` return none instead.
 
 Every load also checks three things that the proofs build on, and would panic if one were false:
 that a lane's notes start and end in order, that a greatest common divisor divides exactly, and that

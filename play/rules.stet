@@ -20,7 +20,7 @@ pub data Rules {
 
   // How long a pad may be up during one hold, in all. A bounce uses none of it.
   hold_grace: Duration = 120ms,
-} where 0s <= perfect <= great <= good and 0s <= bounce <= hold_grace
+} where 0s <= perfect <= great <= good and 0s <= bounce and 0s <= hold_grace
 
 // A press that began a hold.
 pub data Hit {

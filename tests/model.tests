@@ -31,13 +31,13 @@ type Song {
   contacts: List<u32>,
 }
 
-fn random_song(edit rng: Rng) -> Song {
+fn random_song(edit rng: Rng, hold_share: F64 = 0.4) -> Song {
   timing = random_track(edit rng, song_twelfths + longest_hold)
   var spans = List<Span>()
   for lane in 0..lane_count {
     var head = rng.below(10)
     while head < song_twelfths {
-      tail = if rng.chance(0.4) { head + rng.below(longest_hold + 1) } else { head }
+      tail = if rng.chance(hold_share) { head + rng.below(longest_hold + 1) } else { head }
       spans.push(Span { lane, head, tail, start: timing.ticks[head], end: timing.ticks[tail] })
       head = max(tail + rng.below(12), head + 1)
     }
@@ -78,7 +78,8 @@ fn random_song(edit rng: Rng) -> Song {
 // which. In half of the songs a hold can outlast one lift, and the rest have a grace of at most a
 // bounce.
 fn chattering_song(edit rng: Rng) -> Song {
-  var song = random_song(edit rng)
+  hold_share = 0.4 + rng.float() * 0.6
+  var song = random_song(edit rng, hold_share)
   hold_grace = if rng.chance(0.5) { 6us } else { rng.below(5) * 1us }
   song.rules = Rules { ..song.rules, bounce: 4us, hold_grace }
   song.contacts = song.contacts.map(_ => u32(0))
@@ -157,7 +158,7 @@ fn plain_verdicts(song: Song) -> List<Verdict> {
   ungraded.sort_by(note => (spans[note].lane, spans[note].head))
   first_start = spans.map(span => span.start).min() else 0
   last_end = spans.map(span => span.end).max() else 0
-  for tick in min(first_start, 0)..=last_end + song.rules.good.micros() {
+  for tick in min(first_start, 0)..=last_end + max(song.rules.good, song.rules.bounce).micros() {
     for lane in 0..lane_count {
       if not song.is_closed(lane, tick) { continue }
       if not song.was_open_for(lane, tick - 1, song.rules.bounce) { continue }
