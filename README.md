@@ -68,8 +68,9 @@ to the speakers at that moment. It may be negative during a lead-in. A tick is o
 
 - **Stamp each scan with when the pads were read,** and read them at their own rate. If you only read
   them once a frame, the steps are rounded to frames before the judge sees them.
-- **Keep scanning while nothing changes,** at least once a frame. Only a scan moves the judge on, so
-  that's what reveals a miss, the end of a hold or a mine that's stood on.
+- **Keep scanning while the song plays,** at least once a frame, even if nothing changes. Only a scan
+  moves the judge on, so that's what reveals a miss, the end of a hold or a mine that's stood on.
+- **Pass no scans while it's [paused](#pausing).**
 - **Scan from the lead-in until `is_finished()`.** A pad that's down in the first scan counts as a
   press. And the player is still hearing the music after you've sent its end, so calling `finish`
   then can cost them the last notes.
@@ -78,6 +79,20 @@ to the speakers at that moment. It may be negative during a lead-in. A tick is o
 
 Beats and tempos are exact fractions, such as `Fraction(7, 3)`, whose parts are u32s. A note's time
 is worked out exactly, and rounded once to the nearest tick.
+
+### Pausing
+The judge can't see a pause, and judges every scan that it accepts, even if the song clock hasn't
+moved. So a step in your pause menu could take a note, set off a mine or be a stray. Throw away what
+you read from the pads while paused, and scan again once the music goes on from where it stopped.
+
+The first scan afterward is compared with the last one before, and only the song clock counts:
+
+- **A pad that's the same in both** hasn't moved. A hold under it goes on and has used no grace, even
+  if the player stepped off in between. If it's up in both, its lift goes on where it left off.
+- **A pad that was down and is now up** is lifted at that scan, and its hold uses grace from then on.
+  So give the player time to get back on before you resume.
+- **A pad that was up and is now down** is a press at that scan, like any other. If it opened at most
+  10ms earlier on the song clock, it's a bounce.
 
 ## Calls
 | Call | What it does |
