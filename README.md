@@ -67,7 +67,8 @@ Every time that you pass in is on the **song clock**: the position in the music 
 to the speakers at that moment. It may be negative during a lead-in. A tick is one microsecond.
 
 - **Stamp each scan with when the pads were read,** and read them at their own rate. If you only read
-  them once a frame, the steps are rounded to frames before the judge sees them.
+  them once a frame, the steps are rounded to frames before the judge sees them. The bounce filter
+  needs [fine stamps](#how-fine-the-stamps-have-to-be).
 - **Keep scanning while the song plays,** at least once a frame, even if nothing changes. Only a scan
   moves the judge on, so that's what reveals a miss, the end of a hold or a mine that's stood on.
 - **Pass no scans while it's [paused](#pausing).**
@@ -79,6 +80,25 @@ to the speakers at that moment. It may be negative during a lead-in. A tick is o
 
 Beats and tempos are exact fractions, such as `Fraction(7, 3)`, whose parts are u32s. A note's time
 is worked out exactly, and rounded once to the nearest tick.
+
+### How fine the stamps have to be
+The judge knows a bounce only by its stamps: the scan that finds a contact closed again has to be at
+most `Rules.bounce`, 10ms by default, after the one that found it open. If your stamps move in steps,
+a bounce is sure to be filtered only if its length, rounded up to whole steps, is within that limit.
+Otherwise it can be a lift, which uses a hold's grace, and a new press, which can hit a second note.
+
+- **A clock that moves in steps of over 10ms,** as an audio position may, makes two presses of any
+  bounce that spans a step, however often you read the pads. With steps of 20ms, a bounce from 519
+  to 520ms is stamped 500 and 520. So fill in between the steps: stamp each scan with the latest
+  audio position plus the time since it moved, by a steady timer that stops during a pause. Never
+  let a stamp go backward.
+- **Pads that are read more than 10ms apart** make two presses of every bounce that a scan catches,
+  however fine the clock. Once a frame at 60 frames a second is too slow. So read them apart from
+  the frames, about every millisecond, and pass on each scan with its own stamp.
+
+If you can't, raise `Rules.bounce` to your longest bounce, rounded up to whole steps of the clock or
+gaps between scans, such as 20ms for either case above. A real lift that's stamped as no longer than
+that is then taken for a bounce too.
 
 ### Pausing
 The judge can't see a pause, and judges every scan that it accepts, even if the song clock hasn't

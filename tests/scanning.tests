@@ -1,6 +1,6 @@
 // What README.md tells a game about when to scan and how to stamp its scans.
 
-import rhythm { Grade, Judge }
+import rhythm { Fraction, Grade, Judge, Note, Rules }
 import ./steps { chart_of, grades, hold, tap }
 
 // Lane 0's hold is being held, and the game has paused 100ms before lane 1's tap.
@@ -38,4 +38,13 @@ test "a pad that's newly down after a pause is a press, unless the song clock ma
   (lifted, grade) = each((889, Grade.good), (890, Grade.miss))
   judge = after(Judge(chart_of([tap(0, 2)])), [(500, 1), (lifted, 0), (900, 0), (900, 1)])
   expect grades(judge) == [grade]
+}
+
+test "a bounce that's stamped as longer than the limit is two steps, unless the limit is raised" {
+  chart = chart_of([tap(0, 1), Note { lane: 0, beat: Fraction(5, 4) }])
+  expect grades(after(Judge(chart), [(518, 1), (519, 0), (520, 1)])) == [:perfect, :miss]
+
+  (bounce, second) = each((10ms, Grade.good), (20ms, Grade.miss))
+  judge = after(Judge(chart, rules: Rules { bounce }), [(500, 1), (500, 0), (520, 1)])
+  expect grades(judge) == [:perfect, second]
 }
