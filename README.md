@@ -280,10 +280,12 @@ further apart than that limit, every bounce that they catch counts as a lift and
   other. `finish` leaves none armed, and sets off none after the player has stepped off.
 - **Life is from 0 to 100, and is 0 exactly when the song has failed.** The moment of failure never
   changes. The best combo never falls, and is never less than the combo.
+- **There's always room for what a waiting hold holds back,** however much happens during the wait,
+  and `finish` leaves nothing held back.
 - **The notes never drift.** A beat, and so each note's start and end, gets the tick that's nearest
   to its [exact time](song/exact_time.stet), through any tempo changes and stops.
-- **A bouncing contact is one step, and never costs a hold.** What's proved is that a bounce hits no
-  note and uses no grace. That it's never a stray is only tested.
+- **A bouncing contact is one step, and never costs a hold,** however small the grace. What's proved
+  is that a bounce hits no note and uses no grace. That it's never a stray is only tested.
 - **Several lifts buy no more time off a hold than one.** In a finished song, a hold that was
   pressed is dropped exactly when its lifts, from that press until its end, add up to more than the
   grace. Bounces add nothing, however many there are. No tap is ever dropped, and a hold that's kept
@@ -314,8 +316,8 @@ at the largest Int. Your game's first `stet prove` repeats some of these proofs,
 - **Drawing the mines.**
 - **The order of grades and mines** that one scan reveals.
 - **What life and the combos come to.** Applying one gain, cost or change of combo is proved. Which
-  presses are strays, which amount goes with what, and that each thing counts once, in order and at
-  its own moment, are only tested.
+  presses are strays, which amount goes with what, which things a waiting hold holds back, and that
+  each thing counts once, in order and at its own moment, are only tested.
 - **That a long song makes no scan or frame slow,** since each only searches a lane's window, and
   the mines of any lane that are near its time.
 - **That the grace changes no note's error,** and no grade except by dropping a hold.

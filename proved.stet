@@ -194,9 +194,9 @@ pub fn one_grace_in_all(
   }
 
   spec before = judge
-  spec stepped_off = judge.stage_after(end, 0).field
   spec now = end - delays.sound
   judge.finish(end)
+  spec stepped_off = before.stage_after(end, 0).field
   proof a_scan_keeps_the_account(
     lifts,
     before.playfield().lanes[lane],
@@ -260,9 +260,10 @@ pub fn correction_after(
   }
 
   if end is some(time) {
-    spec before = judge.playfield()
-    spec stepped_off = judge.stage_after(time, 0).field
+    spec unfinished = judge
     judge.finish(time)
+    spec before = unfinished.playfield()
+    spec stepped_off = unfinished.stage_after(time, 0).field
     prove if keeps_to_lags {
       every lane in judge.playfield().lanes { lags.cover(lane) }
     } by {

@@ -75,6 +75,11 @@ pub type Judge {
     }
   }
 
+  // No stray is later than a scan that's still to come.
+  claim every time: Duration {
+    if (@latest_scan else time) <= time { @stage.ledger.has_no_stray_after(time - @delays.sound) }
+  }
+
   // The song stays the same, and no grade is changed or taken back.
   claim every method {
     identical(@timeline, old @timeline)
@@ -231,6 +236,9 @@ pub fn Judge.finish(edit self, time: Duration) fails StaleScan {
   claim if succeeds {
     @is_finished() and every lane in @stage.field.lanes { lane.is_all_graded() }
   }
+
+  // Nothing is left uncounted.
+  claim if succeeds { @stage.ledger.held_back().is_empty() }
 
   // No mine goes off once the player has stepped off.
   claim if succeeds {
@@ -396,6 +404,8 @@ internal spec fn Judge.is_ahead_of(self, other: Judge) -> Bool {
 }
 
 internal spec fn Judge.stage_after(self, time: Duration, contacts: u32) -> Stage {
+  require @accepts(time)
+
   now = time - @delays.sound
   @stage.advanced(now).with_contacts(now, contacts)
 }

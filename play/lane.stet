@@ -200,10 +200,14 @@ pub fn Lane.next_deadline(self, rules: Rules) -> Deadline? {
 
 // Returns the drop that will count first if the pad stays as it is, which needn't be graded first.
 pub fn Lane.first_drop(self, rules: Rules) -> Deadline? {
+  claim if result is some(drop) { @has_deadline(drop, rules) }
+
   if @pad is not :up(_) { return none }
   first = try @first_held
   var earliest: Deadline? = none
   for index in first..@held_end {
+    invariant if earliest is some(drop) { @has_deadline(drop, rules) }
+
     :held(hit) = @statuses[index] else continue
     deadline = @hold_deadline(index, hit, rules)
     if deadline.grade is not :dropped { continue }
@@ -438,6 +442,16 @@ spec fn Lane.is_first_hold_deadline(self, found: Deadline?, count: Int, rules: R
         first.time <= other.time
       }
     }
+}
+
+pub spec fn Lane.has_deadline(self, deadline: Deadline, rules: Rules) -> Bool {
+  deadline.index < @notes.size and deadline == @deadline_of(deadline.index, rules)
+}
+
+pub spec fn Lane.has_no_negative_grace(self) -> Bool {
+  every status in @statuses {
+    if status is :held(hit) { hit.grace_left >= 0s }
+  }
 }
 
 pub spec fn Lane.is_quiet_until(self, time: Duration, rules: Rules) -> Bool {

@@ -78,6 +78,7 @@ pub fn Minefield.end_bounce(edit self, lane: Size, opened: Duration, now: Durati
   claim never panics
   claim terminates
   claim @is_after_landing(old self, lane, :bounce(opened), now)
+  claim result >= 0 and @exploded_count == old @exploded_count + result
 
   before = @exploded_count
   for index in @first_armed..@mines.size {

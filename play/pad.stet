@@ -33,6 +33,10 @@ pub spec fn Pad.is_at_rest(self, now: Duration, bounce: Duration) -> Bool {
   self is :untouched or (self is :up(since) and since.micros() + bounce.micros() < now.micros())
 }
 
+pub spec fn Pad.has_been_down_since(self, time: Duration) -> Bool {
+  self is :down or (self is :up(since) and time <= since)
+}
+
 pub spec fn Pad.after_scan(self, now: Duration, is_closed: Bool) -> Pad {
   if is_closed { :down } else if self is :down { :up(now) } else { self }
 }

@@ -107,6 +107,8 @@ pub fn Playfield.expire(edit self, due: Due) -> Deadline {
   claim never panics
   claim terminates
   claim @scoreboard.room() == (old @scoreboard).room() - 1
+  claim result.index < @lanes[due.lane].notes.size
+  claim if (old self).has_no_negative_grace() { @has_no_negative_grace() }
 
   passed = @lanes[due.lane].next_deadline(@rules) else panic("a lane that was due has no deadline")
   judgment = @lanes[due.lane].expire(@rules) else panic("a deadline passed without a judgment")
@@ -122,8 +124,14 @@ pub fn Playfield.has_open_note(self, now: Duration) -> Bool {
 
 // Returns the place of the drop that will count first if the pads stay as they are.
 pub fn Playfield.first_drop(self) -> Place? {
+  proved require @has_no_negative_grace()
+
+  claim if result is some(place) { @is_due_within_a_bounce_of(place.time) }
+
   var first: Place? = none
   for number, lane in @lanes {
+    invariant if first is some(place) { @is_due_within_a_bounce_of(place.time) }
+
     drop = lane.first_drop(@rules) else continue
     if first is some(other) and other.time <= drop.counts_at { continue }
     first = Place.of_note(drop.counts_at, number, drop.index)
@@ -146,6 +154,9 @@ fn earliest_due(lanes: [Lane], rules: Rules) -> Due? {
 }
 
 pub fn has_bit(bits: u32, index: Size) -> Bool {
+  proved require index < 32
+
+  claim never panics
   claim result == is_closed(bits, index)
 
   ((bits >> index) & 1) == 1
@@ -177,6 +188,14 @@ pub spec fn Playfield.is_running_out_from(self, before: Playfield) -> Bool {
 
 pub spec fn Playfield.is_quiet_until(self, now: Duration) -> Bool {
   every lane in @lanes { lane.is_quiet_until(now, @rules) }
+}
+
+pub spec fn Playfield.has_no_negative_grace(self) -> Bool {
+  every lane in @lanes { lane.has_no_negative_grace() }
+}
+
+pub spec fn Playfield.is_due_within_a_bounce_of(self, time: Duration) -> Bool {
+  @next_due is some(due) and due.time.micros() <= time.micros() + @rules.bounce.micros()
 }
 
 pub spec fn Playfield.is_closing(self, contacts: u32, lane: Int) -> Bool {

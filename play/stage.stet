@@ -7,8 +7,8 @@
 part proofs/stage
 
 import ../song/mines { TimedMine, are_in_order }
-import ./lane { Lane, catching_up_is_part_of_a_scan, is_scanned }
-import ./ledger { Ledger }
+import ./lane { Lane, a_scan_leaves_no_negative_grace, catching_up_is_part_of_a_scan, is_scanned }
+import ./ledger { Entry, Ledger }
 import ./minefield { Minefield, MineState, other_lanes_make_no_difference }
 import ./place { Place }
 import ./playfield { Due, Playfield, has_bit, is_closed, with_nothing_due_all_is_graded }
@@ -20,6 +20,15 @@ pub type Stage {
   pub readonly ledger: Ledger,
 }
   claim @field.rules.bounce <= @minefield.linger
+
+  // Things are only held back while some note is due within a bounce of them.
+  claim if @ledger.limit is some(limit) { @field.is_due_within_a_bounce_of(limit.time) }
+  claim @field.has_no_negative_grace()
+
+  // The ledger has room for all that can still happen.
+  claim has_room(@ledger, @field, @minefield)
+  claim every entry in @ledger.held_back() { is_on_its_pad(entry, @field) }
+
   claim every method {
     @field.continues(old @field)
       and @minefield.continues(old @minefield)
@@ -31,6 +40,7 @@ type Turn { due: Due, is_mine: Bool }
 
 pub fn Stage.new(take field: Playfield, take mines: List<TimedMine>, stakes: Stakes) -> Stage {
   proved require are_in_order(mines) and mines.all_distinct(mine => mine.id)
+  proved require every lane in field.lanes { lane.is_new() }
 
   minefield = Minefield(mines, stakes.reach, field.rules.bounce)
   ledger = Ledger(stakes, field.scoreboard.note_count(), minefield.mines.size)
@@ -39,6 +49,9 @@ pub fn Stage.new(take field: Playfield, take mines: List<TimedMine>, stakes: Sta
 
 // Most scans have no news, so a call would be much of their cost.
 pub inline fn Stage.scan(edit self, now: Duration, contacts: u32) {
+  proved require @ledger.has_no_stray_after(now)
+
+  claim @ledger.has_no_stray_after(now)
   claim @field.is_scan_of(old @field, now, contacts)
   claim identical(self, (old self).advanced(now).with_contacts(now, contacts))
   claim identical(@field, (old @field).advanced(now).with_contacts(now, contacts))
@@ -68,7 +81,7 @@ pub fn Stage.finish(edit self) {
   claim @field.scoreboard.is_full() and every lane in @field.lanes { lane.is_all_graded() }
   claim @field.is_running_out_from(old @field)
   claim identical(@field, (old @field).finished())
-  claim @minefield.is_over()
+  claim @minefield.is_over() and @ledger.held_back().is_empty()
   claim if old @field.contacts == 0 { @minefield.exploded() == (old @minefield).exploded() }
 
   while @next_turn() is some(turn) {
@@ -104,17 +117,25 @@ fn Stage.advance(edit self, now: Duration) {
 
 fn Stage.change_contacts(edit self, now: Duration, contacts: u32) {
   proved require @field.is_quiet_until(now) and contacts != @field.contacts
+  proved require @ledger.has_no_stray_after(now)
 
   claim never panics
   claim terminates
+  claim @ledger.has_no_stray_after(now)
   claim identical(@field, (old @field).with_contacts(now, contacts))
   claim @has_the_mines_after(old self, now, contacts)
   claim @field.is_scan_of(old @field, now, contacts)
 
-  place = Place.of_closing(now)
-
   // The lanes hear of the scan last, so a note that it hits is still open for all of its presses.
   for index, lane in @field.lanes {
+    invariant @ledger.continues(old @ledger) and has_room(@ledger, @field, @minefield)
+    invariant every entry in @ledger.held_back() {
+      if entry.event is :stray(number) {
+        (old @ledger).held_back().has(entry)
+          or (number < index and is_closed(contacts, number) and entry.place.time == now)
+      }
+    }
+
     invariant @minefield.continues(old @minefield)
     invariant every each, mine in @minefield.mines {
       @minefield.states[each]
@@ -126,29 +147,85 @@ fn Stage.change_contacts(edit self, now: Duration, contacts: u32) {
     }
 
     if not has_bit(contacts, index) or lane.pad is :down { continue }
-    landing = lane.landing(now, @field.rules)
+    spec landing = lane.landing(now, @field.rules)
     proof other_lanes_make_no_difference(old @minefield, @minefield, index, landing, now)
-    match landing {
-      :graded(note, grade) => @ledger.add_grade(note, grade, place)
-      :holding => {}
-      :idle => if @minefield.press(index, now) {
-        @ledger.add_mine(place)
-      } else if @field.has_open_note(now) {
-        @ledger.add_stray(index, place)
-      }
-      :bounce(opened) => {
-        add_kept_holds(edit @ledger, lane, index, now)
-        for _ in 0..@minefield.end_bounce(index, opened, now) { @ledger.add_mine(place) }
-      }
-    }
+    proof a_press_outlasts_a_wait(old self, index, now)
+    land(@field, edit @minefield, edit @ledger, index, now)
   }
 
   @field.change_contacts(now, contacts)
+  prove every index, lane in @field.lanes { lane.has_no_negative_grace() } by {
+    a_scan_leaves_no_negative_grace(
+      (old @field.lanes)[index],
+      lane,
+      now,
+      is_closed(contacts, index),
+      @field.rules,
+    )
+  }
+
   @ledger.hold_back_from(@field.first_drop())
+}
+
+// Sets off the mines that one lane's closing contact does, and adds all that it causes.
+fn land(
+  field: Playfield,
+  edit minefield: Minefield,
+  edit ledger: Ledger,
+  number: Size,
+  now: Duration,
+) {
+  proved require number < field.lanes.size and field.lanes[number].pad is not :down
+  proved require has_room(ledger, field, minefield)
+  proved require not (field.lanes[number].pad.is_at_rest(now, field.rules.bounce)
+    and ledger.has_stray_in(number))
+
+  claim never panics
+  claim terminates
+  claim minefield.is_after_landing(
+    old minefield,
+    number,
+    field.lanes[number].landing(now, field.rules),
+    now,
+  )
+  claim minefield.continues(old minefield)
+  claim ledger.continues(old ledger) and has_room(ledger, field, minefield)
+  claim every entry in ledger.held_back() {
+    if entry.event is :stray(lane) {
+      (old ledger).held_back().has(entry) or (lane == number and entry.place.time == now)
+    }
+  }
+
+  place = Place.of_closing(now)
+  match field.lanes[number].landing(now, field.rules) {
+    :graded(note, grade) => ledger.add_grade(note, grade, place)
+    :holding => {}
+    :idle => if minefield.press(number, now) {
+      ledger.add_mine(place)
+    } else if field.has_open_note(now) {
+      ledger.add_stray(number, place)
+    }
+    :bounce(opened) => {
+      add_kept_holds(edit ledger, field.lanes[number], number, now)
+      for added in 0..minefield.end_bounce(number, opened, now) {
+        invariant ledger.continues(old ledger) and ledger.has_no_new_stray(old ledger)
+        invariant ledger.mine_room() >= (old ledger).mine_room() - added
+
+        ledger.add_mine(place)
+      }
+    }
+  }
 }
 
 // A hold that waited past its end counts as its bounce closes, though the next scan grades it.
 fn add_kept_holds(edit ledger: Ledger, lane: Lane, number: Size, now: Duration) {
+  proved require every note in lane.notes { note.id < ledger.note_count() }
+
+  claim never panics
+  claim terminates
+  claim ledger.continues(old ledger) and ledger.has_no_new_stray(old ledger)
+  claim ledger.mine_room() >= (old ledger).mine_room()
+
   first = lane.first_held else return
   for index in first..lane.held_end {
     note = lane.notes[index]
@@ -176,6 +253,7 @@ fn Stage.expire(edit self, turn: Turn) {
   claim terminates
   claim 0 <= @turns_left() < (old self).turns_left()
   claim identical(@field, if turn.is_mine { old @field } else { (old @field).expired(turn.due) })
+  claim @ledger.has_no_new_stray(old @ledger)
 
   if not turn.is_mine {
     passed = @field.expire(turn.due)
@@ -191,6 +269,17 @@ fn Stage.expire(edit self, turn: Turn) {
 // The claims above are written in these terms.
 
 spec fn Stage.turns_left(self) -> Int { @field.scoreboard.room() + @minefield.turns_left() }
+
+spec fn has_room(ledger: Ledger, field: Playfield, minefield: Minefield) -> Bool {
+  ledger.note_count() == field.scoreboard.note_count()
+    and ledger.mine_room() >= minefield.mines.size - minefield.exploded().size
+}
+
+// If it's a stray, its pad is still down, or opened no earlier than it.
+spec fn is_on_its_pad(entry: Entry, field: Playfield) -> Bool {
+  :stray(number) = entry.event else return true
+  number < field.lanes.size and field.lanes[number].pad.has_been_down_since(entry.place.time)
+}
 
 // What becomes of a mine as a scan's contacts close.
 spec fn Stage.mine_after(self, index: Int, now: Duration, contacts: u32) -> MineState {
@@ -215,6 +304,7 @@ pub spec fn Stage.advanced(self, now: Duration) -> Stage {
 
   claim result.field.is_quiet_until(now) and result.minefield.is_quiet_until(now)
   claim result.minefield.is_catching_up_from(@minefield, now, @field.contacts)
+  claim result.ledger.has_no_new_stray(@ledger)
 
   if @next_turn() is some(turn) and turn.due.time < now {
     @expired(turn).advanced(now)
@@ -236,7 +326,7 @@ fn Stage.expired(self, turn: Turn) -> Stage {
 }
 
 pub fn Stage.with_contacts(self, now: Duration, contacts: u32) -> Stage {
-  proved require @field.is_quiet_until(now)
+  proved require @field.is_quiet_until(now) and @ledger.has_no_stray_after(now)
 
   var next = self
   if contacts != @field.contacts { next.change_contacts(now, contacts) }

@@ -34,3 +34,16 @@ pub proof fn catching_up_is_part_of_a_scan(
       == caught_up.is_nearest_open(index, now, rules.good)
   }
 }
+
+// A hold is dropped before a lift can use more grace than it has left.
+pub proof fn a_scan_leaves_no_negative_grace(
+  before: Lane,
+  after: Lane,
+  now: Duration,
+  is_closed: Bool,
+  rules: Rules,
+) {
+  require before.has_no_negative_grace() and is_scanned(before, after, now, is_closed, rules)
+
+  claim after.has_no_negative_grace()
+}

@@ -16,3 +16,13 @@ pub proof fn a_pause_changes_nothing(stage: Stage, pause: Duration) {
     a_pause_changes_nothing(stage.expired(turn), pause)
   }
 }
+
+// A lane's presses are more than a bounce apart, so its last stray has been counted by its next.
+proof fn a_press_outlasts_a_wait(stage: Stage, lane: Size, now: Duration) {
+  require lane < stage.field.lanes.size and stage.field.is_quiet_until(now)
+
+  claim not (stage.field.lanes[lane].pad.is_at_rest(now, stage.field.rules.bounce)
+    and stage.ledger.has_stray_in(lane))
+
+  prove if stage.field.next_due is some(due) { now <= due.time }
+}
