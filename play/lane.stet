@@ -198,8 +198,8 @@ pub fn Lane.next_deadline(self, rules: Rules) -> Deadline? {
   if (miss.time, miss.index) < (hold.time, hold.index) { miss } else { hold }
 }
 
-// Returns the drop that will count first if the pad stays as it is, which needn't be graded first.
-pub fn Lane.first_drop(self, rules: Rules) -> Deadline? {
+// Of the drops that have to wait out a bounce, returns the one that would count first.
+pub fn Lane.first_wait(self, rules: Rules) -> Deadline? {
   claim if result is some(drop) { @has_deadline(drop, rules) }
 
   if @pad is not :up(_) { return none }
@@ -210,7 +210,7 @@ pub fn Lane.first_drop(self, rules: Rules) -> Deadline? {
 
     :held(hit) = @statuses[index] else continue
     deadline = @hold_deadline(index, hit, rules)
-    if deadline.grade is not :dropped { continue }
+    if deadline.counts_at == deadline.time { continue }
     if earliest is some(other) and other.counts_at <= deadline.counts_at { continue }
     earliest = deadline
   }

@@ -122,8 +122,8 @@ pub fn Playfield.has_open_note(self, now: Duration) -> Bool {
   @lanes.any(lane => lane.has_open_note(now, @rules))
 }
 
-// Returns the place of the drop that will count first if the pads stay as they are.
-pub fn Playfield.first_drop(self) -> Place? {
+// Of the drops that have to wait out a bounce, returns the place of the one that would count first.
+pub fn Playfield.first_wait(self) -> Place? {
   proved require @has_no_negative_grace()
 
   claim if result is some(place) { @is_due_within_a_bounce_of(place.time) }
@@ -132,7 +132,7 @@ pub fn Playfield.first_drop(self) -> Place? {
   for number, lane in @lanes {
     invariant if first is some(place) { @is_due_within_a_bounce_of(place.time) }
 
-    drop = lane.first_drop(@rules) else continue
+    drop = lane.first_wait(@rules) else continue
     if first is some(other) and other.time <= drop.counts_at { continue }
     first = Place.of_note(drop.counts_at, number, drop.index)
   }

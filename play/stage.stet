@@ -164,7 +164,7 @@ fn Stage.change_contacts(edit self, now: Duration, contacts: u32) {
     )
   }
 
-  @ledger.hold_back_from(@field.first_drop())
+  @ledger.hold_back_from(@field.first_wait())
 }
 
 // Sets off the mines that one lane's closing contact does, and adds all that it causes.
@@ -260,7 +260,9 @@ fn Stage.expire(edit self, turn: Turn) {
     note = @field.lanes[turn.due.lane].notes[passed.index].id
     place = Place.of_note(passed.counts_at, turn.due.lane, passed.index)
     @ledger.add_grade(note, passed.grade, place)
-    @ledger.hold_back_from(@field.first_drop())
+
+    // A deadline can end a wait, but only a contact that opens can lead to one.
+    if @ledger.limit is not none { @ledger.hold_back_from(@field.first_wait()) }
   } else if @minefield.expire(@field.contacts) {
     @ledger.add_mine(Place.of_mine(turn.due.time, turn.due.lane))
   }
