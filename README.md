@@ -243,7 +243,8 @@ raise it, so on that calibration song it's 550ms.
 frame of 36 arrows. Loading took 0.3ms for 2,000 notes, and 0.6s for a million notes with 10,000
 different tempos. That grows with the square of the number of unrelated tempos: 32,000 of them, each
 with six decimal places, took 8s. [test/minefield.stet](test/minefield.stet) loads, plays and draws
-a million mines in 0.4s.
+a million mines in 0.4s, and [test/backlog.stet](test/backlog.stet) loads two million notes and
+mines and plays them all within one hold's wait in about a second.
 
 A scan with news looks at each hold that's being held, which is usually at most one in a lane. With
 32 lanes of 4ms holds, pressed early every 2ms, a scan took about 20µs.
@@ -326,8 +327,9 @@ at the largest Int. Your game's first `stet prove` repeats some of these proofs,
 Random songs with tempo changes, stops and fractional beats are played at five display rates and
 with uneven frames. Their grades, scores, arrows, mines, strays, life and combos are compared with
 those of a plain judge that looks at every note and mine on every tick. Some are played on pads that
-chatter, so that holds often wait out a bounce. Others, at real tempos, have their correction
-compared after each scan with a plain one that looks at every pair of notes.
+chatter, so that holds often wait out a bounce, with graces on both sides of the bounce limit.
+Others, at real tempos, have their correction compared after each scan with a plain one that looks
+at every pair of notes.
 
 ## What's checked at run time
 These settings panic as they're made, and no others do:

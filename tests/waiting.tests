@@ -1,6 +1,6 @@
 // The order in which things count while a hold waits out a bounce, as a game sees it.
 
-import rhythm { Chart, Fraction, Judge, Mine, Note, Stakes }
+import rhythm { Chart, Fraction, Judge, Mine, Note, Rules, Stakes }
 import ./steps { Step, chart_of, down, grades, hold, played, played_until, press, tap }
 
 // Lane 0 has a hold from 500ms to 2,500ms.
@@ -99,4 +99,41 @@ test "two scans on one tick of the wait count in turn, whatever their lanes" {
   judge.scan(1507ms, 0b0110)
   judge.scan(1511ms, 0b0110)
   expect judge.life() == life
+}
+
+test "a waiting drop keeps its lane's turn among the deadlines on its tick" {
+  // Lane 1's drop and the other lane's kept hold are both on 1,505ms.
+  (lane, life_during, combo) = each((0, 52, 0), (2, 50, 1))
+  kept = Note { lane, beat: Fraction(1), hold_until: Fraction(301, 100) }
+  new = Judge(chart_of([hold(1, 1, 5), kept]))
+  steps = down([(500, 1000), (1115, 1500)], lane: 1) + down([(500, 2000)], lane)
+  expect played_until(new, steps, 1506ms).life() == life_during
+  expect played(new, steps).combo() == combo
+}
+
+test "a waiting drop counts after an earlier beat of its lane that's missed on its tick" {
+  // The hold is pressed past the tap, whose window ends as the pad is lifted.
+  notes: List<Note> = [tap(0, 1000), hold(0, 1100, 2000)]
+  new = Judge(Chart { bpm: Fraction(60_000), notes }, rules: Rules { hold_grace: 0s })
+  expect played_until(new, down([(1100, 1135)]), 1136ms).life() == 42
+}
+
+test "waits that overlap without a break count every stray, each at its own moment" {
+  // Lanes 0 and 1 bounce by turns, lane 2's tap is open throughout, and the other 29 are stamped
+  // on.
+  chart = Chart { ..hold_and([hold(1, 1, 5), tap(2, 5)]), lane_count: 32 }
+  rules = Rules { good: 3s, hold_grace: 0s }
+  var judge = Judge(chart, rules: rules, stakes: Stakes { stray_cost: 1 })
+  judge.scan(500ms, 0b11)
+  for round in 0..100 {
+    start = 600ms + round * 12ms
+    judge.scan(start, 0)
+    judge.scan(start + 1ms, 0b10)
+    judge.scan(start + 6ms, 0)
+    judge.scan(start + 7ms, 0xffff_fff9)
+    judge.scan(start + 8ms, 0b01)
+    expect judge.strays() == 29 * (round + 1) and judge.life() == max(50 - 29 * round, 0)
+  }
+
+  expect judge.judgments().is_empty() and judge.failed_at() == 619ms
 }
