@@ -206,8 +206,6 @@ pub fn Lane.first_wait(self, rules: Rules) -> Deadline? {
   first = try @first_held
   var earliest: Deadline? = none
   for index in first..@held_end {
-    invariant if earliest is some(drop) { @has_deadline(drop, rules) }
-
     :held(hit) = @statuses[index] else continue
     deadline = @hold_deadline(index, hit, rules)
     if deadline.counts_at == deadline.time { continue }

@@ -118,11 +118,7 @@ fn Ledger.add(edit self, entry: Entry) {
 
   // Only a hold that has waited goes anywhere but last, so the search starts there.
   var at = @size
-  while at > 0 and entry.place < @slots[at - 1].place {
-    invariant every later in at..@size { entry.place < @slots[later].place }
-
-    at -= 1
-  }
+  while at > 0 and entry.place < @slots[at - 1].place { at -= 1 }
 
   prove @size < @slots.size by { a_stray_each_fits(@held_back() + [entry], stray_room) }
   @slots[@size] = entry

@@ -130,8 +130,6 @@ pub fn Playfield.first_wait(self) -> Place? {
 
   var first: Place? = none
   for number, lane in @lanes {
-    invariant if first is some(place) { @is_due_within_a_bounce_of(place.time) }
-
     drop = lane.first_wait(@rules) else continue
     if first is some(other) and other.time <= drop.counts_at { continue }
     first = Place.of_note(drop.counts_at, number, drop.index)

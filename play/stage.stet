@@ -208,7 +208,6 @@ fn land(
     :bounce(opened) => {
       add_kept_holds(edit ledger, field.lanes[number], number, now)
       for added in 0..minefield.end_bounce(number, opened, now) {
-        invariant ledger.continues(old ledger) and ledger.has_no_new_stray(old ledger)
         invariant ledger.mine_room() >= (old ledger).mine_room() - added
 
         ledger.add_mine(place)

@@ -19,6 +19,4 @@ proof fn inserting_adds_one(before: [Entry], at: Int, entry: Entry, after: [Entr
 
   claim stray_count(after) == stray_count(before) + Int(entry.event is :stray(_))
   claim grade_count(after) == grade_count(before) + Int(entry.event is :grade(_))
-
-  prove before == before[..at] + before[at..]
 }

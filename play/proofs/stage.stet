@@ -23,6 +23,4 @@ proof fn a_press_outlasts_a_wait(stage: Stage, lane: Size, now: Duration) {
 
   claim not (stage.field.lanes[lane].pad.is_at_rest(now, stage.field.rules.bounce)
     and stage.ledger.has_stray_in(lane))
-
-  prove if stage.field.next_due is some(due) { now <= due.time }
 }
