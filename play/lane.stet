@@ -198,22 +198,22 @@ pub fn Lane.next_deadline(self, rules: Rules) -> Deadline? {
   if (miss.time, miss.index) < (hold.time, hold.index) { miss } else { hold }
 }
 
-// Of the drops that have to wait out a bounce, returns the one that would count first.
-pub fn Lane.first_wait(self, rules: Rules) -> Deadline? {
-  claim if result is some(drop) { @has_deadline(drop, rules) }
+// Returns the drop that has to wait out a bounce, if any does. Only one can, since there was a lift
+// between any two holds' presses, which leaves their graces more than a bounce apart.
+pub fn Lane.waiting_drop(self, rules: Rules) -> Deadline? {
+  claim if result is some(drop) {
+    drop.index < @notes.size and drop == @deadline_of(drop.index, rules)
+  }
 
   if @pad is not :up(_) { return none }
   first = try @first_held
-  var earliest: Deadline? = none
   for index in first..@held_end {
     :held(hit) = @statuses[index] else continue
     deadline = @hold_deadline(index, hit, rules)
-    if deadline.counts_at == deadline.time { continue }
-    if earliest is some(other) and other.counts_at <= deadline.counts_at { continue }
-    earliest = deadline
+    if deadline.counts_at < deadline.time { return deadline }
   }
 
-  earliest
+  none
 }
 
 // Lets the next deadline pass, if there is one.
@@ -440,10 +440,6 @@ spec fn Lane.is_first_hold_deadline(self, found: Deadline?, count: Int, rules: R
         first.time <= other.time
       }
     }
-}
-
-pub spec fn Lane.has_deadline(self, deadline: Deadline, rules: Rules) -> Bool {
-  deadline.index < @notes.size and deadline == @deadline_of(deadline.index, rules)
 }
 
 pub spec fn Lane.has_no_negative_grace(self) -> Bool {

@@ -130,7 +130,7 @@ pub fn Playfield.first_wait(self) -> Place? {
 
   var first: Place? = none
   for number, lane in @lanes {
-    drop = lane.first_wait(@rules) else continue
+    drop = lane.waiting_drop(@rules) else continue
     if first is some(other) and other.time <= drop.counts_at { continue }
     first = Place.of_note(drop.counts_at, number, drop.index)
   }
