@@ -66,11 +66,12 @@ score: 3, life: 34, best combo: 1
 Every time that you pass in is on the **song clock**: the position in the music that you're sending
 to the speakers at that moment. It may be negative during a lead-in. A tick is one microsecond.
 
-- **Stamp each scan with when the pads were read,** and read them at their own rate. If you only read
-  them once a frame, the steps are rounded to frames before the judge sees them. The bounce filter
-  needs [fine stamps](#how-fine-the-stamps-have-to-be).
-- **Keep scanning while the song plays,** at least once a frame, even if nothing changes. Only a scan
-  moves the judge on, so that's what reveals a miss, the end of a hold or a mine that's stood on.
+- **Stamp each scan with when the pads were read,** and read them at their own rate. If you only
+  read them once a frame, the steps are rounded to frames before the judge sees them. The bounce
+  filter needs [fine stamps](#how-fine-the-stamps-have-to-be).
+- **Keep scanning while the song plays,** at least once a frame, even if nothing changes. Only a
+  scan moves the judge on, so that's what reveals a miss, the end of a hold or a mine that's stood
+  on.
 - **Pass no scans while it's [paused](#pausing).**
 - **Scan from the lead-in until `is_finished()`.** A pad that's down in the first scan counts as a
   press. And the player is still hearing the music after you've sent its end, so calling `finish`
@@ -83,9 +84,10 @@ is worked out exactly, and rounded once to the nearest tick.
 
 ### How fine the stamps have to be
 The judge knows a bounce only by its stamps: the scan that finds a contact closed again has to be at
-most `Rules.bounce`, 10ms by default, after the one that found it open. If your stamps move in steps,
-a bounce is sure to be filtered only if its length, rounded up to whole steps, is within that limit.
-Otherwise it can be a lift, which uses a hold's grace, and a new press, which can hit a second note.
+most `Rules.bounce`, 10ms by default, after the one that found it open. If your stamps move in
+steps, a bounce is sure to be filtered only if its length, rounded up to whole steps, is within that
+limit. Otherwise it can be a lift, which uses a hold's grace, and a new press, which can hit a
+second note.
 
 - **A clock that moves in steps of over 10ms,** as an audio position may, makes two presses of any
   bounce that spans a step, however often you read the pads. With steps of 20ms, a bounce from 519
@@ -107,12 +109,12 @@ you read from the pads while paused, and scan again once the music goes on from 
 
 The first scan afterward is compared with the last one before, and only the song clock counts:
 
-- **A pad that's the same in both** hasn't moved. A hold under it goes on and has used no grace, even
-  if the player stepped off in between. If it's up in both, its lift goes on where it left off.
-- **A pad that was down and is now up** is lifted at that scan, and its hold uses grace from then on.
-  So give the player time to get back on before you resume.
-- **A pad that was up and is now down** is a press at that scan, like any other. If it opened at most
-  10ms earlier on the song clock, it's a bounce.
+- **A pad that's the same in both** hasn't moved. A hold under it goes on and has used no grace,
+  even if the player stepped off in between. If it's up in both, its lift goes on where it left off.
+- **A pad that was down and is now up** is lifted at that scan, and its hold uses grace from then
+  on. So give the player time to get back on before you resume.
+- **A pad that was up and is now down** is a press at that scan, like any other. If it opened at
+  most 10ms earlier on the song clock, it's a bounce.
 
 ## Calls
 | Call | What it does |
@@ -154,10 +156,10 @@ grace. Exactly the grace is allowed. So two lifts of 60ms cost the same as one o
 **A bounce isn't a lift,** and uses none of the grace. So even with a grace of 0, a hold is kept
 through gaps of 10ms or less, whether they're bounces or very fast pats.
 
-A longer gap counts from its first tick. So if the grace runs out within 10ms of the contact opening,
-the hold **waits**, even past its end, until the contact closes again or has been open for too long
-to be bouncing. If it closes past the hold's end, that scan counts the hold toward life and the
-combo, and the next scan grades it.
+A longer gap counts from its first tick. So if the grace runs out within 10ms of the contact
+opening, the hold **waits**, even past its end, until the contact closes again or has been open for
+too long to be bouncing. If it closes past the hold's end, that scan counts the hold toward life and
+the combo, and the next scan grades it.
 
 ## Mines
 A mine has a lane and a beat, and is timed like a note, but gets no grade. A chart is refused if a
@@ -210,7 +212,7 @@ lower lanes go first, then notes before mines, then earlier beats.
 **While a hold [waits out a bounce](#holds),** whatever would count after its drop has no effect yet
 on life, the combos or failure. The scan that ends the wait counts all that, in order, except what
 another waiting hold still holds back, and `finish` leaves nothing uncounted. Grades, the score,
-mines that go off and the number of strays aren't held back, so life can trail them by up to 10ms.
+mines that go off and the number of strays aren't held back, so life can briefly trail them.
 
 The grades that `finish` gives count in the same way. So quitting can fail a song, at a moment later
 than the one at which the player quit.
@@ -266,7 +268,8 @@ further apart than that limit, every bounce that they catch counts as a lift and
   earlier note, even of two that share a tick. It's judged at its scan's time less the sound delay,
   and its error and the `Rules` decide its grade. A hold that has begun only needs its pad down, so
   the same press can also keep one going.
-- **A note that no press hits is missed** by the first scan after its window, and by no earlier scan.
+- **A note that no press hits is missed** by the first scan after its window, and by no earlier
+  scan.
 - **The same steps earn the same grades, in the same order, and the same score at any display
   rate.** The results depend only on the scans in which a contact changed, and on the time that you
   pass to `finish`. Other scans make no difference, and nor does when you ask for grades.
@@ -334,8 +337,8 @@ at every pair of notes.
 ## What's checked at run time
 These settings panic as they're made, and no others do:
 
-- `Rules` with a negative value, with `perfect` over `great`, or with `great` over `good`. The fields
-  that you leave out keep their defaults, so a `good` of 50ms needs a lower `great` too. Any
+- `Rules` with a negative value, with `perfect` over `great`, or with `great` over `good`. The
+  fields that you leave out keep their defaults, so a `good` of 50ms needs a lower `great` too. Any
   `hold_grace` of 0 or more goes with any `bounce` of 0 or more.
 - `Stakes` with a negative gain, cost or `reach`.
 - A `View` whose `ahead` or `behind` is negative or NaN.
