@@ -189,6 +189,8 @@ pub spec fn Playfield.is_quiet_until(self, now: Duration) -> Bool {
 }
 
 pub spec fn Playfield.has_no_negative_grace(self) -> Bool {
+  opaque
+
   every lane in @lanes { lane.has_no_negative_grace() }
 }
 

@@ -272,6 +272,8 @@ fn Stage.expire(edit self, turn: Turn) {
 spec fn Stage.turns_left(self) -> Int { @field.scoreboard.room() + @minefield.turns_left() }
 
 spec fn has_room(ledger: Ledger, field: Playfield, minefield: Minefield) -> Bool {
+  opaque
+
   ledger.note_count() == field.scoreboard.note_count()
     and ledger.mine_room() >= minefield.mines.size - minefield.exploded().size
 }
