@@ -309,7 +309,7 @@ The compiler also checks that no call in the table above allocates in a native b
 The proofs rely on the claims of Stet's own sorts and big integers. Sums of times stop at the limits
 of a Duration, which is about 36,000 years, in the claims as in the code. The count of strays stops
 at the largest Int. Your game's first `stet prove` repeats some of these proofs, which takes about
-45 seconds.
+a minute.
 
 ## What's only tested
 - **Which charts load.** Generated charts are refused just when they have a mistake, whose beat is
