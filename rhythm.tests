@@ -1,15 +1,8 @@
-fn tap(lane: Int, beat: u32) -> Note { Note { lane, beat: Fraction(beat) } }
-
-fn hold(lane: Int, beat: u32, until: u32) -> Note {
-  Note { lane, beat: Fraction(beat), hold_until: Fraction(until) }
+import ./tests/steps {
+  chart_in_ms, chart_of, down, grades, grades_by_note, hold, played, stand, tap,
 }
 
-// A beat lasts a second.
-fn chart_of(notes: List<Note>) -> Chart { Chart { bpm: Fraction(60), notes } }
-
-fn grades(judgments: [Judgment]) -> List<Grade> { judgments.map(judgment => judgment.grade) }
-
-// Returns the grades that a scan leads to, after any that haven't been reported.
+// Returns the judgments that a scan leads to, after any that haven't been reported.
 fn Judge.news(edit self, time: Duration, contacts: u32) -> List<Judgment> {
   @scan(time, contacts)
   var judgments = List<Judgment>()
@@ -17,8 +10,12 @@ fn Judge.news(edit self, time: Duration, contacts: u32) -> List<Judgment> {
   judgments
 }
 
+fn Judge.new_grades(edit self, time: Duration, contacts: u32) -> List<Grade> {
+  @news(time, contacts).map(judgment => judgment.grade)
+}
+
 test "each arrow of a jump gets its own grade" {
-  var judge = Judge(chart_of([tap(3, 1), tap(0, 1)]))
+  var judge = Judge(chart_of([tap(3, 2), tap(0, 2)]))
   expect judge.news(990ms, 0b0001) == [Judgment { note: 1, grade: :perfect, error: -10ms }]
   expect not judge.is_finished()
   expect judge.news(1040ms, 0b1001) == [Judgment { note: 0, grade: :great, error: 40ms }]
@@ -26,56 +23,56 @@ test "each arrow of a jump gets its own grade" {
 }
 
 test "a step is judged against the music as it's heard" {
-  var judge = Judge(chart_of([tap(0, 1)]), Delays { sound: 200ms })
+  var judge = Judge(chart_of([tap(0, 2)]), Delays { sound: 200ms })
   expect judge.news(1200ms, 1) == [Judgment { note: 0, grade: :perfect, error: 0s }]
 }
 
 test "a note is missed only after its window's last tick" {
-  var judge = Judge(chart_of([tap(0, 1), tap(1, 1)]))
+  var judge = Judge(chart_of([tap(0, 2), tap(1, 2)]))
   expect judge.news(1135ms, 0).is_empty()
-  expect grades(judge.news(1135ms, 0b01)) == [:good]
-  expect grades(judge.news(1_135_001us, 0b11)) == [:miss]
+  expect judge.new_grades(1135ms, 0b01) == [:good]
+  expect judge.new_grades(1_135_001us, 0b11) == [:miss]
 }
 
 test "standing on a pad hits nothing" {
-  var judge = Judge(chart_of([tap(0, 1)]))
+  var judge = Judge(chart_of([tap(0, 2)]))
   for ms in 0..2000 { judge.scan(ms * 1ms, 1) }
-  expect grades(judge.judgments()) == [:miss]
+  expect grades(judge) == [:miss]
 }
 
 test "a pad that's down in the first scan is a press" {
   var judge = Judge(chart_of([tap(0, 0)]))
-  expect grades(judge.news(0s, 1)) == [:perfect]
+  expect judge.new_grades(0s, 1) == [:perfect]
 }
 
 test "after a long gap, misses come in the order of the music" {
-  var judge = Judge(chart_of([tap(0, 3), tap(1, 2), tap(0, 1)]))
+  var judge = Judge(chart_of([tap(0, 6), tap(1, 4), tap(0, 2)]))
   expect judge.news(1m, 0).map(judgment => judgment.note) == [2, 1, 0]
 }
 
 test "a stale scan is refused, and changes nothing" {
-  var judge = Judge(chart_of([tap(0, 1)]))
+  var judge = Judge(chart_of([tap(0, 2)]))
   judge.scan(1s, 0)
   expect judge.scan(999ms, 1) fails StaleScan { time: 999ms, latest: 1s }
   expect judge.finish(998ms) fails StaleScan { time: 998ms, latest: 1s }
-  expect grades(judge.news(1s, 1)) == [:perfect]
+  expect judge.new_grades(1s, 1) == [:perfect]
 }
 
 test "quitting early grades the notes that are left, and only once" {
-  var judge = Judge(chart_of([tap(0, 1), tap(1, 9)]))
+  var judge = Judge(chart_of([tap(0, 2), tap(1, 18)]))
   judge.scan(1s, 1)
   judge.finish(2s)
   expect judge.is_finished()
   judge.scan(9s, 0b10)
   judge.finish(10s)
-  expect grades(judge.judgments()) == [:perfect, :miss]
+  expect grades(judge) == [:perfect, :miss]
 }
 
 test "the last of 32 lanes works, and bits past a chart's lanes are ignored" {
-  var wide = Judge(Chart { ..chart_of([tap(31, 1)]), lane_count: 32 })
-  expect grades(wide.news(1s, 0x8000_0000)) == [:perfect]
+  var wide = Judge(Chart { ..chart_of([tap(31, 2)]), lane_count: 32 })
+  expect wide.new_grades(1s, 0x8000_0000) == [:perfect]
 
-  var narrow = Judge(chart_of([tap(0, 1)]))
+  var narrow = Judge(chart_of([tap(0, 2)]))
   expect narrow.news(1s, 0xffff_fff0).is_empty()
 }
 
@@ -86,19 +83,8 @@ test "a chart with no notes is finished from the start" {
   expect judge.score() == 0
 }
 
-// Plays lane 0 of a chart whose beats are milliseconds. The contact closes and opens by turns.
-fn grades_for(notes: List<Note>, edges: [Duration]) -> List<Grade> {
-  var judge = Judge(Chart { bpm: Fraction(60_000), notes })
-  for index, time in edges {
-    judge.scan(time, if index % 2 == 0 { 1 } else { 0 })
-  }
-
-  judge.finish(1m)
-  grades(judge.judgments().sorted_by(judgment => judgment.note))
-}
-
 test "a hold gets its press's grade, but only once it has ended" {
-  var judge = Judge(chart_of([hold(0, 1, 3)]))
+  var judge = Judge(chart_of([hold(0, 2, 6)]))
   expect judge.news(1050ms, 1).is_empty()
   expect judge.news(3s, 1).is_empty()
   expect judge.news(3001ms, 1) == [Judgment { note: 0, grade: :great, error: 50ms }]
@@ -106,7 +92,7 @@ test "a hold gets its press's grade, but only once it has ended" {
 
 test "a hold ends on its exact beat, after the tempo change and the stop inside it" {
   var judge = Judge(Chart {
-    ..chart_of([Note { lane: 0, beat: Fraction(1, 2), hold_until: Fraction(8, 3) }]),
+    ..chart_of([Note { lane: 0, beat: Fraction(1, 2), hold_until: Fraction(8, 3) }], bpm: 60),
     tempo_changes: [TempoChange { beat: Fraction(1), bpm: Fraction(120) }],
     stops: [Stop { beat: Fraction(5, 2), length: 400ms }],
   })
@@ -114,68 +100,72 @@ test "a hold ends on its exact beat, after the tempo change and the stop inside 
   // A beat of a second, five thirds of a beat of 500ms, and the stop.
   expect judge.news(500ms, 1).is_empty()
   expect judge.news(2_233_333us, 1).is_empty()
-  expect grades(judge.news(2_233_334us, 1)) == [:perfect]
+  expect judge.new_grades(2_233_334us, 1) == [:perfect]
 }
 
 test "a hold is dropped if its pad is up for longer than the grace" {
-  notes: List<Note> = [hold(0, 1000, 3000)]
-  expect grades_for(notes, [1s, 2s, 2120ms]) == [:perfect]
-  expect grades_for(notes, [1s, 2s, 2_120_001us]) == [:dropped]
-  expect grades_for(notes, [1s, 2880ms]) == [:perfect]
-  expect grades_for(notes, [1s, 2_879_999us]) == [:dropped]
+  new = Judge(chart_in_ms([hold(0, 1000, 3000)]))
+  expect grades_by_note(played(new, down([(1000, 2000), (2120, 6000)]))) == [:perfect]
+  expect grades_by_note(played(new, [stand(0, 1s, 2s), stand(0, 2_120_001us, 6s)])) == [:dropped]
+  expect grades_by_note(played(new, down([(1000, 2880)]))) == [:perfect]
+  expect grades_by_note(played(new, [stand(0, 1s, 2_879_999us)])) == [:dropped]
 }
 
 test "a contact that closes again within 10ms has only bounced" {
-  notes: List<Note> = [tap(0, 1000), tap(0, 1030)]
-  expect grades_for(notes, [1s, 1020ms, 1030ms]) == [:perfect, :miss]
-  expect grades_for(notes, [1s, 1020ms, 1_030_001us]) == [:perfect, :perfect]
+  new = Judge(chart_in_ms([tap(0, 1000), tap(0, 1030)]))
+  expect grades_by_note(played(new, down([(1000, 1020), (1030, 6000)]))) == [:perfect, :miss]
+  expect grades_by_note(played(new, [stand(0, 1s, 1020ms), stand(0, 1_030_001us, 6s)]))
+    == [:perfect, :perfect]
 }
 
 test "a hold whose start was missed can't be joined" {
-  expect grades_for([hold(0, 1000, 3000)], [1200ms]) == [:miss]
+  expect grades_by_note(played(Judge(chart_in_ms([hold(0, 1000, 3000)])), down([(1200, 6000)])))
+    == [:miss]
 }
 
 test "a short hold can be hit after its end" {
-  expect grades_for([hold(0, 1000, 1020)], [1050ms, 1051ms]) == [:great]
+  expect grades_by_note(played(Judge(chart_in_ms([hold(0, 1000, 1020)])), down([(1050, 1051)])))
+    == [:great]
 }
 
 test "an early press for the next hold doesn't cost the one before it" {
-  notes: List<Note> = [hold(0, 1000, 2000), hold(0, 2000, 3000)]
-  expect grades_for(notes, [1s, 1870ms, 1950ms]) == [:perfect, :great]
+  new = Judge(chart_in_ms([hold(0, 1000, 2000), hold(0, 2000, 3000)]))
+  expect grades_by_note(played(new, down([(1000, 1870), (1950, 6000)]))) == [:perfect, :great]
 }
 
 test "a press that hits the next note also keeps a hold that would have been dropped" {
-  notes: List<Note> = [hold(0, 1000, 2000), tap(0, 2000)]
-  expect grades_for(notes, [1s, 1870ms]) == [:dropped, :miss]
-  expect grades_for(notes, [1s, 1870ms, 1980ms]) == [:perfect, :perfect]
-  expect grades_for(notes, [1s, 1870ms, 2s]) == [:dropped, :perfect]
+  new = Judge(chart_in_ms([hold(0, 1000, 2000), tap(0, 2000)]))
+  expect grades_by_note(played(new, down([(1000, 1870)]))) == [:dropped, :miss]
+  expect grades_by_note(played(new, down([(1000, 1870), (1980, 6000)]))) == [:perfect, :perfect]
+  expect grades_by_note(played(new, down([(1000, 1870), (2000, 6000)]))) == [:dropped, :perfect]
 }
 
 test "a pad that's up for longer than a bounce during a hold makes a new press" {
-  notes: List<Note> = [hold(0, 1000, 2000), tap(0, 2000)]
-  expect grades_for(notes, [1s, 1890ms, 1900ms]) == [:perfect, :miss]
-  expect grades_for(notes, [1s, 1890ms, 1_900_001us]) == [:perfect, :good]
+  new = Judge(chart_in_ms([hold(0, 1000, 2000), tap(0, 2000)]))
+  expect grades_by_note(played(new, down([(1000, 1890), (1900, 6000)]))) == [:perfect, :miss]
+  expect grades_by_note(played(new, [stand(0, 1s, 1890ms), stand(0, 1_900_001us, 6s)]))
+    == [:perfect, :good]
 }
 
 test "a late player whose two steps swap a tap and a hold still keeps the hold" {
-  notes: List<Note> = [tap(0, 1000), hold(0, 1100, 5000)]
-  expect grades_for(notes, [1060ms, 1090ms, 1120ms]) == [:good, :great]
+  new = Judge(chart_in_ms([tap(0, 1000), hold(0, 1100, 5000)]))
+  expect grades_by_note(played(new, down([(1060, 1090), (1120, 6000)]))) == [:good, :great]
 }
 
 test "finishing as the music's end is sent drops a hold that the player is still hearing" {
-  var judge = Judge(chart_of([hold(0, 1, 2)]), Delays { sound: 200ms })
+  var judge = Judge(chart_of([hold(0, 2, 4)]), Delays { sound: 200ms })
   judge.scan(1200ms, 1)
   var cut_short = copy judge
   cut_short.finish(2s)
-  expect grades(cut_short.judgments()) == [:dropped]
-  expect grades(judge.news(2201ms, 1)) == [:perfect] and judge.is_finished()
+  expect grades(cut_short) == [:dropped]
+  expect judge.new_grades(2201ms, 1) == [:perfect] and judge.is_finished()
 }
 
 test "quitting during a hold drops it" {
-  var judge = Judge(chart_of([hold(0, 1, 3)]))
+  var judge = Judge(chart_of([hold(0, 2, 6)]))
   judge.scan(1s, 1)
   judge.finish(2s)
-  expect grades(judge.judgments()) == [:dropped]
+  expect grades(judge) == [:dropped]
 }
 
 // Returns each arrow's note, its two ends in thousandths of a beat, and its state.
@@ -191,12 +181,12 @@ fn Judge.picture(self, time: Duration) -> List<(Int, F64, F64, ArrowState)> {
 test "an arrow is seen on its target just as its note is heard, whatever the delays" {
   sound = each(-20ms, 0s, 150ms)
   screen = each(0s, 45ms, 300ms)
-  judge = Judge(chart_of([tap(0, 1)]), Delays { sound, screen })
+  judge = Judge(chart_of([tap(0, 1)], bpm: 60), Delays { sound, screen })
   expect judge.picture(1s + sound - screen) == [(0, 0.0, 0.0, :waiting)]
 }
 
 test "only the arrows in view are drawn, including a hold with neither end in view" {
-  judge = Judge(chart_of([tap(0, 3), tap(0, 4), tap(0, 8), tap(0, 9), hold(1, 0, 20)]))
+  judge = Judge(chart_of([tap(0, 3), tap(0, 4), tap(0, 8), tap(0, 9), hold(1, 0, 20)], bpm: 60))
   expect judge.picture(4500ms) == [
     (1, -500.0, -500.0, :waiting),
     (2, 3500.0, 3500.0, :waiting),
@@ -205,7 +195,7 @@ test "only the arrows in view are drawn, including a hold with neither end in vi
 }
 
 test "a hit vanishes, a miss scrolls on, and a hold stays on its target until it's dropped" {
-  var judge = Judge(chart_of([tap(0, 1), tap(1, 1), hold(2, 1, 3)]))
+  var judge = Judge(chart_of([tap(0, 1), tap(1, 1), hold(2, 1, 3)], bpm: 60))
   judge.scan(1s, 0b101)
   judge.scan(1500ms, 0)
   expect judge.picture(1500ms) == [(1, -500.0, -500.0, :lost), (2, 0.0, 1500.0, :held)]
@@ -215,14 +205,14 @@ test "a hit vanishes, a miss scrolls on, and a hold stays on its target until it
 
 test "each arrow is in its note's lane" {
   var seen = List<(Int, Int)>()
-  judge = Judge(chart_of([tap(3, 1), hold(1, 2, 3), tap(0, 2)]))
+  judge = Judge(chart_of([tap(3, 1), hold(1, 2, 3), tap(0, 2)], bpm: 60))
   judge.each_arrow(0s, View {}, arrow => seen.push((arrow.note, arrow.lane)))
   expect seen == [(2, 0), (1, 1), (0, 3)]
 }
 
 test "every lane of a wide chart is drawn" {
   notes = List.filled_by(32, lane => tap(lane, 1))
-  judge = Judge(Chart { ..chart_of(notes), lane_count: 32 })
+  judge = Judge(Chart { ..chart_of(notes, bpm: 60), lane_count: 32 })
   var lanes = List<Int>()
   judge.each_arrow(0s, View {}, arrow => lanes.push(arrow.lane))
   expect lanes == notes.map(note => note.lane)
@@ -231,7 +221,7 @@ test "every lane of a wide chart is drawn" {
 type OutOfSprites {}
 
 test "a visit that fails ends the frame, and its failure reaches the game" {
-  judge = Judge(chart_of([tap(0, 1), tap(0, 2), tap(1, 1)]))
+  judge = Judge(chart_of([tap(0, 1), tap(0, 2), tap(1, 1)], bpm: 60))
   var visits = 0
   expect judge.each_arrow(0s, View {}, _ => {
     visits += 1
@@ -247,21 +237,22 @@ test "by default a chart has four lanes, and a view has eight beats ahead and on
 }
 
 test "a hold that's pressed early scrolls on to its target" {
-  var judge = Judge(chart_of([hold(0, 1, 3)]))
+  var judge = Judge(chart_of([hold(0, 1, 3)], bpm: 60))
   judge.scan(900ms, 1)
   expect judge.picture(900ms) == [(0, 100.0, 2100.0, :held)]
   expect judge.picture(1100ms) == [(0, 0.0, 1900.0, :held)]
 }
 
 test "a held tail stops at the target, though a slow screen is drawn ahead of the judge" {
-  var judge = Judge(chart_of([hold(0, 1, 3)]), Delays { screen: 100ms })
+  var judge = Judge(chart_of([hold(0, 1, 3)], bpm: 60), Delays { screen: 100ms })
   judge.scan(1s, 1)
   judge.scan(2950ms, 1)
   expect judge.picture(2950ms) == [(0, 0.0, 0.0, :held)]
 }
 
 test "a held arrow is drawn until it's graded, even with no room behind the targets" {
-  var judge = Judge(chart_of([hold(0, 1, 3)]), Delays { screen: 100ms }), seen = List<Arrow>()
+  var judge = Judge(chart_of([hold(0, 1, 3)], bpm: 60), Delays { screen: 100ms })
+  var seen = List<Arrow>()
   judge.scan(1s, 1)
   judge.scan(2950ms, 1)
   judge.each_arrow(2950ms, View { behind: 0.0 }, arrow => seen.push(arrow))
@@ -270,19 +261,16 @@ test "a held arrow is drawn until it's graded, even with no room behind the targ
 
 test "arrows freeze during a stop, and the note after it is due that much later" {
   stops: List<Stop> = [Stop { beat: Fraction(1), length: 500ms }]
-  var judge = Judge(Chart { ..chart_of([tap(0, 2)]), stops })
+  var judge = Judge(Chart { ..chart_of([tap(0, 2)], bpm: 60), stops })
   expect judge.picture(each(1s, 1250ms, 1500ms)) == [(0, 1000.0, 1000.0, :waiting)]
   expect judge.news(2500ms, 1) == [Judgment { note: 0, grade: :perfect, error: 0s }]
 }
 
 // Plays a note on each second, and steps at that time plus `lag` on the song clock.
 fn correction_for(delays: Delays, lag: Duration) -> Duration {
-  var judge = Judge(chart_of(List.filled_by(16, beat => tap(0, u32(beat)))), delays)
-  for beat in 0..16 {
-    judge.scan(beat * 1s + lag, 1)
-    judge.scan(beat * 1s + lag + 80ms, 0)
-  }
-
+  chart = chart_of(List.filled_by(16, beat => tap(0, u32(beat))), bpm: 60)
+  steps = List.filled_by(16, beat => stand(0, beat * 1s + lag, beat * 1s + lag + 80ms))
+  judge = played(Judge(chart, delays), steps)
   judge.suggested_correction() else panic("there's no suggestion")
 }
 

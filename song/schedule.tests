@@ -1,12 +1,8 @@
-fn tap(lane: Int, beat: u32) -> Note { Note { lane, beat: Fraction(beat) } }
-
-fn hold(lane: Int, beat: u32, until: u32) -> Note {
-  Note { lane, beat: Fraction(beat), hold_until: Fraction(until) }
-}
+import ../tests/steps { chart_of, hold, tap }
 
 // Returns each note's id, start and end, at one beat a second.
 fn times(notes: List<Note>) -> List<List<(Int, Int, Int)>> {
-  chart = Chart { bpm: Fraction(60), lane_count: 2, notes }
+  chart = Chart { ..chart_of(notes, bpm: 60), lane_count: 2 }
   lanes = by_lane(chart, Timeline(chart))
   lanes.map(lane => lane.map(note => (Int(note.id), note.time.seconds(), note.end.seconds())))
 }

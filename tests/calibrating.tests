@@ -4,88 +4,62 @@ import random { Rng }
 import rhythm {
   Chart, Delays, Fraction, Judge, Mine, Note, Rules, Stakes, Stop, TempoChange, Timeline,
 }
+import ./steps { Step, chart_of, long_after, played, press, scans_until, taps }
 
-const press_length = 50ms
-
-// Its time is a position in the music as it's heard.
-type Press { lane: Int, time: Duration }
-
-fn presses_for(chart: Chart, lag: Duration) -> List<Press> {
+// Returns a press for each note, all equally late.
+fn presses_for(chart: Chart, lag: Duration) -> List<Step> {
   timeline = Timeline(chart)
-  chart.notes.map(note => Press { lane: note.lane, time: timeline.time_of(note.beat) + lag })
+  chart.notes.map(note => press(note.lane, timeline.time_of(note.beat) + lag))
 }
 
-// Returns the time and the contacts of a scan at each end of each press, in order.
-fn scans_of(presses: [Press]) -> List<(Duration, u32)> {
-  edges = presses.map(press => press.time) + presses.map(press => press.time + press_length)
-  edges.sorted().map(time => {
-    var contacts: u32 = 0
-    for press in presses {
-      if press.time <= time < press.time + press_length { contacts |= u32(1) << press.lane }
-    }
-
-    (time, contacts)
-  })
-}
-
-fn play(chart: Chart, presses: [Press], stakes: Stakes = Stakes {}) -> Judge {
-  var judge = Judge(chart, stakes: stakes)
-  for (time, contacts) in scans_of(presses) { judge.scan(time, contacts) }
-  judge.finish(1h)
-  judge
-}
-
-// A beat lasts 500ms.
-fn chart_of(notes: List<Note>) -> Chart { Chart { bpm: Fraction(120), notes } }
-
-fn taps(lane: Int, count: Size, per_beat: u32) -> List<Note> {
-  List.filled_by(count, index => Note { lane, beat: Fraction(u32(index), per_beat) })
+fn correction_for(chart: Chart, lag: Duration) -> Duration? {
+  played(Judge(chart), presses_for(chart, lag)).suggested_correction()
 }
 
 test "late steps on close notes give no correction" {
   chart = chart_of(taps(0, 32, per_beat: 2))
-  judge = play(chart, presses_for(chart, 140ms))
+  judge = played(Judge(chart), presses_for(chart, 140ms))
   expect judge.score() == 31
   expect judge.suggested_correction() is none
 }
 
 test "close notes don't outvote the clear ones in another lane" {
-  chart = chart_of(taps(0, 32, per_beat: 2) + taps(1, 16, per_beat: 1))
-  judge = play(chart, presses_for(chart, 130ms))
+  chart = chart_of(taps(0, 32, per_beat: 2) + taps(1, 16))
+  judge = played(Judge(chart), presses_for(chart, 130ms))
   expect judge.score() == 47
   expect judge.suggested_correction() == 130ms
 }
 
 test "notes that are 500ms apart are clear, and two that are a tick closer aren't" {
-  var chart = chart_of(taps(0, 16, per_beat: 1))
-  expect play(chart, presses_for(chart, 40ms)).suggested_correction() == 40ms
+  var chart = chart_of(taps(0, 16))
+  expect correction_for(chart, 40ms) == 40ms
 
-  chart.notes[15].beat = Fraction(7_499_999, 500_000)
-  expect play(chart, presses_for(chart, 40ms)).suggested_correction() is none
+  chart.notes[15].beat = Fraction(7_999_999, 500_000)
+  expect correction_for(chart, 40ms) is none
 
   // That leaves 14 clear notes, so it takes two more.
-  chart.notes += taps(1, 1, per_beat: 1)
-  expect play(chart, presses_for(chart, 40ms)).suggested_correction() is none
-  chart.notes += taps(2, 1, per_beat: 1)
-  expect play(chart, presses_for(chart, 40ms)).suggested_correction() == 40ms
+  chart.notes += taps(1, 1)
+  expect correction_for(chart, 40ms) is none
+  chart.notes += taps(2, 1)
+  expect correction_for(chart, 40ms) == 40ms
 }
 
 test "a note is clear however close the notes of other lanes are" {
   notes = List.filled_by(16, index => Note { lane: index % 4, beat: Fraction(u32(index), 4) })
   chart = chart_of(notes)
-  expect play(chart, presses_for(chart, -20ms)).suggested_correction() == -20ms
+  expect correction_for(chart, -20ms) == -20ms
 }
 
 test "stops count toward the time between notes" {
   notes = taps(0, 16, per_beat: 2)
   stops = notes.map(note => Stop { beat: note.beat, length: 250ms })
   chart = Chart { ..chart_of(notes), stops }
-  expect play(chart, presses_for(chart, 25ms)).suggested_correction() == 25ms
+  expect correction_for(chart, 25ms) == 25ms
 }
 
 test "a note isn't clear just because its neighbors were never pressed" {
-  presses = List.filled_by(16, index => Press { lane: 0, time: index * 500ms + 10ms })
-  judge = play(chart_of(taps(0, 32, per_beat: 2)), presses)
+  presses = List.filled_by(16, index => press(0, (index + 1) * 500ms + 10ms))
+  judge = played(Judge(chart_of(taps(0, 32, per_beat: 2))), presses)
   expect judge.score() == 48
   expect judge.suggested_correction() is none
 }
@@ -95,17 +69,16 @@ test "holds are clear by their starts, and a dropped one's press counts" {
     Note { lane: 0, beat: Fraction(u32(beat)), hold_until: Fraction(u32(beat + 1)) }
   }))
 
-  judge = play(chart, presses_for(chart, 60ms))
+  judge = played(Judge(chart), presses_for(chart, 60ms))
   expect judge.score() == 0
   expect judge.suggested_correction() == 60ms
 }
 
 test "it takes a lag of 365ms to mislead it by default" {
-  chart = chart_of(taps(0, 17, per_beat: 1))
+  chart = chart_of(taps(0, 17))
   direction = each(1, -1)
-  expect play(chart, presses_for(chart, 364_999us * direction)).suggested_correction() is none
-  misled = play(chart, presses_for(chart, 365ms * direction))
-  expect misled.suggested_correction() == -135ms * direction
+  expect correction_for(chart, 364_999us * direction) is none
+  expect correction_for(chart, 365ms * direction) == -135ms * direction
 }
 
 // A random chart is laid out in units that last a tick at its first tempo.
@@ -147,10 +120,8 @@ fn random_chart(edit rng: Rng) -> Chart {
 }
 
 // Presses once for each note, each time with one of the lags, which are in ticks.
-fn unsteady_presses(edit rng: Rng, chart: Chart, lags: [Int]) -> List<Press> {
-  presses_for(chart, 0s).map(press => {
-    Press { ..press, time: press.time + one_of(edit rng, lags) * 1us }
-  })
+fn unsteady_presses(edit rng: Rng, chart: Chart, lags: [Int]) -> List<Step> {
+  presses_for(chart, 0s).map(exact => press(exact.lane, exact.down + one_of(edit rng, lags) * 1us))
 }
 
 test "the correction is between the least and the most that a player was out by" (seed: u64) {
@@ -160,7 +131,7 @@ test "the correction is between the least and the most that a player was out by"
     least = one_of(edit rng, [1, rng.between(1, most), most])
     for direction in [1, -1] {
       lags = [least, rng.between(least, most), most].map(lag => lag * direction)
-      judge = play(chart, unsteady_presses(edit rng, chart, lags))
+      judge = played(Judge(chart), unsteady_presses(edit rng, chart, lags))
       correction = judge.suggested_correction() else continue
       expect least <= correction.micros() * direction <= most
     }
@@ -171,7 +142,7 @@ test "the correction is between the least and the most that a player was out by"
 fn plain_clear_notes(chart: Chart) -> List<Bool> {
   starts = presses_for(chart, 0s)
   starts.map(own => {
-    starts.count(each => each.lane == own.lane and (each.time - own.time).abs() < 500ms) == 1
+    starts.count(each => each.lane == own.lane and (each.down - own.down).abs() < 500ms) == 1
   })
 }
 
@@ -188,12 +159,12 @@ test "after each scan, it's the middle error of the clear notes that have been g
   delays = Delays { sound: rng.between(-300, 300) * 1ms, screen: rng.between(-300, 300) * 1ms }
   lags = List.filled_by(50, _ => rng.between(-150_000, 150_000))
   var judge = Judge(chart, delays, Rules { good: rng.between(70, 600) * 1ms })
-  for (time, contacts) in scans_of(unsteady_presses(edit rng, chart, lags)) {
+  for (time, contacts) in scans_until(unsteady_presses(edit rng, chart, lags), long_after) {
     judge.scan(time + delays.sound, contacts)
     expect judge.suggested_correction() == plain_correction(judge, is_clear)
   }
 
-  judge.finish(1h)
+  judge.finish(long_after + delays.sound)
   expect judge.suggested_correction() == plain_correction(judge, is_clear)
 }
 
@@ -209,10 +180,10 @@ test "mines and failing change no grade, nor the score or the correction" (seed:
 
   presses =
     unsteady_presses(edit rng, chart, List.filled_by(50, _ => rng.between(-50_000, 50_000)) + [0])
-  mined = play(Chart { ..chart, mines }, presses, Stakes { mine_cost: 100 })
+  mined = played(Judge(Chart { ..chart, mines }, stakes: Stakes { mine_cost: 100 }), presses)
   expect mines.size < 50 or mined.failed_at() is not none
 
-  bare = play(chart, presses)
+  bare = played(Judge(chart), presses)
   expect mined.judgments() == bare.judgments() and mined.score() == bare.score()
   expect mined.suggested_correction() == bare.suggested_correction()
 }

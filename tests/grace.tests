@@ -1,7 +1,7 @@
 // A hold's one grace in all, as a game sees it.
 
 import rhythm { Chart, Delays, Fraction, Grade, Judge, Judgment, Note, Rules, Stakes }
-import ./steps { Step, chart_of, down, grades, hold, played, press, stand, tap }
+import ./steps { Step, chart_in_ms, chart_of, down, grades, hold, played, press, stand, tap }
 
 // It lasts from 500ms to 2,500ms.
 fn one_hold() -> Chart { chart_of([hold(0, 1, 5)]) }
@@ -61,7 +61,7 @@ test "a step back onto a hold that has run out of grace is a stray" {
 
 test "of two holds that are held at once, the one that was pressed first is dropped first" {
   notes: List<Note> = [hold(0, 1000, 1100), hold(0, 1100, 2000)]
-  new = Judge(Chart { bpm: Fraction(60_000), notes }, rules: Rules { hold_grace: 30ms })
+  new = Judge(chart_in_ms(notes), rules: Rules { hold_grace: 30ms })
   expect played(new, down([(1051, 1052), (1072, 1073), (1090, 2000)])).judgments() == [
     Judgment { note: 1, grade: :dropped, error: -49ms },
     Judgment { note: 0, grade: :good, error: 72ms },

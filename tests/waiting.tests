@@ -1,7 +1,7 @@
 // The order in which things count while a hold waits out a bounce, as a game sees it.
 
 import rhythm { Chart, Fraction, Judge, Mine, Note, Rules, Stakes }
-import ./steps { Step, chart_of, down, grades, hold, played, played_until, press, tap }
+import ./steps { Step, chart_in_ms, chart_of, down, grades, hold, played, played_until, press, tap }
 
 // Lane 0 has a hold from 500ms to 2,500ms.
 fn hold_and(notes: List<Note>) -> Chart { chart_of(notes + [hold(0, 1, 5)]) }
@@ -114,7 +114,7 @@ test "a waiting drop keeps its lane's turn among the deadlines on its tick" {
 test "a waiting drop counts after an earlier beat of its lane that's missed on its tick" {
   // The hold is pressed past the tap, whose window ends as the pad is lifted.
   notes: List<Note> = [tap(0, 1000), hold(0, 1100, 2000)]
-  new = Judge(Chart { bpm: Fraction(60_000), notes }, rules: Rules { hold_grace: 0s })
+  new = Judge(chart_in_ms(notes), rules: Rules { hold_grace: 0s })
   expect played_until(new, down([(1100, 1135)]), 1136ms).life() == 42
 }
 
