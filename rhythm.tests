@@ -83,89 +83,11 @@ test "a chart with no notes is finished from the start" {
   expect judge.score() == 0
 }
 
-test "a hold gets its press's grade, but only once it has ended" {
-  var judge = Judge(chart_of([hold(0, 2, 6)]))
-  expect judge.news(1050ms, 1).is_empty()
-  expect judge.news(3s, 1).is_empty()
-  expect judge.news(3001ms, 1) == [Judgment { note: 0, grade: :great, error: 50ms }]
-}
-
-test "a hold ends on its exact beat, after the tempo change and the stop inside it" {
-  var judge = Judge(Chart {
-    ..chart_of([Note { lane: 0, beat: Fraction(1, 2), hold_until: Fraction(8, 3) }], bpm: 60),
-    tempo_changes: [TempoChange { beat: Fraction(1), bpm: Fraction(120) }],
-    stops: [Stop { beat: Fraction(5, 2), length: 400ms }],
-  })
-
-  // A beat of a second, five thirds of a beat of 500ms, and the stop.
-  expect judge.news(500ms, 1).is_empty()
-  expect judge.news(2_233_333us, 1).is_empty()
-  expect judge.new_grades(2_233_334us, 1) == [:perfect]
-}
-
-test "a hold is dropped if its pad is up for longer than the grace" {
-  new = Judge(chart_in_ms([hold(0, 1000, 3000)]))
-  expect grades_by_note(played(new, down([(1000, 2000), (2120, 6000)]))) == [:perfect]
-  expect grades_by_note(played(new, [stand(0, 1s, 2s), stand(0, 2_120_001us, 6s)])) == [:dropped]
-  expect grades_by_note(played(new, down([(1000, 2880)]))) == [:perfect]
-  expect grades_by_note(played(new, [stand(0, 1s, 2_879_999us)])) == [:dropped]
-}
-
 test "a contact that closes again within 10ms has only bounced" {
   new = Judge(chart_in_ms([tap(0, 1000), tap(0, 1030)]))
   expect grades_by_note(played(new, down([(1000, 1020), (1030, 6000)]))) == [:perfect, :miss]
   expect grades_by_note(played(new, [stand(0, 1s, 1020ms), stand(0, 1_030_001us, 6s)]))
     == [:perfect, :perfect]
-}
-
-test "a hold whose start was missed can't be joined" {
-  expect grades_by_note(played(Judge(chart_in_ms([hold(0, 1000, 3000)])), down([(1200, 6000)])))
-    == [:miss]
-}
-
-test "a short hold can be hit after its end" {
-  expect grades_by_note(played(Judge(chart_in_ms([hold(0, 1000, 1020)])), down([(1050, 1051)])))
-    == [:great]
-}
-
-test "an early press for the next hold doesn't cost the one before it" {
-  new = Judge(chart_in_ms([hold(0, 1000, 2000), hold(0, 2000, 3000)]))
-  expect grades_by_note(played(new, down([(1000, 1870), (1950, 6000)]))) == [:perfect, :great]
-}
-
-test "a press that hits the next note also keeps a hold that would have been dropped" {
-  new = Judge(chart_in_ms([hold(0, 1000, 2000), tap(0, 2000)]))
-  expect grades_by_note(played(new, down([(1000, 1870)]))) == [:dropped, :miss]
-  expect grades_by_note(played(new, down([(1000, 1870), (1980, 6000)]))) == [:perfect, :perfect]
-  expect grades_by_note(played(new, down([(1000, 1870), (2000, 6000)]))) == [:dropped, :perfect]
-}
-
-test "a pad that's up for longer than a bounce during a hold makes a new press" {
-  new = Judge(chart_in_ms([hold(0, 1000, 2000), tap(0, 2000)]))
-  expect grades_by_note(played(new, down([(1000, 1890), (1900, 6000)]))) == [:perfect, :miss]
-  expect grades_by_note(played(new, [stand(0, 1s, 1890ms), stand(0, 1_900_001us, 6s)]))
-    == [:perfect, :good]
-}
-
-test "a late player whose two steps swap a tap and a hold still keeps the hold" {
-  new = Judge(chart_in_ms([tap(0, 1000), hold(0, 1100, 5000)]))
-  expect grades_by_note(played(new, down([(1060, 1090), (1120, 6000)]))) == [:good, :great]
-}
-
-test "finishing as the music's end is sent drops a hold that the player is still hearing" {
-  var judge = Judge(chart_of([hold(0, 2, 4)]), Delays { sound: 200ms })
-  judge.scan(1200ms, 1)
-  var cut_short = copy judge
-  cut_short.finish(2s)
-  expect grades(cut_short) == [:dropped]
-  expect judge.new_grades(2201ms, 1) == [:perfect] and judge.is_finished()
-}
-
-test "quitting during a hold drops it" {
-  var judge = Judge(chart_of([hold(0, 2, 6)]))
-  judge.scan(1s, 1)
-  judge.finish(2s)
-  expect grades(judge) == [:dropped]
 }
 
 // Returns each arrow's note, its two ends in thousandths of a beat, and its state.

@@ -74,7 +74,7 @@ test "holds are clear by their starts, and a dropped one's press counts" {
   expect judge.suggested_correction() == 60ms
 }
 
-test "it takes a lag of 365ms to mislead it by default" {
+test "it takes a lag of 365ms to mislead the correction by default" {
   chart = chart_of(taps(0, 17))
   direction = each(1, -1)
   expect correction_for(chart, 364_999us * direction) is none
@@ -152,7 +152,7 @@ fn plain_correction(judge: Judge, is_clear: [Bool]) -> Duration? {
   if errors.size < 16 { none } else { errors[(errors.size - 1) / 2] }
 }
 
-test "after each scan, it's the middle error of the clear notes that have been graded" (seed: u64) {
+test "after each scan, the correction is the middle error of the graded clear notes" (seed: u64) {
   var rng = random.new(seed)
   chart = random_chart(edit rng)
   is_clear = plain_clear_notes(chart)

@@ -1,7 +1,9 @@
 // A hold's one grace in all, as a game sees it.
 
 import rhythm { Chart, Delays, Fraction, Grade, Judge, Judgment, Note, Rules, Stakes }
-import ./steps { Step, chart_in_ms, chart_of, down, grades, hold, played, press, stand, tap }
+import ./steps {
+  Step, chart_in_ms, chart_of, down, grades, grades_by_note, hold, played, press, stand, tap,
+}
 
 // It lasts from 500ms to 2,500ms.
 fn one_hold() -> Chart { chart_of([hold(0, 1, 5)]) }
@@ -12,13 +14,26 @@ fn pats(start: Duration, length: Duration, period: Duration) -> List<Step> {
   })
 }
 
+test "a hold is dropped if its pad is up for longer than the grace" {
+  new = Judge(chart_in_ms([hold(0, 1000, 3000)]))
+  expect grades_by_note(played(new, down([(1000, 2000), (2120, 6000)]))) == [:perfect]
+  expect grades_by_note(played(new, [stand(0, 1s, 2s), stand(0, 2_120_001us, 6s)])) == [:dropped]
+  expect grades_by_note(played(new, down([(1000, 2880)]))) == [:perfect]
+  expect grades_by_note(played(new, [stand(0, 1s, 2_879_999us)])) == [:dropped]
+}
+
 test "a hold's lifts may add up to exactly the grace" {
   (back, grade, score, life) = each((1560, Grade.perfect, 3, 52), (1561, Grade.dropped, 0, 42))
   judge = played(Judge(one_hold()), down([(500, 1000), (1060, 1500), (back, 2600)]))
   expect grades(judge) == [grade] and judge.score() == score and judge.life() == life
 }
 
-test "patting a hold drops it, on the tick when the total reaches the grace" {
+test "a drop counts on its grace's last tick" {
+  new = Judge(chart_of([hold(0, 1, 4)]), stakes: Stakes { drop_cost: 50 })
+  expect played(new, [stand(0, 500ms, 900ms)]).failed_at() == 1020ms
+}
+
+test "patting a hold drops it, on the tick when its lifts add up to the grace" {
   sound = each(0s, 40ms)
   new = Judge(one_hold(), Delays { sound }, stakes: Stakes { drop_cost: 50 })
   judge = played(new, pats(500ms + sound, 30ms, 130ms))
@@ -29,12 +44,12 @@ test "a pat of 1ms every 120ms doesn't keep a hold" {
   expect grades(played(Judge(one_hold()), pats(500ms, 1ms, 120ms))) == [:dropped]
 }
 
-test "the last lift counts only until the hold's end" {
+test "a hold's last lift counts only until its end" {
   (lift, grade) = each((2460, Grade.perfect), (2459, Grade.dropped))
   expect grades(played(Judge(one_hold()), down([(500, 1000), (1080, lift)]))) == [grade]
 }
 
-test "the total runs from an early press" {
+test "a hold's lifts count from its press, even an early one" {
   (back, grade, life) = each((1080, Grade.great, 51), (1081, Grade.dropped, 42))
   judge = played(Judge(one_hold()), down([(440, 460), (500, 1000), (back, 2600)]))
   expect judge.judgments() == [Judgment { note: 0, grade, error: -60ms }] and judge.life() == life
@@ -81,32 +96,6 @@ test "with no grace left, a bounce still keeps a hold, even across its end, and 
   (gap, grade) = each((10ms, Grade.perfect), (10_001us, Grade.dropped))
   steps = [stand(0, 500ms, 1s), stand(0, 1120ms, opened), stand(0, opened + gap, 2600ms)]
   expect grades(played(Judge(one_hold()), steps)) == [grade]
-}
-
-test "a hold that ends during what may be a bounce waits only if its grade depends on that" {
-  (back, at_its_end) = each((1115ms, 1), (1116ms, 0))
-  var judge = Judge(one_hold())
-  for (time, contacts) in [(500ms, 1), (1s, 0), (back, 1), (2495ms, 0), (2501ms, 0)] {
-    judge.scan(time, u32(contacts))
-  }
-
-  expect judge.judgments().size == at_its_end
-  judge.scan(2503ms, 1)
-  judge.scan(2504ms, 1)
-  expect grades(judge) == [:perfect] and judge.is_finished()
-}
-
-test "a drop that had to wait out a bounce still fails the song on its grace's last tick" {
-  (back, lift, failed_at) = each((1120, 2000, 2000ms), (1115, 2000, 2005ms), (1118, 2495, 2497ms))
-  new = Judge(one_hold(), stakes: Stakes { drop_cost: 50 })
-  expect played(new, down([(500, 1000), (back, lift)])).failed_at() == failed_at
-}
-
-test "a press during that wait is graded before the drop, but counted after it" {
-  (time, first) = each((2010ms, Grade.perfect), (2_010_001us, Grade.dropped))
-  steps = down([(500, 1000), (1120, 2000)]) + [press(1, time)]
-  judge = played(Judge(chart_of([hold(0, 1, 5), tap(1, 4)])), steps)
-  expect grades(judge)[0] == first and judge.combo() == 1
 }
 
 fn strict(hold_grace: Duration) -> Judge {

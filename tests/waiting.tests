@@ -1,6 +1,6 @@
-// The order in which things count while a hold waits out a bounce, as a game sees it.
+// When a hold waits out a bounce, and the order in which things then count, as a game sees it.
 
-import rhythm { Chart, Fraction, Judge, Mine, Note, Rules, Stakes }
+import rhythm { Chart, Fraction, Grade, Judge, Mine, Note, Rules, Stakes }
 import ./steps { Step, chart_in_ms, chart_of, down, grades, hold, played, played_until, press, tap }
 
 // Lane 0 has a hold from 500ms to 2,500ms.
@@ -8,6 +8,32 @@ fn hold_and(notes: List<Note>) -> Chart { chart_of(notes + [hold(0, 1, 5)]) }
 
 // The hold's grace runs out at 1,505ms, and until 1,510ms that may only be a bounce.
 fn letting_go() -> List<Step> { down([(500, 1000), (1115, 1500)]) }
+
+test "a hold that ends during what may be a bounce waits only if its grade depends on that" {
+  (back, at_its_end) = each((1115ms, 1), (1116ms, 0))
+  var judge = Judge(hold_and([]))
+  for (time, contacts) in [(500ms, 1), (1s, 0), (back, 1), (2495ms, 0), (2501ms, 0)] {
+    judge.scan(time, u32(contacts))
+  }
+
+  expect judge.judgments().size == at_its_end
+  judge.scan(2503ms, 1)
+  judge.scan(2504ms, 1)
+  expect grades(judge) == [:perfect] and judge.is_finished()
+}
+
+test "a drop that had to wait out a bounce still fails the song on its grace's last tick" {
+  (back, lift, failed_at) = each((1120, 2000, 2000ms), (1115, 2000, 2005ms), (1118, 2495, 2497ms))
+  new = Judge(hold_and([]), stakes: Stakes { drop_cost: 50 })
+  expect played(new, down([(500, 1000), (back, lift)])).failed_at() == failed_at
+}
+
+test "a press while a hold waits is graded before its drop, but counted after it" {
+  (time, first) = each((2010ms, Grade.perfect), (2_010_001us, Grade.dropped))
+  steps = down([(500, 1000), (1120, 2000)]) + [press(1, time)]
+  judge = played(Judge(chart_of([hold(0, 1, 5), tap(1, 4)])), steps)
+  expect grades(judge)[0] == first and judge.combo() == 1
+}
 
 test "a hold that's kept by a bounce across its end counts before a miss during that bounce" {
   new = Judge(hold_and([Note { lane: 1, beat: Fraction(71, 15) }]), stakes: Stakes {
@@ -19,7 +45,7 @@ test "a hold that's kept by a bounce across its end counts before a miss during 
   expect judge.life() == 2 and judge.combo() == 0 and judge.failed_at() is none
 }
 
-test "that hold counts as its contact closes, and not again when the next scan grades it" {
+test "a hold that's kept past its end counts as its bounce closes, and not again when it's graded" {
   new = Judge(hold_and([Note { lane: 1, beat: Fraction(71, 15) }]))
   var judge = played_until(new, down([(500, 1000), (1118, 2496)]), 2503ms)
   expect grades(judge) == [:miss] and judge.life() == 50
@@ -29,7 +55,7 @@ test "that hold counts as its contact closes, and not again when the next scan g
   expect grades(judge) == [:miss, :perfect] and judge.life() == 44 and judge.combo() == 0
 }
 
-test "a drop counts before a later tap, and after one on its own tick" {
+test "a waiting drop counts before a later tap, and after one on its own tick" {
   new = Judge(hold_and([tap(1, 3)]), stakes: Stakes { drop_cost: 50 })
   later = played(new, letting_go() + [press(1, 1508ms)])
   expect later.failed_at() == 1505ms and later.combo() == 1
@@ -38,7 +64,7 @@ test "a drop counts before a later tap, and after one on its own tick" {
   expect tied.life() == 2 and tied.combo() == 0
 }
 
-test "a tap during the wait is reported at once, and counted by the scan that ends the wait" {
+test "a tap while a hold waits is reported at once, and counted by the scan that ends the wait" {
   var judge = played_until(Judge(hold_and([tap(1, 3)])), letting_go(), 1500ms)
   judge.scan(1508ms, 0b10)
   expect grades(judge) == [:perfect] and judge.score() == 3
@@ -54,7 +80,7 @@ test "a tap during the wait is reported at once, and counted by the scan that en
   expect judge.life() == 44 and judge.combo() == 1
 }
 
-test "finishing during the wait leaves nothing uncounted" {
+test "finishing while a hold waits leaves nothing uncounted" {
   var judge = played_until(Judge(hold_and([tap(1, 3)])), letting_go() + [press(1, 1508ms)], 1508ms)
   judge.finish(1508ms)
   expect judge.life() == 44 and judge.combo() == 1
@@ -72,7 +98,7 @@ test "two drops count in their own order, and not that in which their waits end"
   expect grades(partway) == [:dropped] and partway.life() == 50
 }
 
-test "a mine during the wait goes off at once, and counts after the drop" {
+test "a mine goes off at once while a hold waits, and counts after its drop" {
   chart = Chart { ..hold_and([]), mines: [Mine { lane: 2, beat: Fraction(3) }] }
   new = Judge(chart, stakes: Stakes { drop_cost: 40 })
   steps = letting_go() + [press(2, 1507ms)]
@@ -82,7 +108,7 @@ test "a mine during the wait goes off at once, and counts after the drop" {
   expect partway.exploded_mines() == [0] and partway.life() == 50
 }
 
-test "a stray during the wait is reported at once, and counts after the drop" {
+test "a stray while a hold waits is reported at once, and counts after its drop" {
   new = Judge(hold_and([tap(1, 3)]), stakes: Stakes { drop_cost: 48 })
   steps = letting_go() + [press(2, 1507ms)]
   expect played(new, steps).failed_at() == 1507ms
@@ -91,7 +117,7 @@ test "a stray during the wait is reported at once, and counts after the drop" {
   expect partway.strays() == 1 and partway.life() == 50
 }
 
-test "two scans on one tick of the wait count in turn, whatever their lanes" {
+test "two scans on one tick of a hold's wait count in turn, whatever their lanes" {
   (first, life) = each((u32(0b0010), 0), (u32(0b0100), 2))
   new = Judge(hold_and([tap(2, 3), tap(3, 3)]), stakes: Stakes { drop_cost: 48 })
   var judge = played_until(new, letting_go(), 1500ms)
