@@ -1,7 +1,9 @@
 // How a hold begins and ends, and how it shares steps with the notes beside it. Its lifts are in
 // grace.tests, and what happens while it waits out a bounce is in waiting.tests.
 
-import rhythm { Chart, Delays, Fraction, Judge, Judgment, Note, Stop, TempoChange }
+import rhythm {
+  Chart, Delays, Fraction, Judge, Judgment, Mine, Note, Rules, Stakes, Stop, TempoChange,
+}
 import ./steps { chart_in_ms, chart_of, down, grades, grades_by_note, hold, played, stand, tap }
 
 test "a hold gets its press's grade, but only once it has ended" {
@@ -72,6 +74,30 @@ test "a pad that's up for longer than a bounce during a hold makes a new press" 
 test "a late player whose two steps swap a tap and a hold still keeps the hold" {
   new = Judge(chart_in_ms([tap(0, 1000), hold(0, 1100, 5000)]))
   expect grades_by_note(played(new, down([(1060, 1090), (1120, 6000)]))) == [:good, :great]
+}
+
+test "of two holds in a lane that settle on one tick, the earlier beat is graded and counted first" {
+  notes: List<Note> = [
+    Note { lane: 0, beat: Fraction(1), hold_until: Fraction(6, 5) },
+    Note { lane: 0, beat: Fraction(6, 5), hold_until: Fraction(4) },
+  ]
+
+  new = Judge(chart_of(notes), rules: Rules { hold_grace: 30ms })
+  judge = played(new, down([(555, 556), (570, 584)]))
+  expect judge.judgments() == [
+    Judgment { note: 0, grade: :great, error: 70ms },
+    Judgment { note: 1, grade: :dropped, error: -45ms },
+  ]
+
+  expect judge.life() == 43 and judge.combo() == 0 and judge.best_combo() == 1
+}
+
+test "a hold counts before a mine of its lane that shares the tick of its end" {
+  mine = Mine { lane: 0, beat: Fraction(4_000_001, 2_000_000) }
+  chart = Chart { ..chart_of([hold(0, 1, 2)]), mines: [mine] }
+  judge = played(Judge(chart, stakes: Stakes { mine_cost: 50 }), down([(500, 1100)]))
+  expect grades(judge) == [:perfect] and judge.failed_at() is none
+  expect judge.life() == 2 and judge.combo() == 0 and judge.best_combo() == 1
 }
 
 test "finishing as the music's end is sent drops a hold that the player is still hearing" {
