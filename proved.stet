@@ -1,10 +1,10 @@
 // The claims that are about several calls of a Judge. The package's users can't import this file.
 
-import ./play/lags {
+import ./play/proofs/lags {
   Lags, a_scan_keeps_to_the_lags, has_the_notes_of, running_out_keeps_to_the_lags,
   the_median_is_one_of_the_lags,
 }
-import ./play/lifts {
+import ./play/proofs/lifts {
   Lift, a_scan_keeps_the_account, accounts_for, for_good, is_graded_by,
   running_out_closes_the_account, with_lift,
 }

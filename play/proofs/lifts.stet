@@ -1,8 +1,8 @@
-// Why a hold is dropped exactly when its lifts add up to more than the grace. Only proofs use this.
+// Why a hold is dropped exactly when its lifts add up to more than the grace.
 
-import ./lane { Lane, is_running_out, is_scanned }
-import ./pad { Pad }
-import ./rules { Grade, Rules }
+import ../lane { Lane, is_running_out, is_scanned }
+import ../pad { Pad }
+import ../rules { Grade, Rules }
 
 // A pad was up between these ticks, which are more than a bounce apart.
 pub spec data Lift { from: Int, to: Int }

@@ -1,12 +1,12 @@
-// Why the correction is always one of the lags that a player really had. Only proofs use this.
+// Why the correction is always one of the lags that a player really had.
 
-import ../song/chart { Chart }
-import ../song/schedule { is_lane_of }
-import ../song/timeline { Timeline }
-import ./correction { is_clear_among, is_median, marks_clear_notes }
-import ./lane { Lane, is_running_out, is_scanned }
-import ./playfield { Playfield, is_closed }
-import ./rules { Rules }
+import ../../song/chart { Chart }
+import ../../song/schedule { is_lane_of }
+import ../../song/timeline { Timeline }
+import ../correction { is_clear_among, is_median, marks_clear_notes }
+import ../lane { Lane, is_running_out, is_scanned }
+import ../playfield { Playfield, is_closed }
+import ../rules { Rules }
 
 // The least and the most that a player's presses are late by, in ticks. An early one is negative.
 pub data Lags { least: Int, most: Int }
