@@ -9,11 +9,11 @@ import ./play/arrows
 import ./play/correction { clear_in_a_lane_is_clear_in_the_chart }
 import ./play/delays { heard_at, shown_at, when_heard }
 import ./play/lane { is_fair }
-import ./play/minefield { catching_up_is_waiting, lists_the_exploded }
+import ./play/minefield { catching_up_is_time_passing, lists_the_exploded }
 import ./play/playfield { Playfield, is_closed }
 import ./play/rules
 import ./play/scoreboard { a_full_board_has_each_note_once }
-import ./play/stage { Stage, a_pause_changes_nothing }
+import ./play/stage { Stage, advancing_twice_is_advancing_once }
 import ./play/stakes
 import ./song/chart
 import ./song/fraction
@@ -109,7 +109,7 @@ pub fn Judge.new(
     result.stage.ledger.gauge.stakes == stakes and result.life() == 50
   }
 
-  // Each of the chart's notes is waiting in its own lane, and has a place on the scoreboard.
+  // Each of the chart's notes is unpressed in its own lane, and has a place on the scoreboard.
   claim if succeeds {
     result.note_count() == chart.notes.size
       and result.stage.field.lanes.size == chart.lane_count
@@ -182,7 +182,7 @@ pub fn Judge.scan(edit self, time: Duration, contacts: u32) fails StaleScan {
 
   // The pads were as they had been until now, and then this scan's contacts closed.
   claim if succeeds {
-    caught_up.minefield.is_after_waiting(old @stage.minefield, since, now, old @contacts())
+    caught_up.minefield.is_after_time_passing(old @stage.minefield, since, now, old @contacts())
       and @stage.has_the_mines_after(caught_up, now, contacts)
   }
 
@@ -203,8 +203,8 @@ pub fn Judge.scan(edit self, time: Duration, contacts: u32) fails StaleScan {
   if @latest_scan is some(latest) and time < latest { fail StaleScan { time, latest } }
   @latest_scan = time
   @stage.scan(heard_at(time, @delays), contacts)
-  proof a_pause_changes_nothing(old @stage, now)
-  proof catching_up_is_waiting(
+  proof advancing_twice_is_advancing_once(old @stage, now)
+  proof catching_up_is_time_passing(
     old @stage.minefield,
     caught_up.minefield,
     since,

@@ -7,7 +7,8 @@ import ./minefield { Minefield }
 // How many beats of the chart the screen has room for, on each side of the targets.
 pub data View { ahead: F64 = 8.0, behind: F64 = 1.0 } where ahead >= 0.0 and behind >= 0.0
 
-// A note that was missed or dropped is `lost`, and scrolls on past the targets.
+// An arrow is `waiting` while its note is unpressed. One that was missed or dropped is `lost`, and
+// scrolls on past the targets.
 pub type ArrowState = waiting | held | lost
 
 // `head` and `tail` are in beats from the target, and are negative once past it. They're the same
@@ -66,7 +67,7 @@ pub fn each_mine_in_view<E>(
 // A note that has earned its points has no arrow.
 fn state_of(status: Status) -> ArrowState? {
   match status {
-    :waiting => :waiting
+    :unpressed => :waiting
     :held(_) => :held
     :graded(:miss | :dropped, _) => :lost
     :graded(:perfect | :great | :good, _) => none

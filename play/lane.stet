@@ -7,7 +7,7 @@ import ./pad { Pad, is_bounce }
 import ./rules { Grade, Hit, Rules }
 
 // A hold is `held` from its press until it ends or is dropped. A graded note keeps its error.
-pub type Status = waiting | held(Hit) | graded(Grade, Duration?)
+pub type Status = unpressed | held(Hit) | graded(Grade, Duration?)
 
 // A note's one grade.
 pub data Judgment {
@@ -39,11 +39,13 @@ pub type Lane {
 
   // These mark out the lane's window, so that no search passes the notes that are done with or
   // those that are far off. No note from `held_end` on is held.
-  first_waiting: Size = 0,
+  first_unpressed: Size = 0,
   pub readonly first_held: Size? = none,
   pub readonly held_end: Size = 0,
 }
-  claim @statuses.size == @notes.size and @first_waiting <= @notes.size and @held_end <= @notes.size
+  claim @statuses.size == @notes.size
+    and @first_unpressed <= @notes.size
+    and @held_end <= @notes.size
   claim every later in 0..@notes.size {
     every earlier in 0..later { @notes[earlier].time <= @notes[later].time }
   }
@@ -58,8 +60,8 @@ pub type Lane {
   claim @notes.all_distinct(note => note.id)
 
   // The window never leaves out a note that still needs its grade.
-  claim every index in 0..@first_waiting { @statuses[index] is not :waiting }
-  claim @first_waiting == @statuses.size or @statuses[@first_waiting] is :waiting
+  claim every index in 0..@first_unpressed { @statuses[index] is not :unpressed }
+  claim @first_unpressed == @statuses.size or @statuses[@first_unpressed] is :unpressed
   claim if @first_held is some(first) { first < @held_end and @statuses[first] is :held(_) }
   claim every index, status in @statuses {
     if status is :held(_) { @first_held is some(first) and first <= index < @held_end }
@@ -73,7 +75,7 @@ pub fn Lane.new(take notes: List<TimedNote>) -> Lane {
   claim identical(result.notes, notes) and result.is_new()
   claim result.ungraded_count() == result.notes.size
 
-  statuses = List.filled(notes.size, Status.waiting)
+  statuses = List.filled(notes.size, Status.unpressed)
   Lane { notes, statuses }
 }
 
@@ -170,7 +172,7 @@ pub fn Lane.has_open_note(self, now: Duration, rules: Rules) -> Bool {
     result == any index in 0..@notes.size { @is_open(index, now, rules.good) }
   }
 
-  @notes.get(@first_waiting) is some(note) and distance(note, now) <= rules.good.micros()
+  @notes.get(@first_unpressed) is some(note) and distance(note, now) <= rules.good.micros()
 }
 
 pub fn Lane.next_deadline(self, rules: Rules) -> Deadline? {
@@ -186,7 +188,7 @@ pub fn Lane.next_deadline(self, rules: Rules) -> Deadline? {
   // No note is due to be missed while it's open, and no hold to be lost under a foot or a bounce.
   claim if result is some(deadline) {
     match @statuses[deadline.index] {
-      :waiting => deadline.time >= @notes[deadline.index].time + rules.good
+      :unpressed => deadline.time >= @notes[deadline.index].time + rules.good
       :held(hit) => deadline.grade == hit.grade
         or (@pad is :up(since) and deadline.time >= since + rules.bounce)
       :graded(_, _) => false
@@ -233,9 +235,9 @@ pub fn Lane.expire(edit self, rules: Rules) -> Judgment? {
 }
 
 fn Lane.miss_deadline(self, rules: Rules) -> Deadline? {
-  note = try @notes.get(@first_waiting)
+  note = try @notes.get(@first_unpressed)
   time = note.time + rules.good
-  Deadline { time, counts_at: time, index: @first_waiting, grade: :miss, error: none }
+  Deadline { time, counts_at: time, index: @first_unpressed, grade: :miss, error: none }
 }
 
 // A later hold that was pressed first has less grace left, so any of those that are held can be
@@ -285,7 +287,7 @@ fn Lane.nearest_open(self, now: Duration, window: Duration) -> Size? {
   }
 
   var nearest: Size? = none
-  for index in @first_waiting..@notes.size {
+  for index in @first_unpressed..@notes.size {
     invariant if nearest is some(best) {
       best < index and @is_open(best, now, window) and every other in 0..index {
         if @is_open(other, now, window) { @wins(best, other, now) }
@@ -296,7 +298,7 @@ fn Lane.nearest_open(self, now: Duration, window: Duration) -> Size? {
 
     if @notes[index].time - now > window { break }
     gap = distance(@notes[index], now)
-    if @statuses[index] is not :waiting or gap > window.micros() { continue }
+    if @statuses[index] is not :unpressed or gap > window.micros() { continue }
 
     // Only a note that's strictly nearer takes the press from an earlier one.
     if nearest is some(earlier) and distance(@notes[earlier], now) <= gap {
@@ -319,17 +321,17 @@ fn Lane.award(edit self, index: Size, grade: Grade, error: Duration?) -> Judgmen
   Judgment { note: @notes[index].id, grade, error }
 }
 
-// Moves a note on from waiting or from being held, and moves the window with it.
+// Moves a note on from being unpressed or held, and moves the window with it.
 fn Lane.set_status(edit self, index: Size, status: Status) {
-  require index < @statuses.size and status is not :waiting
+  require index < @statuses.size and status is not :unpressed
   proved require if status is :held(hit) { hit.grade.points > 0 }
 
   claim @statuses == (old @statuses).with_item_at(index, status)
   claim identical(@notes, old @notes) and @pad == old @pad
 
   @statuses[index] = status
-  while @first_waiting < @statuses.size and @statuses[@first_waiting] is not :waiting {
-    @first_waiting += 1
+  while @first_unpressed < @statuses.size and @statuses[@first_unpressed] is not :unpressed {
+    @first_unpressed += 1
   }
 
   if status is :held(_) {
@@ -351,7 +353,7 @@ fn find_held(statuses: [Status], from: Size, to: Size) -> Size? {
 // The claims above are written in these terms.
 
 pub spec fn Lane.is_new(self) -> Bool {
-  @pad is :untouched and every status in @statuses { status is :waiting }
+  @pad is :untouched and every status in @statuses { status is :unpressed }
 }
 
 pub spec fn Lane.is_all_graded(self) -> Bool {
@@ -391,8 +393,8 @@ pub spec fn is_fair(before: Lane, after: Lane, now: Duration, rules: Rules) -> B
   every index, status in after.statuses {
     was = before.statuses[index]
     status == was or match (was, status) {
-      (:graded(_, _), _) | (_, :waiting) => false
-      (:waiting, :graded(:miss, _)) => now > before.notes[index].time + rules.good
+      (:graded(_, _), _) | (_, :unpressed) => false
+      (:unpressed, :graded(:miss, _)) => now > before.notes[index].time + rules.good
       (:held(_), :graded(:dropped, _)) => before.pad is :up(since) and now > since + rules.bounce
       (:held(hit), :held(kept)) => kept.grade == hit.grade
         and kept.error == hit.error
@@ -400,12 +402,12 @@ pub spec fn is_fair(before: Lane, after: Lane, now: Duration, rules: Rules) -> B
         and now > since + rules.bounce
         and 0s <= kept.grace_left < hit.grace_left
       (:held(hit), _) => status == :graded(hit.grade, hit.error)
-      (:waiting, _) => before.pad is not :down
+      (:unpressed, _) => before.pad is not :down
         and after.pad is :down
         and every other in 0..before.notes.size {
           other == index
-            or before.statuses[other] is not :waiting
-            or after.statuses[other] is :waiting | :graded(:miss, _)
+            or before.statuses[other] is not :unpressed
+            or after.statuses[other] is :unpressed | :graded(:miss, _)
         }
     }
   }
@@ -415,7 +417,7 @@ pub spec fn is_fair(before: Lane, after: Lane, now: Duration, rules: Rules) -> B
 pub spec fn Lane.deadline_of(self, index: Size, rules: Rules) -> Deadline? {
   note = @notes[index]
   match @statuses[index] {
-    :waiting => {
+    :unpressed => {
       time = note.time + rules.good
       Deadline { time, counts_at: time, index, grade: :miss, error: none }
     }
@@ -490,7 +492,7 @@ pub spec fn after_lift(status: Status, pad: Pad, now: Duration) -> Status {
 }
 
 spec fn is_hit(before: Lane, after: Lane, index: Int) -> Bool {
-  before.statuses[index] is :waiting and after.statuses[index] is not :waiting
+  before.statuses[index] is :unpressed and after.statuses[index] is not :unpressed
 }
 
 spec fn Lane.ticks_from(self, index: Int, now: Duration) -> Int {
@@ -499,7 +501,7 @@ spec fn Lane.ticks_from(self, index: Int, now: Duration) -> Int {
 }
 
 spec fn Lane.is_open(self, index: Int, now: Duration, window: Duration) -> Bool {
-  @statuses[index] is :waiting and @ticks_from(index, now) <= window.micros()
+  @statuses[index] is :unpressed and @ticks_from(index, now) <= window.micros()
 }
 
 // A note wins a press from another if it's nearer, or if it's as near and no later.

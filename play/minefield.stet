@@ -259,7 +259,7 @@ spec fn Minefield.is_nearest(self, index: Int, lane: Int, now: Duration) -> Bool
 }
 
 // All that becomes of the mines while the pads stay as they are, from one scan until the next.
-pub spec fn Minefield.is_after_waiting(
+pub spec fn Minefield.is_after_time_passing(
   self,
   before: Minefield,
   from: Duration,

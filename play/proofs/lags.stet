@@ -34,7 +34,7 @@ pub spec fn Lags.cover(self, lane: Lane) -> Bool {
       match lane.statuses[index] {
         :held(hit) => @has(hit.error.micros())
         :graded(_, some(error)) => @has(error.micros())
-        :waiting | :graded(_, none) => true
+        :unpressed | :graded(_, none) => true
       }
     }
   }

@@ -41,7 +41,7 @@ spec fn accounts_for_note(lifts: [Lift], lane: Lane, index: Int, now: Int, rules
   end = lane.notes[index].end.micros()
   grace = rules.hold_grace.micros()
   match lane.statuses[index] {
-    :waiting => true
+    :unpressed => true
     :graded(grade, none) => grade is :miss
     :held(hit) => {
       pressed = start + hit.error.micros()

@@ -45,7 +45,7 @@ pub spec fn Minefield.is_catching_up_from(
     }
 }
 
-pub proof fn catching_up_is_waiting(
+pub proof fn catching_up_is_time_passing(
   before: Minefield,
   after: Minefield,
   from: Duration,
@@ -55,7 +55,7 @@ pub proof fn catching_up_is_waiting(
   require contacts == 0 or (before.is_quiet_until(from) and before.is_no_further_than(from))
   require after.is_catching_up_from(before, now, contacts) and after.is_quiet_until(now)
 
-  claim after.is_after_waiting(before, from, now, contacts)
+  claim after.is_after_time_passing(before, from, now, contacts)
 }
 
 // What a landing does depends on its own lane's mines alone.
