@@ -9,7 +9,7 @@ import ./play/proofs/lifts {
   running_out_closes_the_account, with_lift,
 }
 import ./play/pad { Pad }
-import ./play/playfield { is_closed }
+import ./play/contacts { is_closed }
 import ./rhythm { Chart, Delays, Judge, Judgment, Rules, Stakes, Timeline, View }
 
 // A function that takes a closure is only checked where it's called, so this runs a whole frame. It

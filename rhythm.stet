@@ -6,11 +6,12 @@
 pub module
 
 import ./play/arrows
+import ./play/contacts { is_closed }
 import ./play/correction { clear_in_a_lane_is_clear_in_the_chart }
 import ./play/delays { heard_at, shown_at, when_heard }
 import ./play/lane { is_fair }
 import ./play/minefield { catching_up_is_time_passing, lists_the_exploded }
-import ./play/playfield { Playfield, is_closed }
+import ./play/playfield { Playfield }
 import ./play/rules
 import ./play/scoreboard { a_full_board_has_each_note_once }
 import ./play/stage { Stage, advancing_twice_is_advancing_once }

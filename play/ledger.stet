@@ -3,6 +3,7 @@
 
 part proofs/ledger
 
+import ../song/chart { max_lanes }
 import ./gauge { Event, Gauge }
 import ./place { Place }
 import ./rules { Grade }
@@ -10,7 +11,7 @@ import ./stakes { Stakes }
 
 // Nothing is held back for longer than a bounce, and a lane's presses are further apart than that.
 // So each lane needs room for just one stray.
-const stray_room = 32
+const stray_room = max_lanes
 
 pub data Entry { event: Event, place: Place }
 

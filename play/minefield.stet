@@ -4,8 +4,9 @@
 part proofs/minefield
 
 import ../song/mines { TimedMine, are_in_order }
+import ./contacts { has_bit, is_closed }
 import ./lane { Landing }
-import ./playfield { Due, has_bit, is_closed }
+import ./playfield { Due }
 
 pub type MineState = armed | exploded | passed
 

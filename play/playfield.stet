@@ -6,7 +6,9 @@
 
 part proofs/playfield
 
+import ../song/chart { max_lanes }
 import ../song/schedule { TimedNote, has_unique_ids }
+import ./contacts { changed_bit, has_bit, is_closed }
 import ./lane { Deadline, Lane, is_catching_up, is_running_out, is_scanned }
 import ./place { Place }
 import ./rules { Rules }
@@ -27,7 +29,7 @@ pub type Playfield {
   claim is_earliest(@next_due, @lanes, @rules)
 
   // So a lane needs to hear of a scan only if its bit has changed.
-  claim @lanes.size <= 32
+  claim @lanes.size <= max_lanes
     and every index, lane in @lanes { (lane.pad is :down) == is_closed(@contacts, index) }
 
   claim every method { @continues(old self) }
@@ -37,7 +39,7 @@ pub data Due { time: Duration, lane: Size }
 pub fn Playfield.new(take notes_by_lane: List<List<TimedNote>>, rules: Rules) -> Playfield {
   spec note_count = (old notes_by_lane).sum(notes => notes.size)
 
-  proved require notes_by_lane.size <= 32 and has_unique_ids(notes_by_lane, note_count)
+  proved require notes_by_lane.size <= max_lanes and has_unique_ids(notes_by_lane, note_count)
 
   claim result.rules == rules and result.contacts == 0
   claim result.scoreboard.size == 0 and result.scoreboard.note_count() == note_count
@@ -151,23 +153,7 @@ fn earliest_due(lanes: [Lane], rules: Rules) -> Due? {
   earliest
 }
 
-pub fn has_bit(bits: u32, index: Size) -> Bool {
-  proved require index < 32
-
-  claim never panics
-  claim result == is_closed(bits, index)
-
-  ((bits >> index) & 1) == 1
-}
-
 // The claims above are written in these terms.
-
-// Bit n of a scan is lane n's contact.
-pub spec fn is_closed(contacts: u32, lane: Int) -> Bool {
-  opaque
-
-  0 <= lane < 32 and (contacts >> lane) % 2 == 1
-}
 
 pub spec fn Playfield.is_scan_of(self, before: Playfield, now: Duration, contacts: u32) -> Bool {
   @rules == before.rules

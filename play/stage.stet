@@ -7,11 +7,12 @@
 part proofs/stage
 
 import ../song/mines { TimedMine, are_in_order }
+import ./contacts { has_bit, is_closed }
 import ./lane { Lane, a_scan_leaves_no_negative_grace, catching_up_is_part_of_a_scan, is_scanned }
 import ./ledger { Entry, Ledger }
 import ./minefield { Minefield, MineState, other_lanes_make_no_difference }
 import ./place { Place }
-import ./playfield { Due, Playfield, has_bit, is_closed, with_nothing_due_all_is_graded }
+import ./playfield { Due, Playfield, with_nothing_due_all_is_graded }
 import ./stakes { Stakes }
 
 pub type Stage {

@@ -3,7 +3,9 @@
 import ./fraction { Fraction }
 
 // A scan has 32 bits, one for each lane's pad.
-pub type LaneCount = Int where 1 <= it <= 32
+pub const max_lanes = 32
+
+pub type LaneCount = Int where 1 <= it <= max_lanes
 
 // The lists may be in any order.
 pub data Chart {

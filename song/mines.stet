@@ -1,6 +1,6 @@
 // Checks a chart's mines against its notes, and works out when each is due.
 
-import ./chart { Chart, ChartError, Mine }
+import ./chart { Chart, ChartError, Mine, max_lanes }
 import ./fraction { Fraction }
 import ./schedule { TimedNote, end_beat }
 import ./timeline { Timeline }
@@ -10,7 +10,7 @@ pub data TimedMine {
   lane: Size,
   time: Duration,
   beat: Fraction,
-} where lane < 32
+} where lane < max_lanes
 
 // Returns the mines by tick, then by lane, and then by beat, which is the order in which they
 // count.

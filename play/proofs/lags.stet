@@ -3,9 +3,10 @@
 import ../../song/chart { Chart }
 import ../../song/schedule { is_lane_of }
 import ../../song/timeline { Timeline }
+import ../contacts { is_closed }
 import ../correction { is_clear_among, is_median, marks_clear_notes }
 import ../lane { Lane, is_running_out, is_scanned }
-import ../playfield { Playfield, is_closed }
+import ../playfield { Playfield }
 import ../rules { Rules }
 
 // The least and the most that a player's presses are late by, in ticks. An early one is negative.

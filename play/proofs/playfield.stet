@@ -9,11 +9,6 @@ pub spec fn Playfield.is_catching_up_from(self, before: Playfield, now: Duration
     and every index, lane in before.lanes { is_catching_up(lane, @lanes[index], now, @rules) }
 }
 
-proof fn changed_bit(a: u32, b: u32, index: Int) {
-  require 0 <= index < 32
-  claim is_closed(a ^ b, index) == (is_closed(a, index) != is_closed(b, index))
-}
-
 proof fn other_lanes_still_agree(
   before: [Lane],
   board_before: Scoreboard,
