@@ -1,5 +1,7 @@
 // The claims that are about several calls of a Judge. The package's users can't import this file.
 
+import ./play/contacts { is_closed }
+import ./play/pad { Pad }
 import ./play/proofs/lags {
   Lags, a_scan_keeps_to_the_lags, has_the_notes_of, running_out_keeps_to_the_lags,
   the_median_is_one_of_the_lags,
@@ -8,8 +10,6 @@ import ./play/proofs/lifts {
   Lift, a_scan_keeps_the_account, accounts_for, for_good, is_graded_by,
   running_out_closes_the_account, with_lift,
 }
-import ./play/pad { Pad }
-import ./play/contacts { is_closed }
 import ./rhythm { Chart, Delays, Judge, Judgment, Rules, Stakes, Timeline, View }
 
 // A function that takes a closure is only checked where it's called, so this runs a whole frame. It

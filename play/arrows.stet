@@ -1,8 +1,9 @@
 // Works out where the arrows and mines are. It only reads them, so drawing can't affect a song.
 
 import ../song/schedule { TimedNote }
-import ./lane { Lane, Status }
+import ./lane { Lane }
 import ./minefield { Minefield }
+import ./progress { Status }
 
 // How many beats of the chart the screen has room for, on each side of the targets.
 pub data View { ahead: F64 = 8.0, behind: F64 = 1.0 } where ahead >= 0.0 and behind >= 0.0
@@ -30,16 +31,14 @@ pub fn each_in_view<E>(
   first = lane.notes.partition_point(note => note.end_beat - beat < -view.behind)
 
   // A held arrow stays on its target, even once its beats have scrolled out of view.
-  for index in (lane.first_held else first)..min(lane.held_end, first) {
-    if lane.statuses[index] is :held(_) {
-      visit(place(lane.notes[index], lane_number, beat, :held))
-    }
+  for (index, _) in lane.progress.held_before(first) {
+    visit(place(lane.notes[index], lane_number, beat, :held))
   }
 
   for index in first..lane.notes.size {
     note = lane.notes[index]
     if note.beat - beat > view.ahead { break }
-    state = state_of(lane.statuses[index]) else continue
+    state = state_of(lane.statuses()[index]) else continue
     visit(place(note, lane_number, beat, state))
   }
 }

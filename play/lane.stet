@@ -4,10 +4,8 @@ part proofs/lane
 
 import ../song/schedule { TimedNote }
 import ./pad { Pad, is_bounce }
-import ./rules { Grade, Hit, Rules }
-
-// A hold is `held` from its press until it ends or is dropped. A graded note keeps its error.
-pub type Status = unpressed | held(Hit) | graded(Grade, Duration?)
+import ./progress { Hit, Progress, Status }
+import ./rules { Grade, Rules }
 
 // A note's one grade.
 pub data Judgment {
@@ -34,18 +32,10 @@ pub type Landing =
 
 pub type Lane {
   pub readonly notes: List<TimedNote>,
-  pub readonly statuses: List<Status>,
+  pub readonly progress: Progress,
   pub readonly pad: Pad = :untouched,
-
-  // These mark out the lane's window, so that no search passes the notes that are done with or
-  // those that are far off. No note from `held_end` on is held.
-  first_unpressed: Size = 0,
-  pub readonly first_held: Size? = none,
-  pub readonly held_end: Size = 0,
 }
-  claim @statuses.size == @notes.size
-    and @first_unpressed <= @notes.size
-    and @held_end <= @notes.size
+  claim @statuses().size == @notes.size
   claim every later in 0..@notes.size {
     every earlier in 0..later { @notes[earlier].time <= @notes[later].time }
   }
@@ -53,19 +43,7 @@ pub type Lane {
     every earlier in 0..later { @notes[earlier].end <= @notes[later].end }
   }
 
-  claim every status in @statuses {
-    if status is :held(hit) { hit.grade.points > 0 }
-  }
-
   claim @notes.all_distinct(note => note.id)
-
-  // The window never leaves out a note that still needs its grade.
-  claim every index in 0..@first_unpressed { @statuses[index] is not :unpressed }
-  claim @first_unpressed == @statuses.size or @statuses[@first_unpressed] is :unpressed
-  claim if @first_held is some(first) { first < @held_end and @statuses[first] is :held(_) }
-  claim every index, status in @statuses {
-    if status is :held(_) { @first_held is some(first) and first <= index < @held_end }
-  }
 
 pub fn Lane.new(take notes: List<TimedNote>) -> Lane {
   require every index in 1..notes.size { notes[index - 1].time <= notes[index].time }
@@ -75,9 +53,11 @@ pub fn Lane.new(take notes: List<TimedNote>) -> Lane {
   claim identical(result.notes, notes) and result.is_new()
   claim result.ungraded_count() == result.notes.size
 
-  statuses = List.filled(notes.size, Status.unpressed)
-  Lane { notes, statuses }
+  progress = Progress(notes.size)
+  Lane { notes, progress }
 }
+
+pub fn Lane.statuses(self) -> [Status] { @progress.statuses }
 
 // Returns what closing the pad's open contact would mean.
 pub fn Lane.landing(self, now: Duration, rules: Rules) -> Landing {
@@ -90,14 +70,14 @@ pub fn Lane.landing(self, now: Duration, rules: Rules) -> Landing {
   }
 
   claim if is_press {
-    (result is :idle) == every index, status in @statuses {
+    (result is :idle) == every index, status in @statuses() {
       status is not :held(_) and not @is_open(index, now, rules.good)
     }
   }
 
   if @pad is :up(since) and is_bounce(since, now, rules.bounce) { return :bounce(since) }
   index = @nearest_open(now, rules.good) else {
-    return if @first_held is none { :idle } else { :holding }
+    return if @progress.is_holding() { :holding } else { :idle }
   }
 
   note = @notes[index]
@@ -129,14 +109,14 @@ pub fn Lane.close(edit self, now: Duration, rules: Rules) -> Judgment? {
     is_hit(before, self, index) == (is_press and before.is_nearest_open(index, now, rules.good))
   }
 
-  claim every index, status in @statuses {
+  claim every index, status in @statuses() {
     status
       == if is_hit(before, self, index) {
         after_press(@notes[index], now, rules)
       } else if is_press {
-        after_lift(before.statuses[index], before.pad, now)
+        after_lift(before.statuses()[index], before.pad, now)
       } else {
-        before.statuses[index]
+        before.statuses()[index]
       }
   }
 
@@ -147,7 +127,7 @@ pub fn Lane.close(edit self, now: Duration, rules: Rules) -> Judgment? {
 
   was = @pad
   if not @pad.close(now, rules.bounce) { return none }
-  if was is :up(since) { @use_grace(now - since) }
+  if was is :up(since) { @progress.use_grace(now - since) }
   index = try @nearest_open(now, rules.good)
   note = @notes[index]
   error = now - note.time
@@ -155,12 +135,12 @@ pub fn Lane.close(edit self, now: Duration, rules: Rules) -> Judgment? {
   if is_graded_at_once(note, now) { return @award(index, grade, error) }
 
   // There's some of a hold still to come, so its grade has to wait.
-  @set_status(index, :held(Hit { grade, error, grace_left: rules.hold_grace }))
+  @progress.set(index, :held(Hit { grade, error, grace_left: rules.hold_grace }))
   none
 }
 
 pub fn Lane.open(edit self, now: Duration) {
-  claim identical(@notes, old @notes) and @statuses == old @statuses
+  claim identical(@notes, old @notes) and @statuses() == old @statuses()
   claim @pad == if old @pad is :down { :up(now) } else { old @pad }
 
   @pad.open(now)
@@ -172,7 +152,7 @@ pub fn Lane.has_open_note(self, now: Duration, rules: Rules) -> Bool {
     result == any index in 0..@notes.size { @is_open(index, now, rules.good) }
   }
 
-  @notes.get(@first_unpressed) is some(note) and distance(note, now) <= rules.good.micros()
+  @notes.get(@progress.first_unpressed) is some(note) and distance(note, now) <= rules.good.micros()
 }
 
 pub fn Lane.next_deadline(self, rules: Rules) -> Deadline? {
@@ -187,7 +167,7 @@ pub fn Lane.next_deadline(self, rules: Rules) -> Deadline? {
 
   // No note is due to be missed while it's open, and no hold to be lost under a foot or a bounce.
   claim if result is some(deadline) {
-    match @statuses[deadline.index] {
+    match @statuses()[deadline.index] {
       :unpressed => deadline.time >= @notes[deadline.index].time + rules.good
       :held(hit) => deadline.grade == hit.grade
         or (@pad is :up(since) and deadline.time >= since + rules.bounce)
@@ -208,9 +188,7 @@ pub fn Lane.waiting_drop(self, rules: Rules) -> Deadline? {
   }
 
   if @pad is not :up(_) { return none }
-  first = try @first_held
-  for index in first..@held_end {
-    :held(hit) = @statuses[index] else continue
+  for (index, hit) in @progress.held() {
     deadline = @hold_deadline(index, hit, rules)
     if deadline.counts_at < deadline.time { return deadline }
   }
@@ -227,7 +205,7 @@ pub fn Lane.expire(edit self, rules: Rules) -> Judgment? {
   claim (result is none) == (old self).is_all_graded()
   claim @pad == old @pad
   claim if (old self).next_deadline(rules) is some(passed) {
-    @statuses == (old @statuses).with_item_at(passed.index, :graded(passed.grade, passed.error))
+    @statuses() == (old @statuses()).with_item_at(passed.index, :graded(passed.grade, passed.error))
   }
 
   deadline = try @next_deadline(rules)
@@ -235,9 +213,9 @@ pub fn Lane.expire(edit self, rules: Rules) -> Judgment? {
 }
 
 fn Lane.miss_deadline(self, rules: Rules) -> Deadline? {
-  note = try @notes.get(@first_unpressed)
+  note = try @notes.get(@progress.first_unpressed)
   time = note.time + rules.good
-  Deadline { time, counts_at: time, index: @first_unpressed, grade: :miss, error: none }
+  Deadline { time, counts_at: time, index: @progress.first_unpressed, grade: :miss, error: none }
 }
 
 // A later hold that was pressed first has less grace left, so any of those that are held can be
@@ -245,12 +223,10 @@ fn Lane.miss_deadline(self, rules: Rules) -> Deadline? {
 fn Lane.first_hold_deadline(self, rules: Rules) -> Deadline? {
   claim @is_first_hold_deadline(result, @notes.size, rules)
 
-  first = try @first_held
   var earliest: Deadline? = none
-  for index in first..@held_end {
-    invariant @is_first_hold_deadline(earliest, index, rules)
+  for (index, hit) in @progress.held() {
+    invariant @is_first_hold_deadline(earliest, _rest.from, rules)
 
-    :held(hit) = @statuses[index] else continue
     deadline = @hold_deadline(index, hit, rules)
     if earliest is some(other) and other.time <= deadline.time { continue }
     earliest = deadline
@@ -271,14 +247,6 @@ fn Lane.hold_deadline(self, index: Size, hit: Hit, rules: Rules) -> Deadline {
   Deadline { time: end, counts_at: end, index, grade: hit.grade, error: hit.error }
 }
 
-// Takes a lift that has just ended from the grace of each hold that's being held.
-fn Lane.use_grace(edit self, lift: Duration) {
-  first = @first_held else return
-  for index in first..@held_end {
-    if edit @statuses[index] is :held(hit) { hit.grace_left -= lift }
-  }
-}
-
 fn Lane.nearest_open(self, now: Duration, window: Duration) -> Size? {
   claim if result is some(index) {
     index < @notes.size and @is_nearest_open(index, now, window)
@@ -287,7 +255,7 @@ fn Lane.nearest_open(self, now: Duration, window: Duration) -> Size? {
   }
 
   var nearest: Size? = none
-  for index in @first_unpressed..@notes.size {
+  for index in @progress.first_unpressed..@notes.size {
     invariant if nearest is some(best) {
       best < index and @is_open(best, now, window) and every other in 0..index {
         if @is_open(other, now, window) { @wins(best, other, now) }
@@ -298,7 +266,7 @@ fn Lane.nearest_open(self, now: Duration, window: Duration) -> Size? {
 
     if @notes[index].time - now > window { break }
     gap = distance(@notes[index], now)
-    if @statuses[index] is not :unpressed or gap > window.micros() { continue }
+    if @statuses()[index] is not :unpressed or gap > window.micros() { continue }
 
     // Only a note that's strictly nearer takes the press from an earlier one.
     if nearest is some(earlier) and distance(@notes[earlier], now) <= gap {
@@ -317,51 +285,22 @@ fn distance(note: TimedNote, now: Duration) -> Int { (now.micros() - note.time.m
 fn is_graded_at_once(note: TimedNote, now: Duration) -> Bool { note.end <= max(note.time, now) }
 
 fn Lane.award(edit self, index: Size, grade: Grade, error: Duration?) -> Judgment {
-  @set_status(index, :graded(grade, error))
+  @progress.set(index, :graded(grade, error))
   Judgment { note: @notes[index].id, grade, error }
-}
-
-// Moves a note on from being unpressed or held, and moves the window with it.
-fn Lane.set_status(edit self, index: Size, status: Status) {
-  require index < @statuses.size and status is not :unpressed
-  proved require if status is :held(hit) { hit.grade.points > 0 }
-
-  claim @statuses == (old @statuses).with_item_at(index, status)
-  claim identical(@notes, old @notes) and @pad == old @pad
-
-  @statuses[index] = status
-  while @first_unpressed < @statuses.size and @statuses[@first_unpressed] is not :unpressed {
-    @first_unpressed += 1
-  }
-
-  if status is :held(_) {
-    @first_held = min(index, @first_held else index)
-    @held_end = max(@held_end, index + 1)
-  } else if @first_held == index {
-    @first_held = find_held(@statuses, index + 1, @held_end)
-  }
-}
-
-fn find_held(statuses: [Status], from: Size, to: Size) -> Size? {
-  for index in from..to {
-    if statuses[index] is :held(_) { return index }
-  }
-
-  none
 }
 
 // The claims above are written in these terms.
 
 pub spec fn Lane.is_new(self) -> Bool {
-  @pad is :untouched and every status in @statuses { status is :unpressed }
+  @pad is :untouched and every status in @statuses() { status is :unpressed }
 }
 
 pub spec fn Lane.is_all_graded(self) -> Bool {
-  every status in @statuses { status is :graded(_, _) }
+  every status in @statuses() { status is :graded(_, _) }
 }
 
 pub spec fn Lane.ungraded_count(self) -> Int {
-  @statuses.count(status => status is not :graded(_, _))
+  @statuses().count(status => status is not :graded(_, _))
 }
 
 // All that a scan does to a lane. A press goes to the nearest open note and ends a lift, and
@@ -377,7 +316,7 @@ pub spec fn is_scanned(
   identical(after.notes, before.notes)
     and after.pad == before.pad.after_scan(now, is_closed)
     and every index, note in before.notes {
-      after.statuses[index]
+      after.statuses()[index]
         == if is_press and before.is_nearest_open(index, now, rules.good) {
           after_press(note, now, rules)
         } else if is_press {
@@ -390,8 +329,8 @@ pub spec fn is_scanned(
 
 // What a player must never suffer from a scan, however presses are matched.
 pub spec fn is_fair(before: Lane, after: Lane, now: Duration, rules: Rules) -> Bool {
-  every index, status in after.statuses {
-    was = before.statuses[index]
+  every index, status in after.statuses() {
+    was = before.statuses()[index]
     status == was or match (was, status) {
       (:graded(_, _), _) | (_, :unpressed) => false
       (:unpressed, :graded(:miss, _)) => now > before.notes[index].time + rules.good
@@ -406,8 +345,8 @@ pub spec fn is_fair(before: Lane, after: Lane, now: Duration, rules: Rules) -> B
         and after.pad is :down
         and every other in 0..before.notes.size {
           other == index
-            or before.statuses[other] is not :unpressed
-            or after.statuses[other] is :unpressed | :graded(:miss, _)
+            or before.statuses()[other] is not :unpressed
+            or after.statuses()[other] is :unpressed | :graded(:miss, _)
         }
     }
   }
@@ -416,7 +355,7 @@ pub spec fn is_fair(before: Lane, after: Lane, now: Duration, rules: Rules) -> B
 // What becomes of a note if its pad stays as it is.
 pub spec fn Lane.deadline_of(self, index: Size, rules: Rules) -> Deadline? {
   note = @notes[index]
-  match @statuses[index] {
+  match @statuses()[index] {
     :unpressed => {
       time = note.time + rules.good
       Deadline { time, counts_at: time, index, grade: :miss, error: none }
@@ -433,19 +372,19 @@ pub spec fn Lane.deadline_of(self, index: Size, rules: Rules) -> Deadline? {
 
 // It's the earliest deadline of those of the first `count` notes that are held, if any are.
 spec fn Lane.is_first_hold_deadline(self, found: Deadline?, count: Int, rules: Rules) -> Bool {
-  first = found else return every index in 0..count { @statuses[index] is not :held(_) }
+  first = found else return every index in 0..count { @statuses()[index] is not :held(_) }
   first.index < count
-    and @statuses[first.index] is :held(_)
+    and @statuses()[first.index] is :held(_)
     and first == @deadline_of(first.index, rules)
     and every index in 0..count {
-      if @statuses[index] is :held(_) and @deadline_of(index, rules) is some(other) {
+      if @statuses()[index] is :held(_) and @deadline_of(index, rules) is some(other) {
         first.time <= other.time
       }
     }
 }
 
 pub spec fn Lane.has_no_negative_grace(self) -> Bool {
-  every status in @statuses {
+  every status in @statuses() {
     if status is :held(hit) { hit.grace_left >= 0s }
   }
 }
@@ -461,13 +400,13 @@ pub spec fn Lane.status_at(self, index: Size, now: Duration, rules: Rules) -> St
   if @deadline_of(index, rules) is some(deadline) and deadline.time < now {
     :graded(deadline.grade, deadline.error)
   } else {
-    @statuses[index]
+    @statuses()[index]
   }
 }
 
 // The same, if the pad stays as it is for good.
 pub spec fn Lane.final_status(self, index: Size, rules: Rules) -> Status {
-  deadline = @deadline_of(index, rules) else return @statuses[index]
+  deadline = @deadline_of(index, rules) else return @statuses()[index]
   :graded(deadline.grade, deadline.error)
 }
 
@@ -492,7 +431,7 @@ pub spec fn after_lift(status: Status, pad: Pad, now: Duration) -> Status {
 }
 
 spec fn is_hit(before: Lane, after: Lane, index: Int) -> Bool {
-  before.statuses[index] is :unpressed and after.statuses[index] is not :unpressed
+  before.statuses()[index] is :unpressed and after.statuses()[index] is not :unpressed
 }
 
 spec fn Lane.ticks_from(self, index: Int, now: Duration) -> Int {
@@ -501,7 +440,7 @@ spec fn Lane.ticks_from(self, index: Int, now: Duration) -> Int {
 }
 
 spec fn Lane.is_open(self, index: Int, now: Duration, window: Duration) -> Bool {
-  @statuses[index] is :unpressed and @ticks_from(index, now) <= window.micros()
+  @statuses()[index] is :unpressed and @ticks_from(index, now) <= window.micros()
 }
 
 // A note wins a press from another if it's nearer, or if it's as near and no later.
@@ -533,7 +472,7 @@ pub spec fn reports_change(before: Lane, after: Lane, reported: Judgment?) -> Bo
 }
 
 pub spec fn Lane.judgment_of(self, index: Int) -> Judgment? {
-  some(:graded(grade, error)) = @statuses.get(index) else return none
+  some(:graded(grade, error)) = @statuses().get(index) else return none
   Judgment { note: @notes[index].id, grade, error }
 }
 
@@ -541,7 +480,7 @@ pub spec fn Lane.judgment_of(self, index: Int) -> Judgment? {
 pub spec fn is_running_out(before: Lane, after: Lane, rules: Rules) -> Bool {
   identical(after.notes, before.notes)
     and after.pad == before.pad
-    and every index, status in after.statuses {
-      status == before.statuses[index] or status == before.final_status(index, rules)
+    and every index, status in after.statuses() {
+      status == before.statuses()[index] or status == before.final_status(index, rules)
     }
 }

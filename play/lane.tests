@@ -18,7 +18,7 @@ test "a press between two open notes goes to the nearer, and a tie to the earlie
   for (now, note) in [(1_049_999us, 0), (1050ms, 0), (1_050_001us, 1)] {
     var lane = taps([1000ms, 1100ms])
     expect lane.step(now)?.note == note
-    expect lane.statuses[1 - note] == :unpressed
+    expect lane.statuses()[1 - note] == :unpressed
   }
 }
 

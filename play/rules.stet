@@ -22,13 +22,6 @@ pub data Rules {
   hold_grace: Duration = 120ms,
 } where 0s <= perfect <= great <= good and 0s <= bounce and 0s <= hold_grace
 
-// A press that began a hold.
-pub data Hit {
-  grade: Grade,
-  error: Duration,       // It's positive if the press was late.
-  grace_left: Duration,  // The grace, less each lift that has come back down since the press.
-}
-
 pub fn Rules.grade(self, error: Duration) -> Grade {
   claim (result is :perfect) == (-@perfect <= error <= @perfect)
   claim (result is :perfect | :great) == (-@great <= error <= @great)

@@ -226,13 +226,10 @@ fn add_kept_holds(edit ledger: Ledger, lane: Lane, number: Size, now: Duration) 
   claim ledger.continues(old ledger) and ledger.has_no_new_stray(old ledger)
   claim ledger.mine_room() >= (old ledger).mine_room()
 
-  first = lane.first_held else return
-  for index in first..lane.held_end {
+  for (index, hit) in lane.progress.held() {
     note = lane.notes[index]
     if note.end >= now { break }
-    if lane.statuses[index] is :held(hit) {
-      ledger.add_grade(note.id, hit.grade, Place.of_note(note.end, number, index))
-    }
+    ledger.add_grade(note.id, hit.grade, Place.of_note(note.end, number, index))
   }
 }
 

@@ -32,7 +32,7 @@ pub spec fn Lags.cover(self, lane: Lane) -> Bool {
 
   every index, note in lane.notes {
     if is_clear_among(note, lane.notes) {
-      match lane.statuses[index] {
+      match lane.statuses()[index] {
         :held(hit) => @has(hit.error.micros())
         :graded(_, some(error)) => @has(error.micros())
         :unpressed | :graded(_, none) => true

@@ -10,8 +10,8 @@ pub spec fn Lane.is_due_at(self, time: Duration, rules: Rules) -> Bool {
 pub spec fn is_catching_up(before: Lane, after: Lane, now: Duration, rules: Rules) -> Bool {
   identical(after.notes, before.notes)
     and after.pad == before.pad
-    and every index, status in after.statuses {
-      status == before.statuses[index] or status == before.status_at(index, now, rules)
+    and every index, status in after.statuses() {
+      status == before.statuses()[index] or status == before.status_at(index, now, rules)
     }
 }
 

@@ -40,7 +40,7 @@ spec fn accounts_for_note(lifts: [Lift], lane: Lane, index: Int, now: Int, rules
   start = lane.notes[index].time.micros()
   end = lane.notes[index].end.micros()
   grace = rules.hold_grace.micros()
-  match lane.statuses[index] {
+  match lane.statuses()[index] {
     :unpressed => true
     :graded(grade, none) => grade is :miss
     :held(hit) => {
@@ -64,7 +64,7 @@ spec fn accounts_for_note(lifts: [Lift], lane: Lane, index: Int, now: Int, rules
 // A note is dropped just if it's a hold that was pressed, and its lifts come to over the grace.
 pub spec fn is_graded_by(lifts: [Lift], lane: Lane, rules: Rules) -> Bool {
   every index, note in lane.notes {
-    lane.statuses[index] is :graded(grade, error)
+    lane.statuses()[index] is :graded(grade, error)
       and (grade is :dropped)
         == (note.time < note.end
           and error is some(late)
@@ -95,7 +95,7 @@ pub proof fn a_scan_keeps_the_account(
   } by {
     prove accounts_for_note(lifts, before, index, latest, rules)
     prove time_off(later, now.micros(), before.notes[index].end.micros()) == 0
-    cases before.statuses[index]
+    cases before.statuses()[index]
   }
 }
 
