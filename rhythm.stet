@@ -376,7 +376,7 @@ pub fn Judge.beat_on_screen(self, time: Duration) -> F64 {
 // Visits each arrow of a frame that's drawn at `time`, lane by lane and earliest first.
 pub fn Judge.each_arrow<E>(self, time: Duration, view: View, visit: fn(Arrow) fails E) fails E {
   beat = @beat_on_screen(time)
-  for index, lane in @stage.field.lanes { arrows.each_in_view(lane, index, beat, view, visit) }
+  for lane in @stage.field.lanes { arrows.each_in_view(lane, beat, view, visit) }
 }
 
 // Visits each mine of a frame that's drawn at `time`, earliest first.

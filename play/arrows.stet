@@ -21,25 +21,19 @@ pub data Arrow { note: Size, lane: Size, head: F64, tail: F64, state: ArrowState
 pub data MineMarker { mine: Size, lane: Size, position: F64, is_passed: Bool }
 
 // Visits the arrows that are in view when `beat` is at the targets, earliest first.
-pub fn each_in_view<E>(
-  lane: Lane,
-  lane_number: Size,
-  beat: F64,
-  view: View,
-  visit: fn(Arrow) fails E,
-) fails E {
+pub fn each_in_view<E>(lane: Lane, beat: F64, view: View, visit: fn(Arrow) fails E) fails E {
   first = lane.notes.partition_point(note => note.end_beat - beat < -view.behind)
 
   // A held arrow stays on its target, even once its beats have scrolled out of view.
   for (index, _) in lane.progress.held_before(first) {
-    visit(place(lane.notes[index], lane_number, beat, :held))
+    visit(place(lane.notes[index], lane.number, beat, :held))
   }
 
   for index in first..lane.notes.size {
     note = lane.notes[index]
     if note.beat - beat > view.ahead { break }
     state = state_of(lane.statuses()[index]) else continue
-    visit(place(note, lane_number, beat, state))
+    visit(place(note, lane.number, beat, state))
   }
 }
 

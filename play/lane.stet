@@ -3,6 +3,7 @@
 part proofs/lane
 
 import ../song/schedule { TimedNote }
+import ./order { Place, Turn }
 import ./pad { Pad, is_bounce }
 import ./progress { Hit, Progress, Status }
 import ./rules { Grade, Rules }
@@ -18,10 +19,15 @@ pub data Judgment {
 pub data Deadline {
   time: Duration,
   counts_at: Duration,  // It's before `time` only for a drop that has to wait out a bounce.
-  index: Size,
+  lane: Size,
+  index: Size,  // The note's position in its lane.
   grade: Grade,
   error: Duration?,
 }
+
+pub fn Deadline.turn(self) -> Turn { Turn.of_note(@time, @lane, @index) }
+
+pub fn Deadline.place(self) -> Place { Place.of_note(@counts_at, @lane, @index) }
 
 // What it means when a contact closes.
 pub type Landing =
@@ -31,6 +37,7 @@ pub type Landing =
   | idle                 // Any other press.
 
 pub type Lane {
+  pub readonly number: Size,
   pub readonly notes: List<TimedNote>,
   pub readonly progress: Progress,
   pub readonly pad: Pad = :untouched,
@@ -45,16 +52,17 @@ pub type Lane {
 
   claim @notes.all_distinct(note => note.id)
 
-pub fn Lane.new(take notes: List<TimedNote>) -> Lane {
+pub fn Lane.new(number: Size, take notes: List<TimedNote>) -> Lane {
   require every index in 1..notes.size { notes[index - 1].time <= notes[index].time }
   require every index in 1..notes.size { notes[index - 1].end <= notes[index].end }
   proved require notes.all_distinct(note => note.id)
 
+  claim result.number == number
   claim identical(result.notes, notes) and result.is_new()
   claim result.ungraded_count() == result.notes.size
 
   progress = Progress(notes.size)
-  Lane { notes, progress }
+  Lane { number, notes, progress }
 }
 
 pub fn Lane.statuses(self) -> [Status] { @progress.statuses }
@@ -177,7 +185,7 @@ pub fn Lane.next_deadline(self, rules: Rules) -> Deadline? {
 
   hold = @first_hold_deadline(rules) else return @miss_deadline(rules)
   miss = @miss_deadline(rules) else return hold
-  if (miss.time, miss.index) < (hold.time, hold.index) { miss } else { hold }
+  if miss.turn() < hold.turn() { miss } else { hold }
 }
 
 // Returns the drop that has to wait out a bounce, if any does. Only one can, since there was a lift
@@ -215,7 +223,14 @@ pub fn Lane.expire(edit self, rules: Rules) -> Judgment? {
 fn Lane.miss_deadline(self, rules: Rules) -> Deadline? {
   note = try @notes.get(@progress.first_unpressed)
   time = note.time + rules.good
-  Deadline { time, counts_at: time, index: @progress.first_unpressed, grade: :miss, error: none }
+  Deadline {
+    time,
+    counts_at: time,
+    lane: @number,
+    index: @progress.first_unpressed,
+    grade: :miss,
+    error: none,
+  }
 }
 
 // A later hold that was pressed first has less grace left, so any of those that are held can be
@@ -228,7 +243,7 @@ fn Lane.first_hold_deadline(self, rules: Rules) -> Deadline? {
     invariant @is_first_hold_deadline(earliest, _rest.from, rules)
 
     deadline = @hold_deadline(index, hit, rules)
-    if earliest is some(other) and other.time <= deadline.time { continue }
+    if earliest is some(other) and other.turn() < deadline.turn() { continue }
     earliest = deadline
   }
 
@@ -241,10 +256,10 @@ fn Lane.hold_deadline(self, index: Size, hit: Hit, rules: Rules) -> Deadline {
     // However little grace is left, the drop waits until this can't be a bounce.
     counts_at = since + hit.grace_left
     time = max(counts_at, since + rules.bounce)
-    return Deadline { time, counts_at, index, grade: :dropped, error: hit.error }
+    return Deadline { time, counts_at, lane: @number, index, grade: :dropped, error: hit.error }
   }
 
-  Deadline { time: end, counts_at: end, index, grade: hit.grade, error: hit.error }
+  Deadline { time: end, counts_at: end, lane: @number, index, grade: hit.grade, error: hit.error }
 }
 
 fn Lane.nearest_open(self, now: Duration, window: Duration) -> Size? {
@@ -358,13 +373,27 @@ pub spec fn Lane.deadline_of(self, index: Size, rules: Rules) -> Deadline? {
   match @statuses()[index] {
     :unpressed => {
       time = note.time + rules.good
-      Deadline { time, counts_at: time, index, grade: :miss, error: none }
+      Deadline { time, counts_at: time, lane: @number, index, grade: :miss, error: none }
     }
     :held(hit) => if @pad is :up(since) and since + hit.grace_left < note.end {
       time = since + max(hit.grace_left, rules.bounce)
-      Deadline { time, counts_at: since + hit.grace_left, index, grade: :dropped, error: hit.error }
+      Deadline {
+        time,
+        counts_at: since + hit.grace_left,
+        lane: @number,
+        index,
+        grade: :dropped,
+        error: hit.error,
+      }
     } else {
-      Deadline { time: note.end, counts_at: note.end, index, grade: hit.grade, error: hit.error }
+      Deadline {
+        time: note.end,
+        counts_at: note.end,
+        lane: @number,
+        index,
+        grade: hit.grade,
+        error: hit.error,
+      }
     }
     :graded(_, _) => none
   }

@@ -1,7 +1,7 @@
 const usual = Rules {}
 
 fn lane_of(spans: [(Duration, Duration)]) -> Lane {
-  Lane(List.filled_by(spans.size, id => {
+  Lane(0, List.filled_by(spans.size, id => {
     TimedNote { id, time: spans[id].0, end: spans[id].1, beat: 0.0, end_beat: 0.0 }
   }))
 }

@@ -5,7 +5,7 @@ part proofs/ledger
 
 import ../song/chart { max_lanes }
 import ./gauge { Event, Gauge }
-import ./place { Place }
+import ./order { Place }
 import ./rules { Grade }
 import ./stakes { Stakes }
 

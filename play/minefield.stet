@@ -6,7 +6,7 @@ part proofs/minefield
 import ../song/mines { TimedMine, are_in_order }
 import ./contacts { has_bit, is_closed }
 import ./lane { Landing }
-import ./playfield { Due }
+import ./order { Turn }
 
 pub type MineState = armed | exploded | passed
 
@@ -102,14 +102,15 @@ pub fn Minefield.end_bounce(edit self, lane: Size, opened: Duration, now: Durati
   @exploded_count - before
 }
 
-// Returns the next mine's tick, or the last tick on which one is armed if that's sooner.
-pub fn Minefield.next_due(self) -> Due? {
+// Returns the turn of the next mine's tick, or of the last tick on which one is armed if that's
+// sooner.
+pub fn Minefield.next_turn(self) -> Turn? {
   claim (result is none) == @is_over()
-  claim if result is some(due) { @is_quiet_until(due.time) }
+  claim if result is some(turn) { @is_quiet_until(turn.time) }
 
   oldest = try @mines.get(@first_armed)
-  next = @next_to_reach() else return Due { time: oldest.time + @linger, lane: oldest.lane }
-  Due { time: next.time, lane: next.lane }
+  next = @next_to_reach() else return Turn.of_mine(oldest.time + @linger, oldest.lane)
+  Turn.of_mine(next.time, next.lane)
 }
 
 // Lets the next deadline pass, and returns true if a mine was stood on.
@@ -121,7 +122,7 @@ pub fn Minefield.expire(edit self, contacts: u32) -> Bool {
   claim 0 <= @turns_left() < (old self).turns_left()
   claim if contacts == 0 { @exploded() == (old self).exploded() }
   claim every now: Duration {
-    if (old self).next_due() is some(due) and due.time < now {
+    if (old self).next_turn() is some(turn) and turn.time < now {
       @is_catching_up_from(old self, now, contacts)
     }
   }

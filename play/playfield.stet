@@ -10,7 +10,7 @@ import ../song/chart { max_lanes }
 import ../song/schedule { TimedNote, has_unique_ids }
 import ./contacts { changed_bit, has_bit, is_closed }
 import ./lane { Deadline, Lane, is_catching_up, is_running_out, is_scanned }
-import ./place { Place }
+import ./order { Place, Turn }
 import ./rules { Rules }
 import ./scoreboard { Scoreboard }
 
@@ -21,11 +21,12 @@ pub type Playfield {
   pub readonly contacts: u32 = 0,
 
   // The earliest of the lanes' deadlines, so that a scan with no news needn't look at any lane.
-  pub readonly next_due: Due?,
+  pub readonly next_due: Turn?,
 }
   // The scoreboard is short of exactly as many grades as there are notes without one.
   claim @scoreboard.room() == @lanes.sum(lane => lane.ungraded_count())
   claim share_no_note(@lanes) and every lane in @lanes { @scoreboard.agrees_with(lane) }
+  claim are_numbered(@lanes)
   claim is_earliest(@next_due, @lanes, @rules)
 
   // So a lane needs to hear of a scan only if its bit has changed.
@@ -33,8 +34,6 @@ pub type Playfield {
     and every index, lane in @lanes { (lane.pad is :down) == is_closed(@contacts, index) }
 
   claim every method { @continues(old self) }
-
-pub data Due { time: Duration, lane: Size }
 
 pub fn Playfield.new(take notes_by_lane: List<List<TimedNote>>, rules: Rules) -> Playfield {
   spec note_count = (old notes_by_lane).sum(notes => notes.size)
@@ -56,7 +55,7 @@ pub fn Playfield.new(take notes_by_lane: List<List<TimedNote>>, rules: Rules) ->
     invariant lanes.sum(lane => lane.notes.size)
       == (old notes_by_lane)[..index].sum(each => each.size)
 
-    lanes.push(Lane(notes))
+    lanes.push(Lane(index, notes))
   }
 
   next_due = earliest_due(lanes, rules)
@@ -103,7 +102,7 @@ pub fn Playfield.change_contacts(edit self, now: Duration, contacts: u32) {
 
 // Deadlines pass one at a time, earliest first. If each lane caught up in turn, the order of the
 // grades, and so the combo, would depend on how far apart the scans were.
-pub fn Playfield.expire(edit self, due: Due) -> Deadline {
+pub fn Playfield.expire(edit self, due: Turn) -> Deadline {
   proved require @next_due == due
 
   claim never panics
@@ -131,23 +130,23 @@ pub fn Playfield.first_wait(self) -> Place? {
   claim if result is some(place) { @is_due_within_a_bounce_of(place.time) }
 
   var first: Place? = none
-  for number, lane in @lanes {
+  for lane in @lanes {
     drop = lane.waiting_drop(@rules) else continue
-    if first is some(other) and other.time <= drop.counts_at { continue }
-    first = Place.of_note(drop.counts_at, number, drop.index)
+    if first is some(other) and other < drop.place() { continue }
+    first = drop.place()
   }
 
   first
 }
 
-fn earliest_due(lanes: [Lane], rules: Rules) -> Due? {
+fn earliest_due(lanes: [Lane], rules: Rules) -> Turn? {
   claim is_earliest(result, lanes, rules)
 
-  var earliest: Due? = none
-  for index, lane in lanes {
+  var earliest: Turn? = none
+  for lane in lanes {
     deadline = lane.next_deadline(rules) else continue
-    if earliest is some(due) and due.time <= deadline.time { continue }
-    earliest = Due { time: deadline.time, lane: index }
+    if earliest is some(other) and other < deadline.turn() { continue }
+    earliest = deadline.turn()
   }
 
   earliest
@@ -188,7 +187,11 @@ pub spec fn Playfield.is_closing(self, contacts: u32, lane: Int) -> Bool {
   is_closed(contacts, lane) and not is_closed(@contacts, lane)
 }
 
-spec fn is_earliest(next_due: Due?, lanes: [Lane], rules: Rules) -> Bool {
+spec fn are_numbered(lanes: [Lane]) -> Bool {
+  every index, lane in lanes { lane.number == index }
+}
+
+spec fn is_earliest(next_due: Turn?, lanes: [Lane], rules: Rules) -> Bool {
   due = next_due else return every lane in lanes { lane.is_all_graded() }
   due.lane < lanes.size
     and lanes[due.lane].is_due_at(due.time, rules)
@@ -235,7 +238,7 @@ pub spec fn Playfield.finished(self) -> Playfield {
 
 // A claim can't make a call that edits, so these two make it on a copy. No code calls them.
 
-pub fn Playfield.expired(self, due: Due) -> Playfield {
+pub fn Playfield.expired(self, due: Turn) -> Playfield {
   proved require @next_due == due
 
   claim never panics

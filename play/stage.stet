@@ -11,8 +11,8 @@ import ./contacts { has_bit, is_closed }
 import ./lane { Lane, a_scan_leaves_no_negative_grace, catching_up_is_part_of_a_scan, is_scanned }
 import ./ledger { Entry, Ledger }
 import ./minefield { Minefield, MineState, other_lanes_make_no_difference }
-import ./place { Place }
-import ./playfield { Due, Playfield, with_nothing_due_all_is_graded }
+import ./order { Place, Turn }
+import ./playfield { Playfield, with_nothing_due_all_is_graded }
 import ./stakes { Stakes }
 
 pub type Stage {
@@ -35,9 +35,6 @@ pub type Stage {
       and @minefield.continues(old @minefield)
       and @ledger.gauge.continues(old @ledger.gauge)
   }
-
-// The deadline that's to pass next.
-type Turn { due: Due, is_mine: Bool }
 
 pub fn Stage.new(take field: Playfield, take mines: List<TimedMine>, stakes: Stakes) -> Stage {
   proved require are_in_order(mines) and mines.all_distinct(mine => mine.id)
@@ -105,7 +102,7 @@ fn Stage.advance(edit self, now: Duration) {
   claim identical(@field, (old @field).advanced(now))
   claim @field.is_catching_up_from(old @field, now) and @field.is_quiet_until(now)
 
-  while @next_turn() is some(turn) and turn.due.time < now {
+  while @next_turn() is some(turn) and turn.time < now {
     // Wherever the loop has got to, the rest of the way leads to the same place.
     invariant identical(@advanced(now), (old self).advanced(now))
     invariant identical(@field.advanced(now), (old @field).advanced(now))
@@ -233,14 +230,10 @@ fn add_kept_holds(edit ledger: Ledger, lane: Lane, number: Size, now: Duration) 
   }
 }
 
-// On one tick, lower lanes go first, and then notes before mines.
 fn Stage.next_turn(self) -> Turn? {
-  mine = @minefield.next_due() else return Turn { due: try @field.next_due, is_mine: false }
-  if @field.next_due is some(note) and (note.time, note.lane) <= (mine.time, mine.lane) {
-    return Turn { due: note, is_mine: false }
-  }
-
-  Turn { due: mine, is_mine: true }
+  mine = @minefield.next_turn() else return @field.next_due
+  note = @field.next_due else return mine
+  min(note, mine)
 }
 
 fn Stage.expire(edit self, turn: Turn) {
@@ -249,19 +242,19 @@ fn Stage.expire(edit self, turn: Turn) {
   claim never panics
   claim terminates
   claim 0 <= @turns_left() < (old self).turns_left()
-  claim identical(@field, if turn.is_mine { old @field } else { (old @field).expired(turn.due) })
+  claim identical(@field, if turn.is_mine { old @field } else { (old @field).expired(turn) })
   claim @ledger.has_no_new_stray(old @ledger)
 
   if not turn.is_mine {
-    passed = @field.expire(turn.due)
-    note = @field.lanes[turn.due.lane].notes[passed.index].id
-    place = Place.of_note(passed.counts_at, turn.due.lane, passed.index)
+    passed = @field.expire(turn)
+    note = @field.lanes[turn.lane].notes[passed.index].id
+    place = Place.of_note(passed.counts_at, turn.lane, passed.index)
     @ledger.add_grade(note, passed.grade, place)
 
     // A deadline can end a wait, but only a contact that opens can lead to one.
     if @ledger.limit is not none { @ledger.hold_back_from(@field.first_wait()) }
   } else if @minefield.expire(@field.contacts) {
-    @ledger.add_mine(Place.of_mine(turn.due.time, turn.due.lane))
+    @ledger.add_mine(Place.of_mine(turn.time, turn.lane))
   }
 }
 
@@ -307,11 +300,7 @@ pub spec fn Stage.advanced(self, now: Duration) -> Stage {
   claim result.minefield.is_catching_up_from(@minefield, now, @field.contacts)
   claim result.ledger.has_no_new_stray(@ledger)
 
-  if @next_turn() is some(turn) and turn.due.time < now {
-    @expired(turn).advanced(now)
-  } else {
-    self
-  }
+  if @next_turn() is some(turn) and turn.time < now { @expired(turn).advanced(now) } else { self }
 }
 
 // A claim can't make a call that edits, so these three make it on a copy. No code calls them.

@@ -12,7 +12,7 @@ pub proof fn advancing_twice_is_advancing_once(stage: Stage, partway: Duration) 
     }
   }
 
-  if stage.next_turn() is some(turn) and turn.due.time < partway {
+  if stage.next_turn() is some(turn) and turn.time < partway {
     advancing_twice_is_advancing_once(stage.expired(turn), partway)
   }
 }
