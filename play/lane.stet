@@ -204,19 +204,18 @@ pub fn Lane.waiting_drop(self, rules: Rules) -> Deadline? {
   none
 }
 
-// Lets the next deadline pass, if there is one.
-pub fn Lane.expire(edit self, rules: Rules) -> Judgment? {
+// Lets a deadline pass, which grades its note.
+pub fn Lane.expire(edit self, deadline: Deadline) -> Judgment {
+  proved require @statuses().get(deadline.index) is some(:unpressed | :held(_))
+
   claim never panics
   claim terminates
   claim identical(@notes, old @notes) and reports_change(old self, self, result)
-  claim @ungraded_count() == (old self).ungraded_count() - Int(result is not none)
-  claim (result is none) == (old self).is_all_graded()
+  claim @ungraded_count() == (old self).ungraded_count() - 1
   claim @pad == old @pad
-  claim if (old self).next_deadline(rules) is some(passed) {
-    @statuses() == (old @statuses()).with_item_at(passed.index, :graded(passed.grade, passed.error))
-  }
+  claim @statuses()
+    == (old @statuses()).with_item_at(deadline.index, :graded(deadline.grade, deadline.error))
 
-  deadline = try @next_deadline(rules)
   @award(deadline.index, deadline.grade, deadline.error)
 }
 

@@ -27,15 +27,16 @@ test "a note that was passed over can still be hit, but none is hit twice" {
   expect lane.step(1080ms) == Judgment { note: 1, grade: :perfect, error: -20ms }
   expect lane.step(1100ms) == Judgment { note: 0, grade: :good, error: 100ms }
   expect lane.step(1120ms) is none
-  expect lane.expire(usual) is none
+  expect lane.next_deadline(usual) is none
 }
 
 test "a press outside the window counts for nothing, and its note is missed once" {
   var lane = taps([1s])
   expect lane.step(each(864_999us, 1_135_001us)) is none
-  expect lane.next_deadline(usual)?.time == 1135ms
-  expect lane.expire(usual) == Judgment { note: 0, grade: :miss, error: none }
-  expect lane.expire(usual) is none
+  deadline = lane.next_deadline(usual) else panic("the note has no deadline")
+  expect deadline.time == 1135ms
+  expect lane.expire(deadline) == Judgment { note: 0, grade: :miss, error: none }
+  expect lane.next_deadline(usual) is none
 }
 
 test "a bounce doesn't hit the next note" {

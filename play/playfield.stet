@@ -10,7 +10,7 @@ import ../song/chart { max_lanes }
 import ../song/schedule { TimedNote, has_unique_ids }
 import ./contacts { changed_bit, has_bit, is_closed }
 import ./lane { Deadline, Lane, is_catching_up, is_running_out, is_scanned }
-import ./order { Place, Turn }
+import ./order { Place }
 import ./rules { Rules }
 import ./scoreboard { Scoreboard }
 
@@ -21,13 +21,13 @@ pub type Playfield {
   pub readonly contacts: u32 = 0,
 
   // The earliest of the lanes' deadlines, so that a scan with no news needn't look at any lane.
-  pub readonly next_due: Turn?,
+  pub readonly next_deadline: Deadline?,
 }
   // The scoreboard is short of exactly as many grades as there are notes without one.
   claim @scoreboard.room() == @lanes.sum(lane => lane.ungraded_count())
   claim share_no_note(@lanes) and every lane in @lanes { @scoreboard.agrees_with(lane) }
   claim are_numbered(@lanes)
-  claim is_earliest(@next_due, @lanes, @rules)
+  claim is_earliest(@next_deadline, @lanes, @rules)
 
   // So a lane needs to hear of a scan only if its bit has changed.
   claim @lanes.size <= max_lanes
@@ -58,9 +58,9 @@ pub fn Playfield.new(take notes_by_lane: List<List<TimedNote>>, rules: Rules) ->
     lanes.push(Lane(index, notes))
   }
 
-  next_due = earliest_due(lanes, rules)
+  next_deadline = first_deadline(lanes, rules)
   scoreboard = Scoreboard(lanes.sum(lane => lane.notes.size))
-  Playfield { rules, lanes, scoreboard, next_due }
+  Playfield { rules, lanes, scoreboard, next_deadline }
 }
 
 // Every deadline before `now` has to have passed first.
@@ -97,26 +97,23 @@ pub fn Playfield.change_contacts(edit self, now: Duration, contacts: u32) {
   }
 
   @contacts = contacts
-  @next_due = earliest_due(@lanes, @rules)
+  @next_deadline = first_deadline(@lanes, @rules)
 }
 
-// Deadlines pass one at a time, earliest first. If each lane caught up in turn, the order of the
-// grades, and so the combo, would depend on how far apart the scans were.
-pub fn Playfield.expire(edit self, due: Turn) -> Deadline {
-  proved require @next_due == due
+// Lets the next deadline pass. If each lane caught up by itself, the order in which grades are
+// revealed would depend on how far apart the scans were.
+pub fn Playfield.expire(edit self, deadline: Deadline) {
+  proved require @next_deadline == deadline
 
   claim never panics
   claim terminates
   claim @scoreboard.room() == (old @scoreboard).room() - 1
-  claim result.index < @lanes[due.lane].notes.size
+  claim deadline.index < @lanes[deadline.lane].notes.size
   claim if (old self).has_no_negative_grace() { @has_no_negative_grace() }
 
-  passed = @lanes[due.lane].next_deadline(@rules) else panic("a lane that was due has no deadline")
-  judgment = @lanes[due.lane].expire(@rules) else panic("a deadline passed without a judgment")
-  @scoreboard.record(judgment)
-  proof other_lanes_still_agree(old @lanes, old @scoreboard, due.lane, @lanes, @scoreboard)
-  @next_due = earliest_due(@lanes, @rules)
-  passed
+  @scoreboard.record(@lanes[deadline.lane].expire(deadline))
+  proof other_lanes_still_agree(old @lanes, old @scoreboard, deadline.lane, @lanes, @scoreboard)
+  @next_deadline = first_deadline(@lanes, @rules)
 }
 
 pub fn Playfield.has_open_note(self, now: Duration) -> Bool {
@@ -139,14 +136,17 @@ pub fn Playfield.first_wait(self) -> Place? {
   first
 }
 
-fn earliest_due(lanes: [Lane], rules: Rules) -> Turn? {
+// Of all the lanes' deadlines, returns the one whose turn is first.
+fn first_deadline(lanes: [Lane], rules: Rules) -> Deadline? {
+  proved require are_numbered(lanes)
+
   claim is_earliest(result, lanes, rules)
 
-  var earliest: Turn? = none
+  var earliest: Deadline? = none
   for lane in lanes {
     deadline = lane.next_deadline(rules) else continue
-    if earliest is some(other) and other < deadline.turn() { continue }
-    earliest = deadline.turn()
+    if earliest is some(other) and other.turn() < deadline.turn() { continue }
+    earliest = deadline
   }
 
   earliest
@@ -180,7 +180,8 @@ pub spec fn Playfield.has_no_negative_grace(self) -> Bool {
 }
 
 pub spec fn Playfield.is_due_within_a_bounce_of(self, time: Duration) -> Bool {
-  @next_due is some(due) and due.time.micros() <= time.micros() + @rules.bounce.micros()
+  @next_deadline is some(deadline)
+    and deadline.time.micros() <= time.micros() + @rules.bounce.micros()
 }
 
 pub spec fn Playfield.is_closing(self, contacts: u32, lane: Int) -> Bool {
@@ -191,11 +192,11 @@ spec fn are_numbered(lanes: [Lane]) -> Bool {
   every index, lane in lanes { lane.number == index }
 }
 
-spec fn is_earliest(next_due: Turn?, lanes: [Lane], rules: Rules) -> Bool {
-  due = next_due else return every lane in lanes { lane.is_all_graded() }
-  due.lane < lanes.size
-    and lanes[due.lane].is_due_at(due.time, rules)
-    and every lane in lanes { lane.is_quiet_until(due.time, rules) }
+spec fn is_earliest(next_deadline: Deadline?, lanes: [Lane], rules: Rules) -> Bool {
+  deadline = next_deadline else return every lane in lanes { lane.is_all_graded() }
+  deadline.lane < lanes.size
+    and lanes[deadline.lane].has_deadline(deadline, rules)
+    and every lane in lanes { lane.is_quiet_until(deadline.time, rules) }
 }
 
 // It has the same notes and rules, and has only added to the judgments.
@@ -227,26 +228,30 @@ pub spec fn Playfield.advanced(self, now: Duration) -> Playfield {
 
   claim result.is_quiet_until(now)
 
-  if @next_due is some(due) and due.time < now { @expired(due).advanced(now) } else { self }
+  if @next_deadline is some(deadline) and deadline.time < now {
+    @expired(deadline).advanced(now)
+  } else {
+    self
+  }
 }
 
 pub spec fn Playfield.finished(self) -> Playfield {
   decreases @scoreboard.room()
 
-  if @next_due is some(due) { @expired(due).finished() } else { self }
+  if @next_deadline is some(deadline) { @expired(deadline).finished() } else { self }
 }
 
 // A claim can't make a call that edits, so these two make it on a copy. No code calls them.
 
-pub fn Playfield.expired(self, due: Turn) -> Playfield {
-  proved require @next_due == due
+pub fn Playfield.expired(self, deadline: Deadline) -> Playfield {
+  proved require @next_deadline == deadline
 
   claim never panics
   claim terminates
   claim result.scoreboard.room() == @scoreboard.room() - 1
 
   var next = self
-  _ = next.expire(due)
+  _ = next.expire(deadline)
   next
 }
 

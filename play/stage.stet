@@ -231,9 +231,9 @@ fn add_kept_holds(edit ledger: Ledger, lane: Lane, number: Size, now: Duration) 
 }
 
 fn Stage.next_turn(self) -> Turn? {
-  mine = @minefield.next_turn() else return @field.next_due
-  note = @field.next_due else return mine
-  min(note, mine)
+  deadline = @field.next_deadline else return @minefield.next_turn()
+  mine = @minefield.next_turn() else return deadline.turn()
+  min(deadline.turn(), mine)
 }
 
 fn Stage.expire(edit self, turn: Turn) {
@@ -242,14 +242,22 @@ fn Stage.expire(edit self, turn: Turn) {
   claim never panics
   claim terminates
   claim 0 <= @turns_left() < (old self).turns_left()
-  claim identical(@field, if turn.is_mine { old @field } else { (old @field).expired(turn) })
+  claim identical(
+    @field,
+    if not turn.is_mine and old @field.next_deadline is some(passed) {
+      (old @field).expired(passed)
+    } else {
+      old @field
+    },
+  )
+
   claim @ledger.has_no_new_stray(old @ledger)
 
   if not turn.is_mine {
-    passed = @field.expire(turn)
-    note = @field.lanes[turn.lane].notes[passed.index].id
-    place = Place.of_note(passed.counts_at, turn.lane, passed.index)
-    @ledger.add_grade(note, passed.grade, place)
+    deadline = @field.next_deadline else panic("a note's turn has no deadline")
+    note = @field.lanes[deadline.lane].notes[deadline.index].id
+    @ledger.add_grade(note, deadline.grade, deadline.place())
+    @field.expire(deadline)
 
     // A deadline can end a wait, but only a contact that opens can lead to one.
     if @ledger.limit is not none { @ledger.hold_back_from(@field.first_wait()) }

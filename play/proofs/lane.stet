@@ -2,8 +2,8 @@
 
 part of lane
 
-pub spec fn Lane.is_due_at(self, time: Duration, rules: Rules) -> Bool {
-  any index in 0..@notes.size { @deadline_of(index, rules)?.time == time }
+pub spec fn Lane.has_deadline(self, deadline: Deadline, rules: Rules) -> Bool {
+  deadline.index < @notes.size and deadline == @deadline_of(deadline.index, rules)
 }
 
 // Some of the deadlines before `now` have passed, and nothing else has happened.

@@ -30,7 +30,7 @@ proof fn other_lanes_still_agree(
 }
 
 pub proof fn with_nothing_due_all_is_graded(field: Playfield) {
-  require field.next_due is none
+  require field.next_deadline is none
 
   claim field.scoreboard.is_full() and every lane in field.lanes { lane.is_all_graded() }
 }
