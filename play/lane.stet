@@ -4,7 +4,7 @@ part proofs/lane
 
 import ../song/schedule { TimedNote }
 import ./order { Place, Turn }
-import ./pad { Pad, is_bounce }
+import ./pad { Pad }
 import ./progress { Hit, Progress, Status }
 import ./rules { Grade, Rules }
 
@@ -31,10 +31,10 @@ pub fn Deadline.place(self) -> Place { Place.of_note(@counts_at, @lane, @index) 
 
 // What it means when a contact closes.
 pub type Landing =
-  | bounce(Duration)     // It's the same step as before, whose contact opened at this time.
-  | graded(Size, Grade)  // A press hits this note of the chart, which is graded at once.
-  | holding              // A press begins a hold, or hits no note while one is being held.
-  | idle                 // Any other press.
+  | bounce(Duration)  // It's the same step as before, whose contact opened at this time.
+  | hit(Size)         // A press hits the note at this position in the lane.
+  | back_on_hold      // A press hits no note while a hold is being held.
+  | idle              // Any other press.
 
 pub type Lane {
   pub readonly number: Size,
@@ -83,21 +83,16 @@ pub fn Lane.landing(self, now: Duration, rules: Rules) -> Landing {
     }
   }
 
-  if @pad is :up(since) and is_bounce(since, now, rules.bounce) { return :bounce(since) }
-  index = @nearest_open(now, rules.good) else {
-    return if @progress.is_holding() { :holding } else { :idle }
-  }
-
-  note = @notes[index]
-  if is_graded_at_once(note, now) {
-    :graded(note.id, rules.grade(now - note.time))
-  } else {
-    :holding
-  }
+  if @pad.bouncing_since(now, rules.bounce) is some(opened) { return :bounce(opened) }
+  if @nearest_open(now, rules.good) is some(index) { return :hit(index) }
+  if @progress.is_holding() { :back_on_hold } else { :idle }
 }
 
-// Closes the pad's contact, and returns the judgment that this leads to at once, if any.
-pub fn Lane.close(edit self, now: Duration, rules: Rules) -> Judgment? {
+// Closes the pad's open contact, and returns the judgment that its landing leads to at once, if
+// any.
+pub fn Lane.close(edit self, landing: Landing, now: Duration, rules: Rules) -> Judgment? {
+  proved require @pad is not :down and landing == @landing(now, rules)
+
   spec before = old self
   spec is_press = before.pad.is_at_rest(now, rules.bounce)
 
@@ -107,10 +102,7 @@ pub fn Lane.close(edit self, now: Duration, rules: Rules) -> Judgment? {
   claim if before.is_quiet_until(now, rules) { is_scanned(before, self, now, true, rules) }
   claim identical(@notes, before.notes) and reports_change(before, self, result)
   claim @ungraded_count() == before.ungraded_count() - Int(result is not none)
-  claim if before.pad is not :down {
-    result?.grade
-      == if before.landing(now, rules) is :graded(_, grade) { some(grade) } else { none }
-  }
+  claim result == if landing is :hit(index) { @judgment_of(index) } else { none }
 
   // A note is hit exactly when it's the nearest open one to a press.
   claim every index in 0..@notes.size {
@@ -134,9 +126,10 @@ pub fn Lane.close(edit self, now: Duration, rules: Rules) -> Judgment? {
   }
 
   was = @pad
-  if not @pad.close(now, rules.bounce) { return none }
+  @pad.close()
+  if landing is :bounce(_) { return none }
   if was is :up(since) { @progress.use_grace(now - since) }
-  index = try @nearest_open(now, rules.good)
+  :hit(index) = landing else return none
   note = @notes[index]
   error = now - note.time
   grade = rules.grade(error)

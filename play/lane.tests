@@ -9,7 +9,7 @@ fn lane_of(spans: [(Duration, Duration)]) -> Lane {
 fn taps(times: [Duration]) -> Lane { lane_of(times.map(time => (time, time))) }
 
 fn Lane.step(edit self, now: Duration) -> Judgment? {
-  judgment = @close(now, usual)
+  judgment = @close(@landing(now, usual), now, usual)
   @open(now + 1ms)
   judgment
 }

@@ -214,7 +214,7 @@ pub spec fn Minefield.state_after(self, index: Int, landing: Landing, now: Durat
   goes_off = match landing {
     :idle => @is_nearest(index, mine.lane, now)
     :bounce(opened) => @states[index] is :armed and opened <= mine.time < now
-    :graded(_, _) | :holding => false
+    :hit(_) | :back_on_hold => false
   }
 
   if goes_off { :exploded } else { @states[index] }

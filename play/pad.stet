@@ -3,29 +3,22 @@
 // A pad that's up holds the time when its contact opened.
 pub type Pad = untouched | down | up(Duration)
 
-// Closes the contact, and returns true if that's a new press.
+// If closing the contact now would only end a bounce, returns the time when it opened.
 //
 // A press counts from its first edge, so the filter adds no delay. A contact that closes again
 // within `bounce` of opening is still the same step, whether the foot is landing or leaving.
-pub fn Pad.close(edit self, now: Duration, bounce: Duration) -> Bool {
-  claim result == (old self).is_at_rest(now, bounce)
+pub fn Pad.bouncing_since(self, now: Duration, bounce: Duration) -> Duration? {
+  claim (result is none) == (self is :down or @is_at_rest(now, bounce))
+  claim if result is some(opened) { self == :up(opened) }
 
-  is_press = match self {
-    :untouched => true
-    :down => false
-    :up(since) => not is_bounce(since, now, bounce)
-  }
-
-  self = :down
-  is_press
+  :up(since) = self else return none
+  if now.micros() - since.micros() <= bounce.micros() { since } else { none }
 }
+
+pub fn Pad.close(edit self) { self = :down }
 
 pub fn Pad.open(edit self, now: Duration) {
   if self is :down { self = :up(now) }
-}
-
-pub fn is_bounce(opened: Duration, closed: Duration, bounce: Duration) -> Bool {
-  closed.micros() - opened.micros() <= bounce.micros()
 }
 
 // A pad is at rest if no step is on it, or still bouncing.

@@ -2,7 +2,12 @@
 fn press_times(scans: Str) -> List<Int> {
   var pad = Pad.untouched, times = List<Int>()
   for ms, mark in scans.bytes {
-    if mark != '#' { pad.open(ms * 1ms) } else if pad.close(ms * 1ms, 3ms) { times.push(ms) }
+    if mark != '#' {
+      pad.open(ms * 1ms)
+    } else if pad is not :down {
+      if pad.bouncing_since(ms * 1ms, 3ms) is none { times.push(ms) }
+      pad.close()
+    }
   }
 
   times

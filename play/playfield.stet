@@ -9,7 +9,7 @@ part proofs/playfield
 import ../song/chart { max_lanes }
 import ../song/schedule { TimedNote, has_unique_ids }
 import ./contacts { changed_bit, has_bit, is_closed }
-import ./lane { Deadline, Lane, is_catching_up, is_running_out, is_scanned }
+import ./lane { Deadline, Landing, Lane, is_catching_up, is_running_out, is_scanned }
 import ./order { Place }
 import ./rules { Rules }
 import ./scoreboard { Scoreboard }
@@ -20,13 +20,16 @@ pub type Playfield {
   pub readonly scoreboard: Scoreboard,
   pub readonly contacts: u32 = 0,
 
+  // What the latest change of the contacts meant for each lane whose contact it closed.
+  pub readonly landings: List<Landing?>,
+
   // The earliest of the lanes' deadlines, so that a scan with no news needn't look at any lane.
   pub readonly next_deadline: Deadline?,
 }
   // The scoreboard is short of exactly as many grades as there are notes without one.
   claim @scoreboard.room() == @lanes.sum(lane => lane.ungraded_count())
   claim share_no_note(@lanes) and every lane in @lanes { @scoreboard.agrees_with(lane) }
-  claim are_numbered(@lanes)
+  claim are_numbered(@lanes) and @landings.size == @lanes.size
   claim is_earliest(@next_deadline, @lanes, @rules)
 
   // So a lane needs to hear of a scan only if its bit has changed.
@@ -60,7 +63,8 @@ pub fn Playfield.new(take notes_by_lane: List<List<TimedNote>>, rules: Rules) ->
 
   next_deadline = first_deadline(lanes, rules)
   scoreboard = Scoreboard(lanes.sum(lane => lane.notes.size))
-  Playfield { rules, lanes, scoreboard, next_deadline }
+  landings: List<Landing?> = List.filled(lanes.size, none)
+  Playfield { rules, lanes, scoreboard, landings, next_deadline }
 }
 
 // Every deadline before `now` has to have passed first.
@@ -70,6 +74,7 @@ pub fn Playfield.change_contacts(edit self, now: Duration, contacts: u32) {
   claim never panics
   claim terminates
   claim @is_scan_of(old self, now, contacts)
+  claim every index, landing in @landings { landing == (old self).landing_of(index, now, contacts) }
 
   changed = contacts ^ @contacts
   for index in 0..@lanes.size {
@@ -83,14 +88,23 @@ pub fn Playfield.change_contacts(edit self, now: Duration, contacts: u32) {
       is_scanned((old @lanes)[done], @lanes[done], now, is_closed(contacts, done), @rules)
     }
 
+    invariant every done in 0..index {
+      @landings[done] == (old self).landing_of(done, now, contacts)
+    }
+
+    @landings[index] = none
     proof changed_bit(contacts, @contacts, index)
     if not has_bit(changed, index) { continue }
     spec lanes = @lanes
     spec board = @scoreboard
-    if not has_bit(contacts, index) {
+    if has_bit(contacts, index) {
+      landing = @lanes[index].landing(now, @rules)
+      @landings[index] = landing
+      if @lanes[index].close(landing, now, @rules) is some(judgment) {
+        @scoreboard.record(judgment)
+      }
+    } else {
       @lanes[index].open(now)
-    } else if @lanes[index].close(now, @rules) is some(judgment) {
-      @scoreboard.record(judgment)
     }
 
     proof other_lanes_still_agree(lanes, board, index, @lanes, @scoreboard)
@@ -116,8 +130,10 @@ pub fn Playfield.expire(edit self, deadline: Deadline) {
   @next_deadline = first_deadline(@lanes, @rules)
 }
 
-pub fn Playfield.has_open_note(self, now: Duration) -> Bool {
+// Returns true if a note was open as the contacts changed at `now`, even one that they then hit.
+pub fn Playfield.had_open_note(self, now: Duration) -> Bool {
   @lanes.any(lane => lane.has_open_note(now, @rules))
+    or @landings.any(landing => landing is some(:hit(_)))
 }
 
 // Of the drops that have to wait out a bounce, returns the place of the one that would count first.
@@ -184,8 +200,11 @@ pub spec fn Playfield.is_due_within_a_bounce_of(self, time: Duration) -> Bool {
     and deadline.time.micros() <= time.micros() + @rules.bounce.micros()
 }
 
-pub spec fn Playfield.is_closing(self, contacts: u32, lane: Int) -> Bool {
-  is_closed(contacts, lane) and not is_closed(@contacts, lane)
+// What a scan would mean for a lane, if it closes that lane's contact.
+pub spec fn Playfield.landing_of(self, number: Int, now: Duration, contacts: u32) -> Landing? {
+  lane = try @lanes.get(number)
+  is_closing = is_closed(contacts, number) and not is_closed(@contacts, number)
+  if is_closing { lane.landing(now, @rules) } else { none }
 }
 
 spec fn are_numbered(lanes: [Lane]) -> Bool {

@@ -7,8 +7,10 @@
 part proofs/stage
 
 import ../song/mines { TimedMine, are_in_order }
-import ./contacts { has_bit, is_closed }
-import ./lane { Lane, a_scan_leaves_no_negative_grace, catching_up_is_part_of_a_scan, is_scanned }
+import ./contacts { is_closed }
+import ./lane {
+  Landing, Lane, a_scan_leaves_no_negative_grace, catching_up_is_part_of_a_scan, is_scanned,
+}
 import ./ledger { Entry, Ledger }
 import ./minefield { Minefield, MineState, other_lanes_make_no_difference }
 import ./order { Place, Turn }
@@ -124,8 +126,18 @@ fn Stage.change_contacts(edit self, now: Duration, contacts: u32) {
   claim @has_the_mines_after(old self, now, contacts)
   claim @field.is_scan_of(old @field, now, contacts)
 
-  // The lanes hear of the scan last, so a note that it hits is still open for all of its presses.
-  for index, lane in @field.lanes {
+  @field.change_contacts(now, contacts)
+  prove every index, lane in @field.lanes { lane.has_no_negative_grace() } by {
+    a_scan_leaves_no_negative_grace(
+      (old @field.lanes)[index],
+      lane,
+      now,
+      is_closed(contacts, index),
+      @field.rules,
+    )
+  }
+
+  for index in 0..@field.lanes.size {
     invariant @ledger.continues(old @ledger) and has_room(@ledger, @field, @minefield)
     invariant every entry in @ledger.held_back() {
       if entry.event is :stray(number) {
@@ -144,22 +156,10 @@ fn Stage.change_contacts(edit self, now: Duration, contacts: u32) {
         }
     }
 
-    if not has_bit(contacts, index) or lane.pad is :down { continue }
-    spec landing = lane.landing(now, @field.rules)
+    landing = @field.landings[index] else continue
     proof other_lanes_make_no_difference(old @minefield, @minefield, index, landing, now)
     proof a_press_outlasts_a_wait(old self, index, now)
-    land(@field, edit @minefield, edit @ledger, index, now)
-  }
-
-  @field.change_contacts(now, contacts)
-  prove every index, lane in @field.lanes { lane.has_no_negative_grace() } by {
-    a_scan_leaves_no_negative_grace(
-      (old @field.lanes)[index],
-      lane,
-      now,
-      is_closed(contacts, index),
-      @field.rules,
-    )
+    land(@field, edit @minefield, edit @ledger, index, landing, now)
   }
 
   @ledger.hold_back_from(@field.first_wait())
@@ -171,40 +171,39 @@ fn land(
   edit minefield: Minefield,
   edit ledger: Ledger,
   number: Size,
+  landing: Landing,
   now: Duration,
 ) {
-  proved require number < field.lanes.size and field.lanes[number].pad is not :down
+  proved require number < field.lanes.size
+  proved require if landing is :hit(index) { index < field.lanes[number].notes.size }
   proved require has_room(ledger, field, minefield)
-  proved require not (field.lanes[number].pad.is_at_rest(now, field.rules.bounce)
-    and ledger.has_stray_in(number))
+  proved require not (landing is :idle and ledger.has_stray_in(number))
 
   claim never panics
   claim terminates
-  claim minefield.is_after_landing(
-    old minefield,
-    number,
-    field.lanes[number].landing(now, field.rules),
-    now,
-  )
+  claim minefield.is_after_landing(old minefield, number, landing, now)
   claim minefield.continues(old minefield)
   claim ledger.continues(old ledger) and has_room(ledger, field, minefield)
   claim every entry in ledger.held_back() {
-    if entry.event is :stray(lane) {
-      (old ledger).held_back().has(entry) or (lane == number and entry.place.time == now)
+    if entry.event is :stray(strayed) {
+      (old ledger).held_back().has(entry) or (strayed == number and entry.place.time == now)
     }
   }
 
   place = Place.of_closing(now)
-  match field.lanes[number].landing(now, field.rules) {
-    :graded(note, grade) => ledger.add_grade(note, grade, place)
-    :holding => {}
+  lane = field.lanes[number]
+  match landing {
+    :hit(index) => if lane.statuses()[index] is :graded(grade, _) {
+      ledger.add_grade(lane.notes[index].id, grade, place)
+    }
+    :back_on_hold => {}
     :idle => if minefield.press(number, now) {
       ledger.add_mine(place)
-    } else if field.has_open_note(now) {
+    } else if field.had_open_note(now) {
       ledger.add_stray(number, place)
     }
     :bounce(opened) => {
-      add_kept_holds(edit ledger, field.lanes[number], number, now)
+      add_kept_holds(edit ledger, lane, number, now)
       for added in 0..minefield.end_bounce(number, opened, now) {
         invariant ledger.mine_room() >= (old ledger).mine_room() - added
 
@@ -285,9 +284,8 @@ spec fn is_on_its_pad(entry: Entry, field: Playfield) -> Bool {
 
 // What becomes of a mine as a scan's contacts close.
 spec fn Stage.mine_after(self, index: Int, now: Duration, contacts: u32) -> MineState {
-  number = @minefield.mines[index].lane
-  if @field.lanes.get(number) is some(lane) and @field.is_closing(contacts, number) {
-    @minefield.state_after(index, lane.landing(now, @field.rules), now)
+  if @field.landing_of(@minefield.mines[index].lane, now, contacts) is some(landing) {
+    @minefield.state_after(index, landing, now)
   } else {
     @minefield.states[index]
   }
