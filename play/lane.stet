@@ -74,7 +74,7 @@ pub fn Lane.landing(self, now: Duration, rules: Rules) -> Landing {
   claim if result is :bounce(opened) {
     @pad == :up(opened) and not is_press
   } else {
-    is_press or @pad is :down
+    is_press or @pad is :down(_)
   }
 
   claim if is_press {
@@ -91,14 +91,14 @@ pub fn Lane.landing(self, now: Duration, rules: Rules) -> Landing {
 // Closes the pad's open contact, and returns the judgment that its landing leads to at once, if
 // any.
 pub fn Lane.close(edit self, landing: Landing, now: Duration, rules: Rules) -> Judgment? {
-  proved require @pad is not :down and landing == @landing(now, rules)
+  proved require @pad is not :down(_) and landing == @landing(now, rules)
 
   spec before = old self
   spec is_press = before.pad.is_at_rest(now, rules.bounce)
 
   claim never panics
   claim terminates
-  claim @pad is :down
+  claim @pad is :down(_)
   claim if before.is_quiet_until(now, rules) { is_scanned(before, self, now, true, rules) }
   claim identical(@notes, before.notes) and reports_change(before, self, result)
   claim @ungraded_count() == before.ungraded_count() - Int(result is not none)
@@ -126,7 +126,7 @@ pub fn Lane.close(edit self, landing: Landing, now: Duration, rules: Rules) -> J
   }
 
   was = @pad
-  @pad.close()
+  @pad.close(now)
   if landing is :bounce(_) { return none }
   if was is :up(since) { @progress.use_grace(now - since) }
   :hit(index) = landing else return none
@@ -142,7 +142,7 @@ pub fn Lane.close(edit self, landing: Landing, now: Duration, rules: Rules) -> J
 
 pub fn Lane.open(edit self, now: Duration) {
   claim identical(@notes, old @notes) and @statuses() == old @statuses()
-  claim @pad == if old @pad is :down { :up(now) } else { old @pad }
+  claim @pad == if old @pad is :down(_) { :up(now) } else { old @pad }
 
   @pad.open(now)
 }
@@ -195,6 +195,12 @@ pub fn Lane.waiting_drop(self, rules: Rules) -> Deadline? {
   }
 
   none
+}
+
+// Returns true for a held note whose end went by during a bounce that has since closed. Such a hold
+// counts as the bounce closes, and the next scan grades it.
+pub fn Lane.is_kept_past_its_end(self, index: Size) -> Bool {
+  @statuses()[index] is :held(_) and @pad is :down(since) and @notes[index].end < since
 }
 
 // Lets a deadline pass, which grades its note.
@@ -348,8 +354,8 @@ pub spec fn is_fair(before: Lane, after: Lane, now: Duration, rules: Rules) -> B
         and now > since + rules.bounce
         and 0s <= kept.grace_left < hit.grace_left
       (:held(hit), _) => status == :graded(hit.grade, hit.error)
-      (:unpressed, _) => before.pad is not :down
-        and after.pad is :down
+      (:unpressed, _) => before.pad is not :down(_)
+        and after.pad is :down(_)
         and every other in 0..before.notes.size {
           other == index
             or before.statuses()[other] is not :unpressed

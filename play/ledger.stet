@@ -24,7 +24,7 @@ pub type Ledger {
   slots: List<Entry>,
   size: Size = 0,
 
-  is_added: List<Bool>,  // Whether each of the chart's notes has been added.
+  is_added: ProofOnly<List<Bool>>,  // Whether each of the chart's notes has been added.
 }
   claim @size <= @slots.size and are_in_order(@held_back())
   claim every entry in @held_back() { not is_before(entry.place, @limit) }
@@ -39,19 +39,17 @@ pub fn Ledger.new(stakes: Stakes, note_count: Size, mine_count: Size) -> Ledger 
 
   blank = Entry { event: :mine, place: Place.of_closing(0s) }
   slots = List.filled(note_count + mine_count + stray_room, blank)
-  Ledger { gauge: Gauge(stakes), slots, is_added: List.filled(note_count, false) }
+  Ledger { gauge: Gauge(stakes), slots, is_added: proof_only(List.filled(note_count, false)) }
 }
 
-// A hold may be added before it's graded, so this ignores a note that it already has.
 pub fn Ledger.add_grade(edit self, note: Size, grade: Grade, place: Place) {
-  proved require note < @note_count()
+  proved require note < @note_count() and not @has_note(note)
 
   claim never panics
   claim terminates
   claim @is_after_adding(old self, Entry { event: :grade(grade), place })
 
-  if @is_added[note] { return }
-  @is_added[note] = true
+  @is_added = proof_only(@is_added.with_item_at(note, true))
   @add(Entry { event: :grade(grade), place })
 }
 
@@ -137,6 +135,8 @@ fn is_before(place: Place, limit: Place?) -> Bool {
 pub spec fn Ledger.held_back(self) -> [Entry] { @slots[..@size] }
 
 pub spec fn Ledger.note_count(self) -> Int { @is_added.size }
+
+pub spec fn Ledger.has_note(self, note: Size) -> Bool { @is_added.get(note) == true }
 
 spec fn Ledger.notes_left(self) -> Int { @is_added.count(is_added => not is_added) }
 

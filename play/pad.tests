@@ -4,9 +4,9 @@ fn press_times(scans: Str) -> List<Int> {
   for ms, mark in scans.bytes {
     if mark != '#' {
       pad.open(ms * 1ms)
-    } else if pad is not :down {
+    } else if pad is not :down(_) {
       if pad.bouncing_since(ms * 1ms, 3ms) is none { times.push(ms) }
-      pad.close()
+      pad.close(ms * 1ms)
     }
   }
 

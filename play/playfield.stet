@@ -34,7 +34,7 @@ pub type Playfield {
 
   // So a lane needs to hear of a scan only if its bit has changed.
   claim @lanes.size <= max_lanes
-    and every index, lane in @lanes { (lane.pad is :down) == is_closed(@contacts, index) }
+    and every index, lane in @lanes { (lane.pad is :down(_)) == is_closed(@contacts, index) }
 
   claim every method { @continues(old self) }
 

@@ -203,7 +203,7 @@ fn land(
       ledger.add_stray(number, place)
     }
     :bounce(opened) => {
-      add_kept_holds(edit ledger, lane, number, now)
+      add_holds_kept_past_their_ends(edit ledger, lane)
       for added in 0..minefield.end_bounce(number, opened, now) {
         invariant ledger.mine_room() >= (old ledger).mine_room() - added
 
@@ -213,8 +213,7 @@ fn land(
   }
 }
 
-// A hold that waited past its end counts as its bounce closes, though the next scan grades it.
-fn add_kept_holds(edit ledger: Ledger, lane: Lane, number: Size, now: Duration) {
+fn add_holds_kept_past_their_ends(edit ledger: Ledger, lane: Lane) {
   proved require every note in lane.notes { note.id < ledger.note_count() }
 
   claim never panics
@@ -223,9 +222,9 @@ fn add_kept_holds(edit ledger: Ledger, lane: Lane, number: Size, now: Duration) 
   claim ledger.mine_room() >= (old ledger).mine_room()
 
   for (index, hit) in lane.progress.held() {
+    if not lane.is_kept_past_its_end(index) { break }
     note = lane.notes[index]
-    if note.end >= now { break }
-    ledger.add_grade(note.id, hit.grade, Place.of_note(note.end, number, index))
+    ledger.add_grade(note.id, hit.grade, Place.of_note(note.end, lane.number, index))
   }
 }
 
@@ -254,8 +253,13 @@ fn Stage.expire(edit self, turn: Turn) {
 
   if not turn.is_mine {
     deadline = @field.next_deadline else panic("a note's turn has no deadline")
-    note = @field.lanes[deadline.lane].notes[deadline.index].id
-    @ledger.add_grade(note, deadline.grade, deadline.place())
+    lane = @field.lanes[deadline.lane]
+
+    // A hold that was kept past its end was added as its bounce closed.
+    if not lane.is_kept_past_its_end(deadline.index) {
+      @ledger.add_grade(lane.notes[deadline.index].id, deadline.grade, deadline.place())
+    }
+
     @field.expire(deadline)
 
     // A deadline can end a wait, but only a contact that opens can lead to one.
