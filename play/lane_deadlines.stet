@@ -63,7 +63,7 @@ pub fn Lane.waiting_drop(self, rules: Rules) -> Deadline? {
     drop.index < @notes.size and drop == @deadline_of(drop.index, rules)
   }
 
-  if @pad is not :up(_) { return none }
+  if not @progress.is_holding() or @pad is not :up(_) { return none }
   for (index, hit) in @progress.held() {
     deadline = @hold_deadline(index, hit, rules)
     if deadline.counts_at < deadline.time { return deadline }
@@ -90,6 +90,7 @@ fn Lane.miss_deadline(self, rules: Rules) -> Deadline? {
 fn Lane.first_hold_deadline(self, rules: Rules) -> Deadline? {
   claim @is_first_hold_deadline(result, @notes.size, rules)
 
+  if not @progress.is_holding() { return none }
   var earliest: Deadline? = none
   for (index, hit) in @progress.held() {
     invariant @is_first_hold_deadline(earliest, _rest.from, rules)

@@ -23,13 +23,16 @@ pub type Playfield {
   // What the latest change of the contacts meant for each lane whose contact it closed.
   pub readonly landings: List<Landing?>,
 
-  // The earliest of the lanes' deadlines, so that a scan with no news needn't look at any lane.
+  // Each lane's next deadline, and the first of those. So a lane is only searched when it changes,
+  // and a scan with no news needn't look at any.
+  deadlines: List<Deadline?>,
   pub readonly next_deadline: Deadline?,
 }
   // The scoreboard is short of exactly as many grades as there are notes without one.
   claim @scoreboard.room() == @lanes.sum(lane => lane.ungraded_count())
   claim share_no_note(@lanes) and every lane in @lanes { @scoreboard.agrees_with(lane) }
   claim are_numbered(@lanes) and @landings.size == @lanes.size
+  claim are_next_in(@deadlines, @lanes, @rules)
   claim is_earliest(@next_deadline, @lanes, @rules)
 
   // So a lane needs to hear of a scan only if its bit has changed.
@@ -61,10 +64,11 @@ pub fn Playfield.new(take notes_by_lane: List<List<TimedNote>>, rules: Rules) ->
     lanes.push(Lane(index, notes))
   }
 
-  next_deadline = first_deadline(lanes, rules)
+  deadlines = lanes.map(lane => lane.next_deadline(rules))
+  next_deadline = first_by_turn(deadlines)
   scoreboard = Scoreboard(lanes.sum(lane => lane.notes.size))
   landings: List<Landing?> = List.filled(lanes.size, none)
-  Playfield { rules, lanes, scoreboard, landings, next_deadline }
+  Playfield { rules, lanes, scoreboard, landings, deadlines, next_deadline }
 }
 
 // Every deadline before `now` has to have passed first.
@@ -79,6 +83,8 @@ pub fn Playfield.change_contacts(edit self, now: Duration, contacts: u32) {
   changed = contacts ^ @contacts
   for index in 0..@lanes.size {
     invariant share_no_note(@lanes) and every lane in @lanes { @scoreboard.agrees_with(lane) }
+
+    invariant are_numbered(@lanes) and are_next_in(@deadlines, @lanes, @rules)
 
     // The lanes from this one on are as they were.
     invariant every later in index..@lanes.size { identical(@lanes[later], (old @lanes)[later]) }
@@ -107,11 +113,12 @@ pub fn Playfield.change_contacts(edit self, now: Duration, contacts: u32) {
       @lanes[index].open(now)
     }
 
+    @deadlines[index] = @lanes[index].next_deadline(@rules)
     proof other_lanes_still_agree(lanes, board, index, @lanes, @scoreboard)
   }
 
   @contacts = contacts
-  @next_deadline = first_deadline(@lanes, @rules)
+  @next_deadline = first_by_turn(@deadlines)
 }
 
 // Lets the next deadline pass. If each lane caught up by itself, the order in which grades are
@@ -127,7 +134,8 @@ pub fn Playfield.expire(edit self, deadline: Deadline) {
 
   @scoreboard.record(@lanes[deadline.lane].expire(deadline))
   proof other_lanes_still_agree(old @lanes, old @scoreboard, deadline.lane, @lanes, @scoreboard)
-  @next_deadline = first_deadline(@lanes, @rules)
+  @deadlines[deadline.lane] = @lanes[deadline.lane].next_deadline(@rules)
+  @next_deadline = first_by_turn(@deadlines)
 }
 
 // Returns true if a note was open as the contacts changed at `now`, even one that they then hit.
@@ -152,20 +160,20 @@ pub fn Playfield.first_wait(self) -> Place? {
   first
 }
 
-// Of all the lanes' deadlines, returns the one whose turn is first.
-fn first_deadline(lanes: [Lane], rules: Rules) -> Deadline? {
-  proved require are_numbered(lanes)
-
-  claim is_earliest(result, lanes, rules)
-
-  var earliest: Deadline? = none
-  for lane in lanes {
-    deadline = lane.next_deadline(rules) else continue
-    if earliest is some(other) and other.turn() < deadline.turn() { continue }
-    earliest = deadline
+fn first_by_turn(deadlines: [Deadline?]) -> Deadline? {
+  claim result is none or deadlines.has(result)
+  claim every each in deadlines {
+    if each is some(other) { result is some(found) and found.turn() <= other.turn() }
   }
 
-  earliest
+  var first: Deadline? = none
+  for each in deadlines {
+    deadline = each else continue
+    if first is some(other) and other.turn() < deadline.turn() { continue }
+    first = deadline
+  }
+
+  first
 }
 
 // The claims above are written in these terms.
@@ -209,6 +217,18 @@ pub spec fn Playfield.landing_of(self, number: Int, now: Duration, contacts: u32
 
 spec fn are_numbered(lanes: [Lane]) -> Bool {
   every index, lane in lanes { lane.number == index }
+}
+
+spec fn are_next_in(deadlines: [Deadline?], lanes: [Lane], rules: Rules) -> Bool {
+  opaque
+
+  deadlines.size == lanes.size and every index, lane in lanes {
+    if deadlines[index] is some(deadline) {
+      lane.has_deadline(deadline, rules) and lane.is_quiet_until(deadline.time, rules)
+    } else {
+      lane.is_all_graded()
+    }
+  }
 }
 
 spec fn is_earliest(next_deadline: Deadline?, lanes: [Lane], rules: Rules) -> Bool {

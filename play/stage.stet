@@ -99,7 +99,7 @@ pub fn Stage.finish(edit self) {
   proof with_nothing_due_all_is_graded(@field)
 }
 
-fn Stage.advance(edit self, now: Duration) {
+inline fn Stage.advance(edit self, now: Duration) {
   claim identical(self, (old self).advanced(now))
   claim identical(@field, (old @field).advanced(now))
   claim @field.is_catching_up_from(old @field, now) and @field.is_quiet_until(now)
@@ -137,7 +137,7 @@ fn Stage.change_contacts(edit self, now: Duration, contacts: u32) {
     )
   }
 
-  for index in 0..@field.lanes.size {
+  for index, closing in @field.landings {
     invariant @ledger.continues(old @ledger) and has_room(@ledger, @field, @minefield)
     invariant every entry in @ledger.held_back() {
       if entry.event is :stray(number) {
@@ -156,7 +156,7 @@ fn Stage.change_contacts(edit self, now: Duration, contacts: u32) {
         }
     }
 
-    landing = @field.landings[index] else continue
+    landing = closing else continue
     proof other_lanes_make_no_difference(old @minefield, @minefield, index, landing, now)
     proof a_press_outlasts_a_wait(old self, index, now)
     land(@field, edit @minefield, edit @ledger, index, landing, now)
