@@ -9,7 +9,7 @@ import ./play/arrows
 import ./play/contacts { is_closed }
 import ./play/correction { clear_in_a_lane_is_clear_in_the_chart }
 import ./play/delays { heard_at, shown_at, when_heard }
-import ./play/lane { is_fair }
+import ./play/lane { a_scan_is_fair, is_fair }
 import ./play/minefield { catching_up_is_time_passing, lists_the_exploded }
 import ./play/playfield { Playfield }
 import ./play/rules
@@ -76,9 +76,12 @@ pub type Judge {
     }
   }
 
-  // No stray is later than a scan that's still to come.
+  // No stray or closing contact is later than a scan that's still to come.
   claim every time: Duration {
     if (@latest_scan else time) <= time { @stage.ledger.has_no_stray_after(time - @delays.sound) }
+  }
+  claim every time: Duration {
+    if (@latest_scan else time) <= time { @stage.field.has_no_closing_after(time - @delays.sound) }
   }
 
   // The song stays the same, and no grade is changed or taken back.
@@ -198,12 +201,19 @@ pub fn Judge.scan(edit self, time: Duration, contacts: u32) fails StaleScan {
 
   // The mines and life have no say in what becomes of the notes.
   claim if succeeds {
-    identical(@stage.field, (old @stage.field).advanced(now).with_contacts(now, contacts))
+    identical(@stage.field, (old @stage.field).scanned(now, contacts))
   }
 
   if @latest_scan is some(latest) and time < latest { fail StaleScan { time, latest } }
   @latest_scan = time
   @stage.scan(heard_at(time, @delays), contacts)
+  spec field = @stage.field
+  prove every index, before in old @stage.field.lanes {
+    is_fair(before, field.lanes[index], now, field.rules)
+  } by {
+    a_scan_is_fair(before, field.lanes[index], now, is_closed(contacts, index), field.rules)
+  }
+
   proof advancing_twice_is_advancing_once(old @stage, now)
   proof catching_up_is_time_passing(
     old @stage.minefield,
@@ -231,7 +241,7 @@ pub fn Judge.finish(edit self, time: Duration) fails StaleScan {
 
   claim if succeeds {
     now = time - @delays.sound
-    identical(@stage.field, (old @stage.field).advanced(now).with_contacts(now, 0).finished())
+    identical(@stage.field, (old @stage.field).scanned(now, 0).finished())
   }
 
   claim if succeeds {

@@ -63,6 +63,13 @@ pub fn Lane.landing(self, now: Duration, rules: Rules) -> Landing {
     is_press or @pad is :down(_)
   }
 
+  claim if result is :hit(index) { index < @notes.size }
+  claim if is_press {
+    every index in 0..@notes.size {
+      (result == :hit(index)) == @is_nearest_open(index, now, rules.good)
+    }
+  }
+
   claim if is_press {
     (result is :idle) == every index, status in @statuses() {
       status is not :held(_) and not @is_open(index, now, rules.good)

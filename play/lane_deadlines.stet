@@ -75,6 +75,10 @@ pub fn Lane.waiting_drop(self, rules: Rules) -> Deadline? {
 // Returns true for a held note whose end went by during a bounce that has since closed. Such a hold
 // counts as the bounce closes, and the next scan grades it.
 pub fn Lane.is_kept_past_its_end(self, index: Size) -> Bool {
+  proved require index < @notes.size
+
+  claim never panics
+
   @statuses()[index] is :held(_) and @pad is :down(since) and @notes[index].end < since
 }
 

@@ -15,6 +15,24 @@ pub spec fn Lane.ungraded_count(self) -> Int {
   @statuses().count(status => status is not :graded(_, _))
 }
 
+// Its grade is known, though a hold that's kept past its end hasn't been given it yet.
+pub spec fn Lane.is_settled(self, index: Size) -> Bool {
+  match @statuses()[index] {
+    :unpressed => false
+    :held(_) => @pad.closed_after(@notes[index].end)
+    :graded(_, _) => true
+  }
+}
+
+// The lane has just had this landing, and that's what settled the note.
+pub spec fn Lane.is_settled_by(self, index: Size, landing: Landing?) -> Bool {
+  match @statuses()[index] {
+    :unpressed => false
+    :held(_) => landing is some(:bounce(_)) and @is_settled(index)
+    :graded(_, _) => landing == :hit(index)
+  }
+}
+
 // All that a scan does to a lane. A press goes to the nearest open note and ends a lift, and
 // otherwise only time passes.
 pub spec fn is_scanned(

@@ -32,6 +32,7 @@ pub type Ledger {
 
   // This is what keeps the combo from overflowing.
   claim @gauge.combo + grade_count(@held_back()) + @notes_left() <= @note_count()
+  claim @note_count() <= @slots.size
 
 pub fn Ledger.new(stakes: Stakes, note_count: Size, mine_count: Size) -> Ledger {
   claim result.gauge == Gauge(stakes) and result.limit is none
@@ -48,6 +49,9 @@ pub fn Ledger.add_grade(edit self, note: Size, grade: Grade, place: Place) {
   claim never panics
   claim terminates
   claim @is_after_adding(old self, Entry { event: :grade(grade), place })
+  claim every each: Size {
+    @has_note(each) == (each == note or (old self).has_note(each))
+  }
 
   @is_added = proof_only(@is_added.with_item_at(note, true))
   @add(Entry { event: :grade(grade), place })

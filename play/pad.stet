@@ -32,6 +32,8 @@ pub spec fn Pad.has_been_down_since(self, time: Duration) -> Bool {
   self is :down(_) or (self is :up(since) and time <= since)
 }
 
+pub spec fn Pad.closed_after(self, time: Duration) -> Bool { self is :down(since) and time < since }
+
 pub spec fn Pad.after_scan(self, now: Duration, is_closed: Bool) -> Pad {
   if is_closed == (self is :down(_)) { self } else if is_closed { :down(now) } else { :up(now) }
 }

@@ -84,6 +84,7 @@ pub fn Playfield.change_contacts(edit self, now: Duration, contacts: u32) {
   for index in 0..@lanes.size {
     invariant share_no_note(@lanes) and every lane in @lanes { @scoreboard.agrees_with(lane) }
 
+    invariant (old @scoreboard).judgments().is_prefix_of(@scoreboard.judgments())
     invariant are_numbered(@lanes) and are_next_in(@deadlines, @lanes, @rules)
 
     // The lanes from this one on are as they were.
@@ -118,6 +119,7 @@ pub fn Playfield.change_contacts(edit self, now: Duration, contacts: u32) {
   }
 
   @contacts = contacts
+  proof the_first_by_turn_is_the_earliest(@deadlines, @lanes, @rules)
   @next_deadline = first_by_turn(@deadlines)
 }
 
@@ -131,10 +133,21 @@ pub fn Playfield.expire(edit self, deadline: Deadline) {
   claim @scoreboard.room() == (old @scoreboard).room() - 1
   claim deadline.index < @lanes[deadline.lane].notes.size
   claim if (old self).has_no_negative_grace() { @has_no_negative_grace() }
+  claim every number, lane in @lanes {
+    was = (old @lanes)[number]
+    lane.pad == was.pad
+      and lane.statuses()
+        == if number == deadline.lane {
+          was.statuses().with_item_at(deadline.index, :graded(deadline.grade, deadline.error))
+        } else {
+          was.statuses()
+        }
+  }
 
   @scoreboard.record(@lanes[deadline.lane].expire(deadline))
   proof other_lanes_still_agree(old @lanes, old @scoreboard, deadline.lane, @lanes, @scoreboard)
   @deadlines[deadline.lane] = @lanes[deadline.lane].next_deadline(@rules)
+  proof the_first_by_turn_is_the_earliest(@deadlines, @lanes, @rules)
   @next_deadline = first_by_turn(@deadlines)
 }
 
@@ -197,6 +210,12 @@ pub spec fn Playfield.is_quiet_until(self, now: Duration) -> Bool {
   every lane in @lanes { lane.is_quiet_until(now, @rules) }
 }
 
+pub spec fn Playfield.has_no_closing_after(self, now: Duration) -> Bool {
+  opaque
+
+  every lane in @lanes { not lane.pad.closed_after(now) }
+}
+
 pub spec fn Playfield.has_no_negative_grace(self) -> Bool {
   opaque
 
@@ -210,6 +229,8 @@ pub spec fn Playfield.is_due_within_a_bounce_of(self, time: Duration) -> Bool {
 
 // What a scan would mean for a lane, if it closes that lane's contact.
 pub spec fn Playfield.landing_of(self, number: Int, now: Duration, contacts: u32) -> Landing? {
+  opaque
+
   lane = try @lanes.get(number)
   is_closing = is_closed(contacts, number) and not is_closed(@contacts, number)
   if is_closing { lane.landing(now, @rules) } else { none }
@@ -272,6 +293,13 @@ pub spec fn Playfield.advanced(self, now: Duration) -> Playfield {
   } else {
     self
   }
+}
+
+// The playfield after a scan.
+pub spec fn Playfield.scanned(self, now: Duration, contacts: u32) -> Playfield {
+  opaque
+
+  @advanced(now).with_contacts(now, contacts)
 }
 
 pub spec fn Playfield.finished(self) -> Playfield {

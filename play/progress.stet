@@ -86,6 +86,15 @@ pub type HeldNotes { statuses: [Status], pub readonly from: Size }
 
 pub HeldNotes is Iterator {
   fn next(edit self) -> (Size, Hit)? {
+    claim if result is some((index, hit)) {
+      old @from <= index and @from == index + 1 and @statuses.get(index) == :held(hit)
+    }
+
+    // It passes over no held note.
+    claim every index in old @from..if result is none { @statuses.size } else { @from - 1 } {
+      @statuses[index] is not :held(_)
+    }
+
     (index, hit) = try find_held(@statuses, @from)
     @from = index + 1
     (index, hit)

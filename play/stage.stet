@@ -10,6 +10,7 @@ import ../song/mines { TimedMine, are_in_order }
 import ./contacts { is_closed }
 import ./lane {
   Landing, Lane, a_scan_leaves_no_negative_grace, catching_up_is_part_of_a_scan, is_scanned,
+  is_settling, only_a_landing_settles_a_note,
 }
 import ./ledger { Entry, Ledger }
 import ./minefield { Minefield, MineState, other_lanes_make_no_difference }
@@ -27,6 +28,9 @@ pub type Stage {
   // Things are only held back while some note is due within a bounce of them.
   claim if @ledger.limit is some(limit) { @field.is_due_within_a_bounce_of(limit.time) }
   claim @field.has_no_negative_grace()
+
+  // Each note is added to the ledger once, as soon as its grade is settled.
+  claim every lane in @field.lanes { has_the_settled_notes(@ledger, lane) }
 
   // The ledger has room for all that can still happen.
   claim has_room(@ledger, @field, @minefield)
@@ -47,14 +51,14 @@ pub fn Stage.new(take field: Playfield, take mines: List<TimedMine>, stakes: Sta
   Stage { field, minefield, ledger }
 }
 
-// Most scans have no news, so a call would be much of their cost.
+// Most scans have no news, so a call to this or to `advance` would be much of their cost.
 pub inline fn Stage.scan(edit self, now: Duration, contacts: u32) {
-  proved require @ledger.has_no_stray_after(now)
+  proved require @ledger.has_no_stray_after(now) and @field.has_no_closing_after(now)
 
-  claim @ledger.has_no_stray_after(now)
+  claim @ledger.has_no_stray_after(now) and @field.has_no_closing_after(now)
   claim @field.is_scan_of(old @field, now, contacts)
   claim identical(self, (old self).advanced(now).with_contacts(now, contacts))
-  claim identical(@field, (old @field).advanced(now).with_contacts(now, contacts))
+  claim identical(@field, (old @field).scanned(now, contacts))
   claim @has_the_mines_after((old self).advanced(now), now, contacts)
   claim @minefield.is_quiet_until(now)
   claim if (old @minefield).is_no_further_than(now) { @minefield.is_no_further_than(now) }
@@ -117,26 +121,20 @@ inline fn Stage.advance(edit self, now: Duration) {
 
 fn Stage.change_contacts(edit self, now: Duration, contacts: u32) {
   proved require @field.is_quiet_until(now) and contacts != @field.contacts
-  proved require @ledger.has_no_stray_after(now)
+  proved require @ledger.has_no_stray_after(now) and @field.has_no_closing_after(now)
 
   claim never panics
   claim terminates
-  claim @ledger.has_no_stray_after(now)
+  claim @ledger.has_no_stray_after(now) and @field.has_no_closing_after(now)
   claim identical(@field, (old @field).with_contacts(now, contacts))
   claim @has_the_mines_after(old self, now, contacts)
   claim @field.is_scan_of(old @field, now, contacts)
 
-  @field.change_contacts(now, contacts)
-  prove every index, lane in @field.lanes { lane.has_no_negative_grace() } by {
-    a_scan_leaves_no_negative_grace(
-      (old @field.lanes)[index],
-      lane,
-      now,
-      is_closed(contacts, index),
-      @field.rules,
-    )
-  }
+  // Callers need this to use what's claimed of `with_contacts`, and can't prove it for themselves.
+  claim (old @field).with_contacts(now, contacts) returns _
 
+  @field.change_contacts(now, contacts)
+  proof a_change_keeps_each_lane_sound(old @field, @field, now)
   for index, closing in @field.landings {
     invariant @ledger.continues(old @ledger) and has_room(@ledger, @field, @minefield)
     invariant every entry in @ledger.held_back() {
@@ -146,6 +144,7 @@ fn Stage.change_contacts(edit self, now: Duration, contacts: u32) {
       }
     }
 
+    invariant has_landed(@ledger, old @field, @field, index)
     invariant @minefield.continues(old @minefield)
     invariant every each, mine in @minefield.mines {
       @minefield.states[each]
@@ -159,13 +158,23 @@ fn Stage.change_contacts(edit self, now: Duration, contacts: u32) {
     landing = closing else continue
     proof other_lanes_make_no_difference(old @minefield, @minefield, index, landing, now)
     proof a_press_outlasts_a_wait(old self, index, now)
+    spec ledger = @ledger
     land(@field, edit @minefield, edit @ledger, index, landing, now)
+    proof a_landing_adds_only_its_own_lanes_notes(
+      old @field,
+      @field,
+      ledger,
+      @ledger,
+      index,
+      landing,
+    )
   }
 
   @ledger.hold_back_from(@field.first_wait())
 }
 
-// Sets off the mines that one lane's closing contact does, and adds all that it causes.
+// Sets off the mines that one lane's landing does, and adds all that it causes to the ledger. The
+// playfield has already had the scan.
 fn land(
   field: Playfield,
   edit minefield: Minefield,
@@ -178,11 +187,13 @@ fn land(
   proved require if landing is :hit(index) { index < field.lanes[number].notes.size }
   proved require has_room(ledger, field, minefield)
   proved require not (landing is :idle and ledger.has_stray_in(number))
+  proved require lacks_the_notes_settled_by(ledger, field.lanes[number], landing)
 
   claim never panics
   claim terminates
   claim minefield.is_after_landing(old minefield, number, landing, now)
   claim minefield.continues(old minefield)
+  claim gains_the_notes_settled_by(old ledger, ledger, field.lanes[number], landing)
   claim ledger.continues(old ledger) and has_room(ledger, field, minefield)
   claim every entry in ledger.held_back() {
     if entry.event is :stray(strayed) {
@@ -215,13 +226,19 @@ fn land(
 
 fn add_holds_kept_past_their_ends(edit ledger: Ledger, lane: Lane) {
   proved require every note in lane.notes { note.id < ledger.note_count() }
+  proved require every index, note in lane.notes {
+    not (lane.is_kept_past_its_end(index) and ledger.has_note(note.id))
+  }
 
   claim never panics
   claim terminates
   claim ledger.continues(old ledger) and ledger.has_no_new_stray(old ledger)
   claim ledger.mine_room() >= (old ledger).mine_room()
+  claim gains_the_kept_holds(old ledger, ledger, lane, lane.notes.size)
 
   for (index, hit) in lane.progress.held() {
+    invariant gains_the_kept_holds(old ledger, ledger, lane, _rest.from)
+
     if not lane.is_kept_past_its_end(index) { break }
     note = lane.notes[index]
     ledger.add_grade(note.id, hit.grade, Place.of_note(note.end, lane.number, index))
@@ -229,11 +246,14 @@ fn add_holds_kept_past_their_ends(edit ledger: Ledger, lane: Lane) {
 }
 
 fn Stage.next_turn(self) -> Turn? {
+  claim never panics
+
   deadline = @field.next_deadline else return @minefield.next_turn()
   mine = @minefield.next_turn() else return deadline.turn()
-  min(deadline.turn(), mine)
+  if mine < deadline.turn() { mine } else { deadline.turn() }
 }
 
+// Lets the next deadline pass. That reveals it in its turn, and the ledger counts it in its place.
 fn Stage.expire(edit self, turn: Turn) {
   proved require @next_turn() == turn
 
@@ -250,6 +270,9 @@ fn Stage.expire(edit self, turn: Turn) {
   )
 
   claim @ledger.has_no_new_stray(old @ledger)
+  claim every now: Duration {
+    if turn.time < now { @field.is_catching_up_from(old @field, now) }
+  }
 
   if not turn.is_mine {
     deadline = @field.next_deadline else panic("a note's turn has no deadline")
@@ -278,6 +301,12 @@ spec fn has_room(ledger: Ledger, field: Playfield, minefield: Minefield) -> Bool
 
   ledger.note_count() == field.scoreboard.note_count()
     and ledger.mine_room() >= minefield.mines.size - minefield.exploded().size
+}
+
+spec fn has_the_settled_notes(ledger: Ledger, lane: Lane) -> Bool {
+  opaque
+
+  every index, note in lane.notes { ledger.has_note(note.id) == lane.is_settled(index) }
 }
 
 // If it's a stray, its pad is still down, or opened no earlier than it.
@@ -309,6 +338,7 @@ pub spec fn Stage.advanced(self, now: Duration) -> Stage {
   claim result.field.is_quiet_until(now) and result.minefield.is_quiet_until(now)
   claim result.minefield.is_catching_up_from(@minefield, now, @field.contacts)
   claim result.ledger.has_no_new_stray(@ledger)
+  claim if @field.has_no_closing_after(now) { result.field.has_no_closing_after(now) }
 
   if @next_turn() is some(turn) and turn.time < now { @expired(turn).advanced(now) } else { self }
 }
@@ -318,6 +348,8 @@ pub spec fn Stage.advanced(self, now: Duration) -> Stage {
 fn Stage.expired(self, turn: Turn) -> Stage {
   proved require @next_turn() == turn
 
+  claim never panics
+  claim terminates
   claim 0 <= result.turns_left() < @turns_left()
 
   var next = self
@@ -326,7 +358,9 @@ fn Stage.expired(self, turn: Turn) -> Stage {
 }
 
 pub fn Stage.with_contacts(self, now: Duration, contacts: u32) -> Stage {
-  proved require @field.is_quiet_until(now) and @ledger.has_no_stray_after(now)
+  proved require @field.is_quiet_until(now)
+    and @ledger.has_no_stray_after(now)
+    and @field.has_no_closing_after(now)
 
   var next = self
   if contacts != @field.contacts { next.change_contacts(now, contacts) }

@@ -35,6 +35,18 @@ pub proof fn catching_up_is_part_of_a_scan(
   }
 }
 
+pub proof fn a_scan_is_fair(
+  before: Lane,
+  after: Lane,
+  now: Duration,
+  is_closed: Bool,
+  rules: Rules,
+) {
+  require is_scanned(before, after, now, is_closed, rules)
+
+  claim is_fair(before, after, now, rules)
+}
+
 // A hold is dropped before a lift can use more grace than it has left.
 pub proof fn a_scan_leaves_no_negative_grace(
   before: Lane,
@@ -46,4 +58,37 @@ pub proof fn a_scan_leaves_no_negative_grace(
   require before.has_no_negative_grace() and is_scanned(before, after, now, is_closed, rules)
 
   claim after.has_no_negative_grace()
+}
+
+// The notes that are newly settled are just those that the landing, if any, settled.
+pub spec fn is_settling(before: Lane, after: Lane, landing: Landing?) -> Bool {
+  opaque
+
+  identical(after.notes, before.notes) and every index in 0..after.notes.size {
+    if after.is_settled_by(index, landing) {
+      not before.is_settled(index)
+    } else {
+      after.is_settled(index) == before.is_settled(index)
+    }
+  }
+}
+
+pub proof fn only_a_landing_settles_a_note(
+  before: Lane,
+  after: Lane,
+  landing: Landing?,
+  now: Duration,
+  is_closed: Bool,
+  rules: Rules,
+) {
+  require before.is_quiet_until(now, rules) and not before.pad.closed_after(now)
+  require is_scanned(before, after, now, is_closed, rules)
+  require landing
+    == if is_closed and before.pad is not :down(_) {
+      some(before.landing(now, rules))
+    } else {
+      none
+    }
+
+  claim is_settling(before, after, landing)
 }

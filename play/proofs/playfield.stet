@@ -29,6 +29,12 @@ proof fn other_lanes_still_agree(
   claim share_no_note(lanes) and every lane in lanes { board.agrees_with(lane) }
 }
 
+proof fn the_first_by_turn_is_the_earliest(deadlines: [Deadline?], lanes: [Lane], rules: Rules) {
+  require are_numbered(lanes) and are_next_in(deadlines, lanes, rules)
+
+  claim is_earliest(first_by_turn(deadlines), lanes, rules)
+}
+
 pub proof fn with_nothing_due_all_is_graded(field: Playfield) {
   require field.next_deadline is none
 
