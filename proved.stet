@@ -86,11 +86,17 @@ pub fn only_the_steps_matter(
 
     match call {
       :scan(time, contacts) => {
+        spec before = game
         game.scan(time, contacts) catch _ { continue }
         if contacts != previous {
           steps_only.scan(time, contacts) catch _ { return false }
+
+          // A step brings the two level.
+          prove identical(game.current_stage(), steps_only.current_stage())
         }
 
+        // Any other scan only takes the game further ahead.
+        prove contacts != previous or (game.is_ahead_of(before) and before.is_ahead_of(steps_only))
         previous = contacts
       }
       :next_judgment => _ = game.next_judgment()

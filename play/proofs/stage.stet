@@ -40,6 +40,7 @@ proof fn a_change_keeps_each_lane_sound(before: Playfield, after: Playfield, now
   prove every index, lane in after.lanes {
     lane.has_no_negative_grace() and is_settling(before.lanes[index], lane, after.landings[index])
   } by {
+    // A hold whose grace ran out during a lift was dropped before this scan could end the lift.
     a_scan_leaves_no_negative_grace(
       before.lanes[index],
       lane,
