@@ -1,11 +1,15 @@
 # rhythm
 
-The judge for a dance cabinet, as a Stet package. Give it a step chart with tempo changes and stops,
-raw scans of the floor pads, and the sound and screen delays. It gives back arrow positions, a grade
-for each note, the mines that go off, the player's life and combo, and a suggested delay correction.
-It reads no clock or device, and allocates nothing once the chart is loaded.
+This Stet package is the judge for a dance cabinet. You give it a step chart with tempo changes and
+stops, raw scans of the floor pads, and the delays of your sound and screen. It gives back where to
+draw the arrows, a grade for each note, the mines that go off, the player's life and combo, and a
+suggested correction to the delays. It reads no clock or device, and allocates nothing once the
+chart is loaded.
 
-Add it to your game with `stet add PATH/TO/THIS/FOLDER cabinet/rhythm`, and then:
+## Playing a song
+Add the package to your game with `stet add PATH/TO/THIS/FOLDER cabinet/rhythm`. For each song, make
+a `Judge` from its chart, and pass it each **scan**, which is one reading of all the pads. In each
+frame, ask it what's new and what to draw. This program plays a tap, a hold and a mine:
 
 ```stet
 import cabinet/rhythm { Chart, Delays, Fraction, Judge, Mine, Note, Stop, TempoChange, View }
@@ -51,6 +55,8 @@ fn main() {
 }
 ```
 
+It prints:
+
 ```text
 note 0: perfect
 lane 3: 1.28 beats from the target
@@ -62,61 +68,12 @@ score: 3, life: 34, best combo: 1
 [demo/main.stet](demo/main.stet) is a whole game loop to start from. To see it play, run
 `stet run demo/main.stet`.
 
-## Time
-Every time that you pass in is on the **song clock**: the position in the music that you're sending
-to the speakers at that moment. It may be negative during a lead-in. A tick is one microsecond.
-
-- **Stamp each scan with when the pads were read,** and read them at their own rate. If you only
-  read them once a frame, the steps are rounded to frames before the judge sees them. The bounce
-  filter needs [fine stamps](#how-fine-the-stamps-have-to-be).
-- **Keep scanning while the song plays,** at least once a frame, even if nothing changes. Only a
-  scan moves the judge on, so that's what reveals a miss, the end of a hold or a mine that's stood
-  on.
-- **Pass no scans while it's [paused](#pausing).**
-- **Scan from the lead-in until `is_finished()`.** A pad that's down in the first scan counts as a
-  press. And the player is still hearing the music after you've sent its end, so calling `finish`
-  then can cost them the last notes.
-- **Scans have to be in order.** One that's older than the last fails with `StaleScan`, and changes
-  nothing. If your audio position can jitter backward, smooth it first.
-
-Beats and tempos are exact fractions, such as `Fraction(7, 3)`, whose parts are u32s. A note's time
-is worked out exactly, and rounded once to the nearest tick.
-
-### How fine the stamps have to be
-The judge knows a bounce only by its stamps: the scan that finds a contact closed again has to be at
-most `Rules.bounce`, 10ms by default, after the one that found it open. If your stamps move in
-steps, a bounce is sure to be filtered only if its length, rounded up to whole steps, is within that
-limit. Otherwise it can be a lift, which uses a hold's grace, and a new press, which can hit a
-second note.
-
-- **A clock that moves in steps of over 10ms,** as an audio position may, makes two presses of any
-  bounce that spans a step, however often you read the pads. With steps of 20ms, a bounce from 519
-  to 520ms is stamped 500 and 520. So fill in between the steps: stamp each scan with the latest
-  audio position plus the time since it moved, by a steady timer that stops during a pause. Never
-  let a stamp go backward.
-- **Pads that are read more than 10ms apart** make two presses of every bounce that a scan catches,
-  however fine the clock. Once a frame at 60 frames a second is too slow. So read them apart from
-  the frames, about every millisecond, and pass on each scan with its own stamp.
-
-If you can't, raise `Rules.bounce` to your longest bounce, rounded up to whole steps of the clock or
-gaps between scans, such as 20ms for either case above. A real lift that's stamped as no longer than
-that is then taken for a bounce too.
-
-### Pausing
-The judge can't see a pause, and judges every scan that it accepts, even if the song clock hasn't
-moved. So a step in your pause menu could take a note, set off a mine or be a stray. Throw away what
-you read from the pads while paused, and scan again once the music goes on from where it stopped.
-
-The first scan afterward is compared with the last one before, and only the song clock counts:
-
-- **A pad that's the same in both** hasn't moved. A hold under it goes on and has used no grace,
-  even if the player stepped off in between. If it's up in both, its lift goes on where it left off.
-- **A pad that was down and is now up** is lifted at that scan, and its hold uses grace from then
-  on. So give the player time to get back on before you resume.
-- **A pad that was up and is now down** is a press at that scan, like any other. If it opened at
-  most 10ms earlier on the song clock, it's a bounce.
-
 ## Calls
+Every time that you pass in is on the **song clock**, which is the position in the music that you're
+sending to the speakers at that moment. It may be negative during a lead-in. A **tick** is one
+microsecond. Beats and tempos are exact fractions, such as `Fraction(7, 3)`, whose parts are u32s. A
+note's time is worked out exactly, and rounded once to the nearest tick.
+
 | Call | What it does |
 |-|-|
 | `Judge(chart, delays, rules, stakes)` | Starts one player's song. It fails with a `ChartError` that names the beat of a mistake. The delays, rules and stakes are optional. |
@@ -128,40 +85,50 @@ The first scan afterward is compared with the last one before, and only the song
 | `beat_on_screen(time)`, `timeline.time_of(beat)` | Convert between beats and times, for bar lines and effects. |
 | `finish(time)` | Ends the song, as if the player stepped off then. It grades every note that's left, and passes the mines. |
 | `score()`, `judgments()`, `exploded_mines()` | Give the results so far. |
-| `life()`, `combo()`, `best_combo()`, `strays()` | Say how the player stands now. |
+| `life()`, `combo()`, `best_combo()` | Say how the player stands now. |
+| `strays()` | Returns how many [strays](#life-the-combo-and-strays) there have been. A stray is a step on the wrong pad. |
 | `failed_at()` | Returns the moment on the song clock at which life reached 0, or none. |
 | `is_finished()` | Is true once every note has its grade, and every mine has gone off or been passed. |
 | `suggested_correction()` | Returns the median error on [clear notes](#calibrating), or none until 16 of them have been pressed and graded. |
 
-## Grades
-A press goes to the nearest open note in its lane, and a tie goes to the earlier. The times below
-are the defaults of [`Rules`](play/rules.stet).
+## How a song is judged
+The times in this section are the defaults, which you can change in [`Rules`](play/rules.stet) and
+[`Stakes`](play/stakes.stet).
+
+### Presses, lifts and bounces
+A pad's contact closes when it's stepped on, but can flicker as the foot lands or leaves. A gap of
+at most 10ms, from the scan that finds the contact open to the one that finds it closed again, is a
+**bounce**. `Rules.bounce` sets that limit. A bounce is part of the same step, so it hits no note,
+takes nothing from a hold and dodges no mine. Very fast pats look just the same.
+
+Any longer gap is a **lift**, which counts from its first tick. A contact that closes after a lift,
+or for the first time, is a **press**. It counts from that very scan, so the filter adds no delay.
+
+### Grades
+A note is **open** from 135ms before its time until 135ms after, or until a press hits it. A press
+goes to the nearest open note in its lane, and a tie goes to the earlier. A note that it passes over
+stays open.
 
 | Grade | When | Points |
 |-|-|-|
-| `perfect` | Pressed within 30ms | 3 |
-| `great` | Within 70ms | 2 |
-| `good` | Within 135ms, which is as long as a note is open | 1 |
-| `dropped` | A hold was pressed, but its pad was then up for over 120ms in all before its end | 0 |
-| `miss` | Never pressed | 0 |
-
-A hold that isn't dropped gets its press's grade when it ends. A press counts from its first edge,
-and a contact that closes again within 10ms of opening has only bounced.
+| `perfect` | It was pressed within 30ms. | 3 |
+| `great` | It was pressed within 70ms. | 2 |
+| `good` | It was pressed within 135ms. | 1 |
+| `dropped` | It's a hold that was pressed, and then let go for too long. | 0 |
+| `miss` | It was never pressed. | 0 |
 
 ### Holds
-Each hold has one **grace** of 120ms, which `Rules.hold_grace` sets. The time that its pad is up is
-added up, from the press that hit it until its end, and it's dropped when that total goes over the
-grace. Exactly the grace is allowed. So two lifts of 60ms cost the same as one of 120ms.
+Each hold has its own **grace** of 120ms, which is how long its pad may be up in all.
+`Rules.hold_grace` sets it. The pad's lifts are added up, from the press that hit the hold until its
+end, and it's dropped when that total goes over the grace. Exactly the grace is allowed. So two
+lifts of 60ms cost the same as one of 120ms. A hold that isn't dropped gets its press's grade when
+it ends.
 
-**A bounce isn't a lift,** and uses none of the grace. So even with a grace of 0, a hold is kept
-through gaps of 10ms or less, whether they're bounces or very fast pats.
+If the grace runs out in a gap that could still be a bounce, the hold **waits**, even past its end,
+until the gap turns out to be a bounce or a lift. If a bounce keeps it past its end, the scan in
+which the contact closes counts the hold toward life and the combo, and the next scan grades it.
 
-A longer gap counts from its first tick. So if the grace runs out within 10ms of the contact
-opening, the hold **waits**, even past its end, until the contact closes again or has been open for
-too long to be bouncing. If it closes past the hold's end, that scan counts the hold toward life and
-the combo, and the next scan grades it.
-
-## Mines
+### Mines
 A mine has a lane and a beat, and is timed like a note, but gets no grade. A chart is refused if a
 mine's lane doesn't exist, or if in its lane it's on the beat of a note, another mine or any part of
 a hold, ends included.
@@ -176,7 +143,7 @@ most once, in one of three ways:
 
 Otherwise it's passed, once the longer of the reach and the bounce limit has gone by.
 
-## Life, the combo and strays
+### Life, the combo and strays
 An idle press that sets off no mine as it lands is a **stray** if another lane has an open note,
 counting any that the same scan hits. Other idle presses are free.
 
@@ -217,7 +184,51 @@ mines that go off and the number of strays aren't held back, so life can briefly
 The grades that `finish` gives count in the same way. So quitting can fail a song, at a moment later
 than the one at which the player quit.
 
+## Scanning the pads
+- **Stamp each scan with when the pads were read,** and read them at their own rate. If you only
+  read them once a frame, the steps are rounded to frames before the judge sees them.
+- **Keep scanning while the song plays,** at least once a frame, even if nothing changes. Only a
+  scan moves the judge on, so that's what reveals a miss, the end of a hold or a mine that's stood
+  on.
+- **Scan from the lead-in until `is_finished()`.** A pad that's down in the first scan counts as a
+  press. And the player is still hearing the music after you've sent its end, so calling `finish`
+  then can cost them the last notes.
+- **Scans have to be in order.** One that's older than the last fails with `StaleScan`, and changes
+  nothing. If your audio position can jitter backward, smooth it first.
+
+### How fine the stamps have to be
+The judge measures a gap only by its stamps. If those are coarse, a
+[bounce](#presses-lifts-and-bounces) can look like a lift and a second press.
+
+- **Don't use a clock that moves in steps of over 10ms,** as an audio position may. With steps of
+  20ms, a gap from 519 to 520ms is stamped 500 and 520, however often you read the pads. So stamp
+  each scan with the latest audio position plus the time since it moved, by a steady timer that
+  stops during a pause. Never let a stamp go backward.
+- **Don't read the pads more than 10ms apart,** or every gap that a scan catches is a lift. Once a
+  frame at 60 frames a second is too slow. So read them apart from the frames, about every
+  millisecond, and pass on each scan with its own stamp.
+
+If you can't, raise `Rules.bounce` to your longest bounce, rounded up to whole steps of the clock or
+gaps between scans, such as 20ms for either case above. A real lift that's stamped as no longer than
+that is then taken for a bounce too.
+
+### Pausing
+The judge can't see a pause, and judges every scan that it accepts, even if the song clock hasn't
+moved. So a step in your pause menu could take a note, set off a mine or be a stray. Throw away what
+you read from the pads while paused, and scan again once the music goes on from where it stopped.
+
+The first scan afterward is compared with the last one before, and only the song clock counts:
+
+- **A pad that's the same in both** hasn't moved. A hold under it goes on and has used no grace,
+  even if the player stepped off in between. If it's up in both, its lift goes on where it left off.
+- **A pad that was down and is now up** is lifted at that scan, and its hold uses grace from then
+  on. So give the player time to get back on before you resume.
+- **A pad that was up and is now down** is a press at that scan, like any other, unless the song
+  clock makes its gap a bounce.
+
 ## Calibrating
+The judge only suggests a correction, and never applies it. You choose which delay it goes to.
+
 Have the player step to the music without looking, and add the correction to `Delays.sound`. Then
 have them step to the arrows in silence, and add that correction to `Delays.screen`. If you know the
 pads' own delay, subtract it from each scan's time.
@@ -235,31 +246,30 @@ chart had too few clear notes, or the player hit too few of them. Offer a calibr
 30 or so notes, one each second. Only presses that hit a note are measured, so for equipment that
 may be far out, play it with `Rules { good: 450ms }`.
 
-**A large lag can still mislead it:** one of 500ms less the `good` window, or more, which is 365ms
-by default. A press that far out can hit the next clear note, or the one before, and the correction
-can then point the wrong way. A wider window lowers that limit, and wider gaps between the notes
-raise it, so on that calibration song it's 550ms.
+## Limits
+These follow from the rules, but can surprise a player.
 
-## Speed
-[bench/main.stet](bench/main.stet) measured about 4ns for an average scan, and at most 0.5µs for a
-frame of 36 arrows. Loading took 0.3ms for 2,000 notes, and 0.6s for a million notes with 10,000
-different tempos. That grows with the square of the number of unrelated tempos: 32,000 of them, each
-with six decimal places, took 8s. [test/minefield.stet](test/minefield.stet) loads, plays and draws
-a million mines in 0.4s, and [test/backlog.stet](test/backlog.stet) loads two million notes and
-mines and plays them all within one hold's wait in about a second.
-
-A scan with news looks at each hold that's being held, which is usually at most one in a lane. With
-32 lanes of 4ms holds, pressed early every 2ms, a scan took about 20µs.
+- **Stepping back onto a hold can take the next note.** That step is a press like any other. If the
+  lane's next note is already open, it's hit early, and the step that was meant for it can be a
+  stray.
+- **One step can set off every mine in a skipped stretch.** If a chart skips some beats by a huge
+  tempo, their mines all fall within an instant. Standing on their pad then can fail the song.
+- **A song can't be started partway,** as for practice. The first scan misses every note whose
+  window is already over, which can fail the song. So can one scan that's stamped far too late.
+- **A late player's correction can be too small,** since their latest presses hit nothing. Presses
+  that are from 100 to 180ms late give 116ms, though their median is 140ms. With
+  `Rules { good: 450ms }`, the correction is 140ms.
+- **A large lag can reverse the correction.** That takes 500ms less the `good` window, or more,
+  which is 365ms by default. A press that far out can hit the next clear note, or the one before. A
+  wider window lowers that limit, and wider gaps between the notes raise it, so on the calibration
+  song above it's 550ms.
 
 ## What's proved
 These hold for every chart that loads, and for any delays, rules, stakes and scans. The claims are
 on the calls in [rhythm.stet](rhythm.stet), and those about a whole song are in
 [proved.stet](proved.stet).
 
-They're about the steps as your scans show them, so stamping each scan correctly is up to you. A
-**bounce** is a gap of at most `Rules.bounce`, 10ms by default, from the scan that finds a contact
-open to the one that finds it closed again. Any longer gap is a **lift**. So if your scans are
-further apart than that limit, every bounce that they catch counts as a lift and a new press.
+They're about the steps as your scans show them, so stamping each scan correctly is up to you.
 
 - **Each note gets exactly one grade.** Each of the chart's notes is in its own lane once. If you
   call `finish` and read `next_judgment` until it's empty, each has come out exactly once over the
@@ -312,6 +322,8 @@ at the largest Int. Your game's first `stet prove` repeats some of these proofs,
 a minute.
 
 ## What's only tested
+Tests check these, but no proof covers them.
+
 - **Which charts load.** Generated charts are refused just when they have a mistake, whose beat is
   named. Playable ones with extreme numbers load without a panic, unless a time is too large.
 - **The arrows.** Placing one arrow is proved: each end is as far from the target as its beat, and
@@ -349,3 +361,30 @@ Every load also checks three things that the proofs build on, and would panic if
 that a lane's notes start and end in order, that a greatest common divisor divides exactly, and that
 an exact sum fits in 128 bits. Loading, drawing and finding the correction keep checks on some
 indexes and sums too.
+
+## Speed
+[bench/main.stet](bench/main.stet) measured about 4ns for an average scan, and at most 0.5µs for a
+frame of 36 arrows. Loading took 0.3ms for 2,000 notes, and 0.6s for a million notes with 10,000
+different tempos. That grows with the square of the number of unrelated tempos: 32,000 of them, each
+with six decimal places, took 8s. [test/minefield.stet](test/minefield.stet) loads, plays and draws
+a million mines in 0.4s, and [test/backlog.stet](test/backlog.stet) loads two million notes and
+mines and plays them all within one hold's wait in about a second.
+
+A scan with news looks at each hold that's being held, which is usually at most one in a lane. With
+32 lanes of 4ms holds, pressed early every 2ms, a scan took about 10µs.
+
+## Where things are
+- [rhythm.stet](rhythm.stet) has every name that a game uses, and [proved.stet](proved.stet) has the
+  claims about whole songs.
+- song/ checks a chart, and turns its beats into ticks.
+- play/ judges the steps. Start at [stage.stet](play/stage.stet), which runs a playfield of lanes, a
+  minefield, and a ledger that counts life and the combo. [order.stet](play/order.stet) defines the
+  order in which things are revealed, and the one in which they count.
+- song/proofs/ and play/proofs/ hold lemmas, and proofs/ holds the searches that the prover saved.
+- rhythm.tests and tests/ test the package as a game sees it, with the helpers in tests/steps.tests.
+  tests/model/ compares it with a [plain judge](tests/model/plain_judge.tests). A module's own tests
+  are beside it.
+- test/ has scripts that play the largest songs, demo/ has a game loop, and bench/ has the timings.
+- [NOTES.md](NOTES.md) lists the rules that must always hold, and the finer ones that aren't here.
+
+To check a change, run `stet prove --thorough` and then `stet test --thorough --scripts`.

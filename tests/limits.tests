@@ -1,4 +1,4 @@
-// Known limits, which follow from the rules but can surprise a player.
+// The limits that README.md lists, which follow from the rules but can surprise a player.
 
 import rhythm { Chart, Fraction, Judge, Judgment, Mine, Note, Rules, TempoChange }
 import ./steps { chart_of, down, grades, hold, played, played_until, press, tap, taps }
