@@ -119,8 +119,8 @@ pub fn Playfield.change_contacts(edit self, now: Duration, contacts: u32) {
   }
 
   @contacts = contacts
-  proof the_first_by_turn_is_the_earliest(@deadlines, @lanes, @rules)
   @next_deadline = first_by_turn(@deadlines)
+  proof the_first_by_turn_is_the_earliest(@next_deadline, @deadlines, @lanes, @rules)
 }
 
 // Lets the next deadline pass. If each lane caught up by itself, the order in which grades are
@@ -147,8 +147,8 @@ pub fn Playfield.expire(edit self, deadline: Deadline) {
   @scoreboard.record(@lanes[deadline.lane].expire(deadline))
   proof other_lanes_still_agree(old @lanes, old @scoreboard, deadline.lane, @lanes, @scoreboard)
   @deadlines[deadline.lane] = @lanes[deadline.lane].next_deadline(@rules)
-  proof the_first_by_turn_is_the_earliest(@deadlines, @lanes, @rules)
   @next_deadline = first_by_turn(@deadlines)
+  proof the_first_by_turn_is_the_earliest(@next_deadline, @deadlines, @lanes, @rules)
 }
 
 // Returns true if a note was open as the contacts changed at `now`, even one that they then hit.
@@ -174,10 +174,7 @@ pub fn Playfield.first_wait(self) -> Place? {
 }
 
 fn first_by_turn(deadlines: [Deadline?]) -> Deadline? {
-  claim result is none or deadlines.has(result)
-  claim every each in deadlines {
-    if each is some(other) { result is some(found) and found.turn() <= other.turn() }
-  }
+  claim is_first_by_turn(result, deadlines)
 
   var first: Deadline? = none
   for each in deadlines {
@@ -249,6 +246,12 @@ spec fn are_next_in(deadlines: [Deadline?], lanes: [Lane], rules: Rules) -> Bool
     } else {
       lane.is_all_graded()
     }
+  }
+}
+
+spec fn is_first_by_turn(first: Deadline?, deadlines: [Deadline?]) -> Bool {
+  (first is none or deadlines.has(first)) and every each in deadlines {
+    if each is some(other) { first is some(found) and found.turn() <= other.turn() }
   }
 }
 

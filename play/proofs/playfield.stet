@@ -29,10 +29,16 @@ proof fn other_lanes_still_agree(
   claim share_no_note(lanes) and every lane in lanes { board.agrees_with(lane) }
 }
 
-proof fn the_first_by_turn_is_the_earliest(deadlines: [Deadline?], lanes: [Lane], rules: Rules) {
+proof fn the_first_by_turn_is_the_earliest(
+  first: Deadline?,
+  deadlines: [Deadline?],
+  lanes: [Lane],
+  rules: Rules,
+) {
   require are_numbered(lanes) and are_next_in(deadlines, lanes, rules)
+  require is_first_by_turn(first, deadlines)
 
-  claim is_earliest(first_by_turn(deadlines), lanes, rules)
+  claim is_earliest(first, lanes, rules)
 }
 
 pub proof fn with_nothing_due_all_is_graded(field: Playfield) {
