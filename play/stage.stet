@@ -133,6 +133,7 @@ fn Stage.change_contacts(edit self, now: Duration, contacts: u32) {
   // Callers need this to use what's claimed of `with_contacts`, and can't prove it for themselves.
   claim (old @field).with_contacts(now, contacts) returns _
 
+  is_any_opening = (@field.contacts & ~contacts) != 0
   @field.change_contacts(now, contacts)
   proof a_change_keeps_each_lane_sound(old @field, @field, now)
   for index, closing in @field.landings {
@@ -170,7 +171,8 @@ fn Stage.change_contacts(edit self, now: Duration, contacts: u32) {
     )
   }
 
-  @ledger.hold_back_from(@field.first_wait())
+  // Any change can end a wait, but only a contact that opens can lead to one.
+  if is_any_opening or @ledger.limit is not none { @ledger.hold_back_from(@field.first_wait()) }
 }
 
 // Sets off the mines that one lane's landing does, and adds all that it causes to the ledger. The
@@ -285,7 +287,7 @@ fn Stage.expire(edit self, turn: Turn) {
 
     @field.expire(deadline)
 
-    // A deadline can end a wait, but only a contact that opens can lead to one.
+    // A deadline can end a wait, but can't lead to one.
     if @ledger.limit is not none { @ledger.hold_back_from(@field.first_wait()) }
   } else if @minefield.expire(@field.contacts) {
     @ledger.add_mine(Place.of_mine(turn.time, turn.lane))
