@@ -16,7 +16,7 @@ pub fn Deadline.turn(self) -> Turn { Turn.of_note(@time, @lane, @index) }
 
 pub fn Deadline.place(self) -> Place { Place.of_note(@counts_at, @lane, @index) }
 
-pub inline fn Lane.next_deadline(self, rules: Rules) -> Deadline? {
+pub fn Lane.next_deadline(self, rules: Rules) -> Deadline? {
   claim (result is none) == @is_all_graded()
 
   // It's the earliest of all the notes' deadlines, though only the window's are looked at.
